@@ -1,0 +1,22 @@
+// The stored data, and the rules that it follows. Rows are kept in memory, and each change is
+// synced to a log on disk before its response is sent.
+import server/saved_state { Tx }
+import server/store
+import ./story { Story }
+
+pub type State { pub stories: store.Table<Text, Story> = store.Table() }
+pub State is store.Tables
+
+pub const database = saved_state.Database<State>.new()
+
+pub State is saved_state.Stored {
+  keeps_members = true
+
+  // This runs after every change, whichever route made it. If a rule is broken, nothing is saved.
+  fn rules(before: State, after: State, edit tx: Tx) {
+    State { stories } = after  // A new table won't compile until it's listed here.
+
+    by_member = stories.all_changes(before.stories, (_, _, _) => tx.user_id != "")
+    tx.guard_rule("only a member changes a story", by_member)
+  }
+}
