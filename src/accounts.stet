@@ -1,14 +1,24 @@
 // The newsroom's members. Nobody joins by themselves, since every member sees unpublished stories.
-import server/http { Anyone, NoLimit, Request, Response, SignedIn }
+import json { Json }
+import server/account
+import server/http { Anyone, Created, NoLimit, Reply, Request, Response }
 import server/members
 import server/verbs { Verbs }
+import ./roles { Admin, AnyMember, Role }
 import ./state { database }
 
 pub fn add_routes(edit router: http.Router<Text>) {
   router.write("POST /logout", log_out)
+  router.read("GET /members", list)
+  router.write("PUT /members/:id/role", set_role)
+  router.write("DELETE /members/:id", remove)
 
   // These hash a password, so they get a longer time limit.
-  router.with(members.slow, group => { group.write("POST /login", log_in) })
+  router.with(members.slow, group => {
+    group.write("POST /login", log_in)
+    group.write("PUT /me/password", change_password)
+    group.write("POST /members", add)
+  })
 }
 
 // server/members limits the rate of logins itself.
@@ -16,6 +26,58 @@ fn log_in(_: Anyone<NoLimit>, request: Request) -> Response {
   members.log_in_by_name(request, database)
 }
 
-fn log_out(caller: SignedIn<Text>, request: Request) -> Response {
+fn log_out(caller: AnyMember, request: Request) -> Response {
   members.log_out(request, caller, database)
+}
+
+data MemberReply is Json { id: Text, name: Text, role: Role }
+
+fn member_reply(member: members.Member) -> MemberReply {
+  MemberReply { id: member.id, name: member.name, role: Role.of_rank(member.role) }
+}
+
+data PasswordChange is Json { old_password: account.Password, new_password: account.Password }
+
+fn change_password(caller: AnyMember, request: Request, change: PasswordChange) -> Response {
+  members.new_password(
+    request,
+    caller,
+    change.old_password,
+    change.new_password,
+    database,
+    (_, member) => { http.json_of(200, member_reply(member)) },
+  )
+}
+
+data MembersReply is Json { members: List<MemberReply> }
+
+fn list(_: Admin) -> MembersReply {
+  MembersReply { members: database.members().list().items.map(member_reply) }
+}
+
+data NewMember is Json { name: Text, password: Text, role: Role }
+
+fn add(admin: Admin, request: Request, new: NewMember) -> Response {
+  password = members.hash_password(new.password, database)
+  database.write(request, admin, (_, tx) => {
+    member = members.add_account(edit tx, new.name, password, database)
+    members.set_role(edit tx, member.id, new.role.rank, members.as_staff(admin), database)
+    Created(MemberReply { id: member.id, name: member.name, role: new.role }).respond()
+  })
+}
+
+data RoleChange is Json { role: Role }
+
+fn set_role(admin: Admin, request: Request, id: Str, change: RoleChange) -> Response {
+  database.write(request, admin, (_, tx) => {
+    members.set_role(edit tx, id, change.role.rank, members.as_staff(admin), database)
+    http.empty(204)
+  })
+}
+
+fn remove(admin: Admin, request: Request, id: Str) -> Response {
+  database.write(request, admin, (_, tx) => {
+    members.remove_account(edit tx, id, members.as_staff(admin), database)
+    http.empty(204)
+  })
 }

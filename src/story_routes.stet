@@ -1,8 +1,9 @@
 // The routes for whole stories.
 import json { Json }
-import server/http { Created, Reply, Request, Response, SignedIn }
+import server/http { Created, Reply, Request, Response }
 import server/verbs { Verbs }
 import ./prose { Title }
+import ./roles { AnyMember }
 import ./state { database }
 import ./story { Story }
 
@@ -12,7 +13,7 @@ data StoryReply is Json { id: Text, title: Text }
 
 data NewStory is Json { title: Title }
 
-fn create(caller: SignedIn<Text>, request: Request, new: NewStory) -> Response {
+fn create(caller: AnyMember, request: Request, new: NewStory) -> Response {
   database.write(request, caller, (state, tx) => {
     id = tx.new_id()
     state.stories.insert(id, Story { title: new.title })

@@ -1,6 +1,7 @@
 // Helpers for the scenes, which run the real server on a simulated network, disk and clock.
+import json
 import server/scenarios { TestClient, anonymous, as_user }
-import ./main
+import /src/main
 
 pub fn with_server(scene: fn()) {
   scenarios.run(main.main, settings: ["ADMIN_NAME=chief", "ADMIN_PASSWORD=chief password"], scene)
@@ -9,4 +10,15 @@ pub fn with_server(scene: fn()) {
 pub fn log_in(name: Str) -> TestClient {
   as_user(name)
     .with_login(anonymous().post("/login", "name={name}&password={name}+password", :form))
+}
+
+// Has the admin add a member, and returns their id.
+pub fn add_member(name: Str, role: Str) -> Text {
+  body = json.object().put("name", name).put("password", "{name} password").put("role", role)
+  log_in("chief").post("/members", body.finish()).text_at("id")
+}
+
+pub fn hire(name: Str, role: Str) -> TestClient {
+  _ = add_member(name, role)
+  log_in(name)
 }

@@ -1,0 +1,47 @@
+import server/scenarios { anonymous, as_user, count_writes_containing }
+import ./newsroom { add_member, hire, log_in, with_server }
+
+with scenarios
+
+test "only an admin adds members" {
+  with_server(() => {
+    body = `{"name":"eve","password":"eve password","role":"admin"}`
+    expect anonymous().post("/members", body).status() == 401
+    expect hire("ann", "reporter").post("/members", body).status() == 403
+    expect hire("dee", "desk").post("/members", body).status() == 403
+
+    listed = log_in("chief").get("/members")
+    expect listed.int_at("members.size") == 3
+    expect listed.text_at("members.2.name") == "dee" and listed.text_at("members.2.role") == "desk"
+    expect count_writes_containing("dee password") == 0
+  })
+}
+
+test "a new role or a removal applies to a member's next request" {
+  with_server(() => {
+    (ann_id, bo_id) = (add_member("ann", "reporter"), add_member("bo", "desk"))
+    (chief, ann, bo) = (log_in("chief"), log_in("ann"), log_in("bo"))
+    expect chief.put("/members/{ann_id}/role", `{"role":"admin"}`).status() == 204
+    expect ann.delete("/members/{bo_id}").status() == 204
+    expect bo.post("/stories", `{"title":"Fire"}`).status() == 401
+  })
+}
+
+test "the newsroom can't lose its admin" {
+  with_server(() => {
+    chief = log_in("chief")
+    id = chief.get("/members").text_at("members.0.id")
+    expect chief.put("/members/{id}/role", `{"role":"desk"}`).status() == 403
+    expect chief.delete("/members/{id}").status() == 403
+  })
+}
+
+test "a member replaces the password that the admin chose" {
+  with_server(() => {
+    change = `{"old_password":"ann password","new_password":"known only to ann"}`
+    reply = hire("ann", "reporter").put("/me/password", change)
+    expect as_user("ann").with_login(reply).post("/logout", "").status() == 204
+    expect anonymous().post("/login", "name=ann&password=ann+password", :form).status() == 401
+    expect anonymous().post("/login", "name=ann&password=known+only+to+ann", :form).status() == 200
+  })
+}
