@@ -5,6 +5,10 @@ pub type Title = Text
   where 1 <= it.size <= 500 and is_one_line(it),
     "must be one line of at most 500 bytes, and not blank"
 
+pub type Wording = Text
+  where 1 <= it.size <= 2_000 and is_one_line(it),
+    "must be one line of at most 2,000 bytes, and not blank"
+
 // Marks that set the direction of text are allowed, since Arabic and Hebrew copy needs them.
 fn is_one_line(text: Str) -> Bool {
   for char in text.chars {

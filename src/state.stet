@@ -1,13 +1,21 @@
 // The stored data, and the rules that it follows. Rows are kept in memory, and each change is
 // synced to a log on disk before its response is sent.
+import error
 import server/saved_state { Tx }
 import server/store
+import ./refusal { Refusal }
+import ./roles { Role }
 import ./story { Story }
 
 pub type State { pub stories: store.Table<Text, Story> = store.Table() }
 pub State is store.Tables
 
 pub const database = saved_state.Database<State>.new()
+
+// Fails with 404 if there's no such story. Unlike `get`, this doesn't copy the row.
+pub fn State.read_story<T: Owned>(self, id: Str, look: fn(Story) -> T fails Refusal) -> T {
+  error.found(@stories.read(id, story => look(story)) catch refusal { fail refusal.to_error() })
+}
 
 pub State is saved_state.Stored {
   keeps_members = true
@@ -18,5 +26,8 @@ pub State is saved_state.Stored {
 
     by_member = stories.all_changes(before.stories, (_, _, _) => tx.user_id != "")
     tx.guard_rule("only a member changes a story", by_member)
+
+    none_deleted = stories.all_changes(before.stories, (_, _, story) => story is not none)
+    tx.guard_rule("only the desk deletes a story", none_deleted or tx.role >= Role.desk.rank)
   }
 }

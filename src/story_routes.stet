@@ -1,22 +1,70 @@
 // The routes for whole stories.
+import error
 import json { Json }
 import server/http { Created, Reply, Request, Response }
 import server/verbs { Verbs }
 import ./prose { Title }
-import ./roles { AnyMember }
+import ./replies { StoryReply }
+import ./roles { AnyMember, Desk }
+import ./sentence { Draft }
 import ./state { database }
 import ./story { Story }
 
-pub fn add_routes(edit router: http.Router<Text>) { router.write("POST /stories", create) }
+pub fn add_routes(edit router: http.Router<Text>) {
+  router.read("GET /stories", list)
+  router.read("GET /stories/:id", show)
+  router.write("PATCH /stories/:id", retitle)
+  router.write("DELETE /stories/:id", delete)
 
-data StoryReply is Json { id: Text, title: Text }
+  // There's room for the most sentences that a story can have, each at its longest.
+  router.with(http.Options { max_body: 8 << 20 }, group => group.write("POST /stories", create))
+}
 
-data NewStory is Json { title: Title }
+type PageSize = Int where 1 <= it <= 200
+data PageQuery is http.Query { from: Text = "", limit: PageSize = 50 }
+
+data StoryHeading is Json { id: Text, title: Text }
+data StoriesReply { stories: List<StoryHeading>, next: Text? }
+StoriesReply is Json { writes_null = true }
+
+fn list(_: AnyMember, request: Request, query: PageQuery) -> StoriesReply {
+  database.read(request, state => {
+    page = state.stories.all().reversed().page(query.from, query.limit, (id, story) => {
+      some(StoryHeading { id, title: story.title })
+    })
+
+    StoriesReply { stories: page.items, next: page.next }
+  })
+}
+
+fn show(_: AnyMember, request: Request, id: Str) -> StoryReply {
+  database.read(request, state => state.read_story(id, story => StoryReply(id, story)))
+}
+
+data NewStory is Json { title: Title, sentences: List<Draft> = [] }
 
 fn create(caller: AnyMember, request: Request, new: NewStory) -> Response {
+  story = Story(new.title, new.sentences) catch refusal { fail refusal.to_error() }
   database.write(request, caller, (state, tx) => {
     id = tx.new_id()
-    state.stories.insert(id, Story { title: new.title })
-    Created(StoryReply { id, title: new.title }).respond()
+    state.stories.insert(id, story)
+    Created(StoryReply(id, story)).respond()
+  })
+}
+
+data NewTitle is Json { title: Title }
+
+fn retitle(caller: AnyMember, request: Request, id: Str, new: NewTitle) -> Response {
+  database.write(request, caller, (state, _) => {
+    if not state.stories.update(id, story => { story.title = new.title }) { fail error.not_found() }
+    http.empty(204)
+  })
+}
+
+fn delete(desk: Desk, request: Request, id: Str) -> Response {
+  database.write(request, desk.caller, (state, _) => {
+    if not state.stories.has(id) { fail error.not_found() }
+    state.stories.remove(id)
+    http.empty(204)
   })
 }

@@ -22,3 +22,16 @@ pub fn hire(name: Str, role: Str) -> TestClient {
   _ = add_member(name, role)
   log_in(name)
 }
+
+// Files a story whose sentences have 5, 4, 4 and 3 words, and returns its path.
+pub fn file_story(reporter: TestClient) -> Text {
+  story = `
+    {"title": "Dock fire", "sentences": [
+      {"text": "A fire killed three people.", "required": true},
+      {"text": "Chief Ada Okoro spoke.", "priority": 7},
+      {"text": "“It's out,” she said.", "priority": 2, "needs": [2]},
+      {"text": "Roads stay shut.", "priority": 4}
+    ]}
+    `
+  "/stories/{reporter.post("/stories", story).text_at("id")}"
+}
