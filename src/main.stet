@@ -11,12 +11,14 @@ import server/members
 import server/saved_state
 import ./accounts
 import ./roles { Role }
+import ./sentence_routes
 import ./state { database }
 import ./story_routes
 
 fn add_routes(edit router: http.Router<Text>) {
   accounts.add_routes(edit router)
   story_routes.add_routes(edit router)
+  sentence_routes.add_routes(edit router)
   router.health("/healthz", () => true)
 }
 

@@ -17,6 +17,17 @@ pub fn State.read_story<T: Owned>(self, id: Str, look: fn(Story) -> T fails Refu
   error.found(@stories.read(id, story => look(story)) catch refusal { fail refusal.to_error() })
 }
 
+pub fn State.change_story<T: Owned>(
+  edit self,
+  id: Str,
+  change: fn(edit Story) -> T fails Refusal,
+) -> T {
+  var story = error.found(@stories.get(id))
+  outcome = change(edit story) catch refusal { fail refusal.to_error() }
+  @stories.put(id, story)
+  outcome
+}
+
 pub State is saved_state.Stored {
   keeps_members = true
 

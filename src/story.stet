@@ -2,7 +2,7 @@
 import server/store
 import ./prose { Title }
 import ./refusal { Refusal }
-import ./sentence { Draft, Sentence }
+import ./sentence { Draft, Edit, Sentence }
 
 const max_sentences = 1_000
 
@@ -33,4 +33,43 @@ fn check_needs(needs: [Int], sentences: [Sentence]) {
   for need in needs {
     if not sentences.any(sentence => sentence.id == need) { fail Refusal.unknown_need(need) }
   }
+}
+
+pub fn Story.position(self, id: Int) -> Size {
+  @sentences.find_where(sentence => sentence.id == id) else fail Refusal.no_such_sentence(id)
+}
+
+// The position in front of a sentence, or the story's end.
+fn Story.position_before(self, id: Int?) -> Size { @position(id else return @sentences.size) }
+
+// Returns the new sentence's id.
+pub fn Story.add(edit self, draft: Draft, before: Int? = none) -> Int {
+  if @sentences.size >= max_sentences { fail Refusal.too_many_sentences }
+  at = @position_before(before)
+  check_needs(draft.needs, @sentences)
+  @last_id += 1
+  @sentences.insert(at, Sentence(@last_id, draft))
+  @last_id
+}
+
+pub fn Story.apply(edit self, id: Int, change: Edit) {
+  at = @position(id)
+  if change.needs is some(needs) { check_needs(needs, @sentences) }
+  @sentences[at].apply(change)
+}
+
+pub fn Story.move(edit self, id: Int, before: Int?) {
+  (from, to) = (@position(id), @position_before(before))
+  sentence = @sentences.remove(from)
+  @sentences.insert(if to > from { to - 1 } else { to }, sentence)
+}
+
+pub fn Story.remove(edit self, id: Int, revision: Int) {
+  at = @position(id)
+  @sentences[at].check_revision(revision)
+  for other in @sentences {
+    if other.id != id and other.needs.has(id) { fail Refusal.still_needed(other.id) }
+  }
+
+  @sentences.retain(sentence => sentence.id != id)
 }

@@ -9,6 +9,58 @@ test "a new story's sentences may need later ones, but not missing ones" {
 }
 
 test "a story has at most 1,000 sentences" {
-  expect Story("Fire", List.filled(1_000, draft("More."))).sentences.size == 1_000
+  var story = Story("Fire", List.filled(1_000, draft("More.")))
+  expect story.add(draft("More.")) fails :too_many_sentences
   expect Story("Fire", List.filled(1_001, draft("More."))) fails :too_many_sentences
+}
+
+fn quoted() -> Story {
+  Story("Fire", [draft("Three died."), draft("The chief spoke."), draft("“It's out.”", [2])])
+}
+
+fn Story.ids(self) -> List<Int> { @sentences.map(sentence => sentence.id) }
+
+test "a sentence is added at the end, or in front of another" {
+  var story = quoted()
+  expect story.add(draft("Last.")) == 4 and story.add(draft("First."), before: 1) == 5
+  expect story.ids() == [5, 1, 2, 3, 4]
+  expect story.add(draft("Lost."), before: 9) fails :no_such_sentence(9)
+  expect story.add(draft("Lost.", [9])) fails :unknown_need(9)
+}
+
+test "a sentence moves in either direction" {
+  (id, before, order) = each(
+    (1, some(3), [2, 1, 3]),
+    (3, some(1), [3, 1, 2]),
+    (2, some(2), [1, 2, 3]),
+    (1, none, [2, 3, 1]),
+  )
+  var story = quoted()
+  story.move(id, before)
+  expect story.ids() == order
+}
+
+test "an edit changes only the fields that it names" {
+  var story = quoted()
+  story.apply(3, Edit { revision: 1, priority: 1, required: true })
+  story.apply(3, Edit { revision: 2, text: "“It's over.”" })
+  quote = story.sentences[2]
+  expect quote.text == "“It's over.”" and quote.priority == 1 and quote.required
+  expect quote.needs == [2] and quote.revision == 3
+  expect story.apply(3, Edit { revision: 3, needs: [9] }) fails :unknown_need(9)
+}
+
+test "a sentence that has changed since it was seen isn't edited or removed" {
+  var story = quoted()
+  story.apply(1, Edit { revision: 1, text: "Four died." })
+  expect story.apply(1, Edit { revision: 1, text: "Three people died." }) fails :stale_revision(2)
+  expect story.remove(1, revision: 1) fails :stale_revision(2)
+}
+
+test "a sentence stays while another needs it, and its id isn't used again" {
+  var story = quoted()
+  expect story.remove(2, revision: 1) fails :still_needed(3)
+  story.remove(3, revision: 1)
+  story.remove(2, revision: 1)
+  expect story.add(draft("More.")) == 4 and story.ids() == [1, 4]
 }

@@ -56,7 +56,7 @@ data NewTitle is Json { title: Title }
 
 fn retitle(caller: AnyMember, request: Request, id: Str, new: NewTitle) -> Response {
   database.write(request, caller, (state, _) => {
-    if not state.stories.update(id, story => { story.title = new.title }) { fail error.not_found() }
+    state.change_story(id, story => { story.title = new.title })
     http.empty(204)
   })
 }

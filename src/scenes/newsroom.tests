@@ -35,3 +35,8 @@ pub fn file_story(reporter: TestClient) -> Text {
     `
   "/stories/{reporter.post("/stories", story).text_at("id")}"
 }
+
+// The body of a request that gives a sentence new words.
+pub fn correction(revision: Int, text: Str) -> Text {
+  json.object().put("revision", revision).put("text", text).finish()
+}
