@@ -36,6 +36,40 @@ spec fn includes(larger: [Bool], smaller: [Bool]) -> Bool {
   }
 }
 
+spec fn is_ahead(pieces: [Piece], one: Int, priority: Int, at: Int) -> Bool {
+  pieces.get(one) is some(piece)
+    and (piece.priority < priority or (piece.priority == priority and one < at))
+}
+
+// Whether `other` is printable, and has each kept sentence that ranks ahead of this priority and
+// position.
+spec fn keeps_those_ahead(
+  pieces: [Piece],
+  other: [Bool],
+  kept: [Bool],
+  priority: Int,
+  at: Int,
+) -> Bool {
+  is_printable(pieces, other) and kept.size == other.size and every one, is_kept in kept {
+    if is_kept and is_ahead(pieces, one, priority, at) { other[one] }
+  }
+}
+
+// Whether a sentence could only fit by pushing out a required one, or a kept one that's ahead of
+// it.
+spec fn has_no_room(pieces: [Piece], kept: [Bool], at: Int, limit: Int) -> Bool {
+  pieces.get(at) is some(piece) and every other: List<Bool> {
+    if keeps_those_ahead(pieces, other, kept, piece.priority, at) and other[at] {
+      length(pieces, other) > limit
+    }
+  }
+}
+
+proof fn more_is_longer(pieces: [Piece], larger: [Bool], smaller: [Bool]) {
+  require includes(larger, smaller)
+  claim length(pieces, larger) >= length(pieces, smaller)
+}
+
 // Starts with the required sentences and what they need. Then it takes each other sentence, by
 // priority and then from the top, if it fits along with what it needs. So the choice is only over
 // the limit if the required sentences are, and then it has nothing else.
@@ -46,17 +80,72 @@ pub fn trim(pieces: [Piece], limit: Int) -> List<Bool> {
 
   claim is_printable(pieces, result)
 
-  var kept = List.filled(pieces.size, false)
-  for at, piece in pieces {
-    if piece.required { kept = with_needs(pieces, kept, at) }
+  // It's only over the limit if every choice is.
+  claim every other: List<Bool> {
+    if is_printable(pieces, other) and length(pieces, other) <= limit {
+      length(pieces, result) <= limit
+    }
+  }
+
+  claim every at, is_kept in result { is_kept or has_no_room(pieces, result, at, limit) }
+
+  var kept = required_choice(pieces)
+  spec least = kept
+  prove every other: List<Bool> {
+    if is_printable(pieces, other) { length(pieces, other) >= length(pieces, least) }
+  } by {
+    if is_printable(pieces, other) { more_is_longer(pieces, other, least) }
   }
 
   for priority in 1..10 {
+    invariant is_printable(pieces, kept) and (kept == least or length(pieces, kept) <= limit)
+    invariant every other: List<Bool> {
+      if keeps_those_ahead(pieces, other, kept, priority, 0) { includes(other, kept) }
+    }
+
+    invariant every one, is_kept in kept {
+      if not is_kept and is_ahead(pieces, one, priority, 0) {
+        has_no_room(pieces, kept, one, limit)
+      }
+    }
+
     for at, piece in pieces {
+      invariant is_printable(pieces, kept) and (kept == least or length(pieces, kept) <= limit)
+      invariant every other: List<Bool> {
+        if keeps_those_ahead(pieces, other, kept, priority, at) { includes(other, kept) }
+      }
+
+      invariant every one, is_kept in kept {
+        if not is_kept and is_ahead(pieces, one, priority, at) {
+          has_no_room(pieces, kept, one, limit)
+        }
+      }
+
       if piece.priority != priority { continue }
       longer = with_needs(pieces, kept, at)
+      prove every other: List<Bool> {
+        if includes(other, longer) { length(pieces, other) >= length(pieces, longer) }
+      } by {
+        if includes(other, longer) { more_is_longer(pieces, other, longer) }
+      }
+
       if count_words(pieces, longer) <= limit { kept = longer }
     }
+  }
+
+  kept
+}
+
+fn required_choice(pieces: [Piece]) -> List<Bool> {
+  proved require needs_exist(pieces)
+  claim is_printable(pieces, result)
+  claim every other: List<Bool> {
+    if is_printable(pieces, other) { includes(other, result) }
+  }
+
+  var kept = List.filled(pieces.size, false)
+  for at, piece in pieces {
+    if piece.required { kept = with_needs(pieces, kept, at) }
   }
 
   kept
@@ -67,6 +156,13 @@ fn with_needs(pieces: [Piece], kept: [Bool], added: Size) -> List<Bool> {
   proved require needs_exist(pieces) and is_closed(pieces, kept) and added < pieces.size
   claim is_closed(pieces, result) and includes(result, kept) and result[added]
 
+  // It adds nothing that it doesn't have to.
+  claim every other: List<Bool> {
+    if is_closed(pieces, other) and includes(other, kept) and other[added] {
+      includes(other, result)
+    }
+  }
+
   var grown = copy kept, waiting: List<Size> = [added]
   while waiting.pop() is some(next) {
     invariant includes(grown, kept) and every at in waiting { at < pieces.size }
@@ -74,6 +170,12 @@ fn with_needs(pieces: [Piece], kept: [Bool], added: Size) -> List<Bool> {
     invariant every at, piece in pieces {
       if grown[at] {
         every need in piece.needs { grown[need] or waiting.has(need) }
+      }
+    }
+
+    invariant every other: List<Bool> {
+      if is_closed(pieces, other) and includes(other, kept) and other[added] {
+        includes(other, grown) and every at in waiting { other[at] }
       }
     }
 
