@@ -20,3 +20,9 @@ fn is_one_line(text: Str) -> Bool {
 
 expect is_one_line("Fire at the docks") and is_one_line("\u{200f}שלום")
 expect not is_one_line(each("", " \u{a0}", "a\nb", "a\u{2028}b", "\u{1b}[0m"))
+
+// A word is whatever stands between spaces of any kind.
+pub fn word_count(text: Str) -> Size { unicode.words(text).size }
+
+expect word_count(" It's a well-known  fact.") == 4
+expect word_count("10\u{a0}km — or so") == 5

@@ -18,8 +18,24 @@ pub fn SentenceReply.new(sentence: Sentence) -> SentenceReply {
   SentenceReply { id, revision, text, priority, required, needs }
 }
 
-pub data StoryReply is Json { id: Text, title: Text, sentences: List<SentenceReply> }
+pub data EditionHeading { name: Text, word_limit: Int? }
+pub EditionHeading is Json { writes_null = true }
+
+pub data StoryReply is Json {
+  id: Text,
+  title: Text,
+  sentences: List<SentenceReply>,
+  editions: List<EditionHeading>,
+}
 
 pub fn StoryReply.new(id: Str, story: Story) -> StoryReply {
-  StoryReply { id, title: story.title, sentences: story.sentences.map(SentenceReply.new) }
+  StoryReply {
+    id,
+    title: story.title,
+    sentences: story.sentences.map(SentenceReply.new),
+    editions: story.editions.map((name, edition) => EditionHeading {
+      name,
+      word_limit: edition.word_limit,
+    }),
+  }
 }

@@ -38,7 +38,18 @@ pub State is saved_state.Stored {
     by_member = stories.all_changes(before.stories, (_, _, _) => tx.user_id != "")
     tx.guard_rule("only a member changes a story", by_member)
 
+    is_desk = tx.role >= Role.desk.rank
     none_deleted = stories.all_changes(before.stories, (_, _, story) => story is not none)
-    tx.guard_rule("only the desk deletes a story", none_deleted or tx.role >= Role.desk.rank)
+    tx.guard_rule("only the desk deletes a story", is_desk or none_deleted)
+
+    same_editions = all_edits(before, after, (was, now) => now.editions == was.editions)
+    tx.guard_rule("only the desk changes editions", is_desk or same_editions)
   }
+}
+
+// Tests each story that was edited, as opposed to added or deleted.
+fn all_edits(before: State, after: State, rule: fn(Story, Story) -> Bool) -> Bool {
+  after.stories.all_changes(before.stories, (_, was, now) => {
+    rule(was else return true, now else return true)
+  })
 }

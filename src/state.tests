@@ -22,3 +22,9 @@ test "only a member changes a story" {
 test "only the desk deletes a story" {
   expect is_allowed(:desk, fire(), none) and not is_allowed(:reporter, fire(), none)
 }
+
+test "only the desk changes editions" {
+  var with_brief = fire()
+  with_brief.set_edition("brief", story.Edition { word_limit: 9 })
+  expect is_allowed(:desk, fire(), with_brief) and not is_allowed(:reporter, fire(), with_brief)
+}

@@ -5,11 +5,21 @@ import ./refusal { Refusal }
 import ./sentence { Draft, Edit, Sentence }
 
 const max_sentences = 1_000
+const max_editions = 20
+
+pub type EditionName = Text
+  where 1 <= it.size <= 40 and it.bytes.all(byte => byte is 'a'..='z' | '0'..='9' | '-')
+
+pub type WordLimit = Int where it >= 1
+
+// An edition with no limit is a full one.
+pub data Edition { word_limit: WordLimit? }
 
 pub type Story {
   pub title: Title,
   pub readonly sentences: List<Sentence>,  // The master text, in reading order.
-  last_id: Int,                            // An id isn't used again once its sentence is removed.
+  pub readonly editions: Map<Text, Edition> = Map(),
+  last_id: Int,  // An id isn't used again once its sentence is removed.
 }
   // Every sentence that another depends on is in the story.
   // allow(slow-guard): a story has at most 1,000 sentences.
@@ -35,9 +45,9 @@ fn check_needs(needs: [Int], sentences: [Sentence]) {
   }
 }
 
-pub fn Story.position(self, id: Int) -> Size {
-  @sentences.find_where(sentence => sentence.id == id) else fail Refusal.no_such_sentence(id)
-}
+pub fn Story.find(self, id: Int) -> Size? { @sentences.find_where(sentence => sentence.id == id) }
+
+pub fn Story.position(self, id: Int) -> Size { @find(id) else fail Refusal.no_such_sentence(id) }
 
 // The position in front of a sentence, or the story's end.
 fn Story.position_before(self, id: Int?) -> Size { @position(id else return @sentences.size) }
@@ -72,4 +82,18 @@ pub fn Story.remove(edit self, id: Int, revision: Int) {
   }
 
   @sentences.retain(sentence => sentence.id != id)
+}
+
+pub fn Story.edition(self, name: Str) -> Edition {
+  @editions.get(name) else fail Refusal.no_such_edition
+}
+
+pub fn Story.set_edition(edit self, name: EditionName, edition: Edition) {
+  if not @editions.has(name) and @editions.size >= max_editions { fail Refusal.too_many_editions }
+  @editions[name] = edition
+}
+
+pub fn Story.remove_edition(edit self, name: Str) {
+  _ = @edition(name)
+  @editions.retain((other, _) => other != name)
 }

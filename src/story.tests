@@ -64,3 +64,11 @@ test "a sentence stays while another needs it, and its id isn't used again" {
   story.remove(2, revision: 1)
   expect story.add(draft("More.")) == 4 and story.ids() == [1, 4]
 }
+
+test "a story has at most 20 editions, whose limits can still change" {
+  var story = quoted()
+  for n in 0..20 { story.set_edition("e{n}", Edition { word_limit: none }) }
+  expect story.set_edition("e20", Edition { word_limit: none }) fails :too_many_editions
+  story.set_edition("e0", Edition { word_limit: 5 })
+  expect story.edition("e0").word_limit == 5
+}

@@ -40,3 +40,10 @@ pub fn file_story(reporter: TestClient) -> Text {
 pub fn correction(revision: Int, text: Str) -> Text {
   json.object().put("revision", revision).put("text", text).finish()
 }
+
+// Returns the edition's path.
+pub fn set_edition(desk: TestClient, story: Str, name: Str, word_limit: Int?) -> Text {
+  path = "{story}/editions/{name}"
+  expect desk.put(path, `{"word_limit":` + json.encode(word_limit) + `}`).status() == 204
+  path
+}

@@ -1,0 +1,48 @@
+// The routes for a story's editions.
+import error
+import format
+import json { Json }
+import server/http { Request, Response }
+import server/verbs { Verbs }
+import ./edition { View }
+import ./roles { AnyMember, Desk }
+import ./state { database }
+import ./story { Edition, EditionName, WordLimit }
+
+pub fn add_routes(edit router: http.Router<Text>) {
+  router.read("GET /stories/:id/editions/:name", show)
+  router.write("PUT /stories/:id/editions/:name", set)
+  router.write("DELETE /stories/:id/editions/:name", delete)
+}
+
+data EditionReply { name: Text, title: Text, word_limit: Int?, view: format.Flat<View> }
+EditionReply is Json { writes_null = true }
+
+fn show(_: AnyMember, request: Request, id: Str, name: Str) -> EditionReply {
+  database.read(request, state => state.read_story(id, story => EditionReply {
+    name,
+    title: story.title,
+    word_limit: story.edition(name).word_limit,
+    view: format.Flat { value: edition.view(story, name) },
+  }))
+}
+
+// The limit has to be sent, if only as null, so that a slip can't lift it.
+data Settings is Json { word_limit: WordLimit?? }
+
+fn set(desk: Desk, request: Request, id: Str, name: Str, settings: Settings) -> Response {
+  valid_name = EditionName.of(name)
+    else fail error.bad_request("an edition's name has 1 to 40 of a-z, 0-9 and -", code: "bad_name")
+  word_limit = error.check_field("word_limit", settings.word_limit, "is needed, and may be null")
+  database.write(request, desk.caller, (state, _) => {
+    state.change_story(id, story => story.set_edition(valid_name, Edition { word_limit }))
+    http.empty(204)
+  })
+}
+
+fn delete(desk: Desk, request: Request, id: Str, name: Str) -> Response {
+  database.write(request, desk.caller, (state, _) => {
+    state.change_story(id, story => story.remove_edition(name))
+    http.empty(204)
+  })
+}

@@ -1,0 +1,61 @@
+import json
+import server/scenarios
+import ./newsroom { correction, file_story, hire, set_edition, with_server }
+
+with scenarios
+
+test "each edition is trimmed to its own limit" {
+  with_server(() => {
+    dee = hire("dee", "desk")
+    path = file_story(dee)
+    full = dee.get(set_edition(dee, path, "web", none))
+    expect full.int_at("words") == 16 and full.json_at("omitted") == "[]"
+    expect dee.get(set_edition(dee, path, "print", 13)).text_at("text")
+      == "A fire killed three people. Chief Ada Okoro spoke. “It's out,” she said."
+
+    // The quotation would fit, but not with its speaker.
+    brief = dee.get(set_edition(dee, path, "brief", 11))
+    expect brief.text_at("text") == "A fire killed three people. Roads stay shut."
+    expect brief.text_at("status") == "fits" and brief.json_at("omitted") == "[2,3]"
+    expect dee.get(path).json_at("editions.2") == `{"name":"brief","word_limit":11}`
+  })
+}
+
+test "a correction that makes an edition too long is kept, and the edition reports it" {
+  with_server(() => {
+    dee = hire("dee", "desk")
+    path = file_story(dee)
+    alert = set_edition(dee, path, "alert", 5)
+    expect dee.get(alert).text_at("text") == "A fire killed three people."
+
+    longer = correction(1, "A fire killed at least four people.")
+    expect dee.patch("{path}/sentences/1", longer).status() == 200
+    report = dee.get(alert)
+    expect report.text_at("status") == "too_long" and report.int_at("required_words") == 7
+    expect report.int_at("required_sentences.0.id") == 1
+    expect not json.parse(report.body).at("text").has_value()
+
+    expect dee.get(set_edition(dee, path, "alert", 7)).text_at("status") == "fits"
+  })
+}
+
+test "only the desk sets and deletes editions" {
+  with_server(() => {
+    (ann, dee) = (hire("ann", "reporter"), hire("dee", "desk"))
+    brief = set_edition(dee, file_story(ann), "brief", 12)
+    expect ann.put(brief, `{"word_limit":99}`).status() == 403 and ann.delete(brief).status() == 403
+    expect ann.get(brief).int_at("word_limit") == 12
+    expect dee.delete(brief).status() == 204
+    expect ann.get(brief).status() == 404 and dee.delete(brief).status() == 404
+  })
+}
+
+test "an edition needs a plain name, and a limit that's positive or null" {
+  with_server(() => {
+    dee = hire("dee", "desk")
+    path = file_story(dee)
+    expect dee.put("{path}/editions/Late%20City", `{"word_limit":9}`).status() == 400
+    expect dee.put("{path}/editions/late", `{"word_limit":0}`).status() == 400
+    expect dee.put("{path}/editions/late", `{}`).status() == 400
+  })
+}
