@@ -59,3 +59,31 @@ test "an edition needs a plain name, and a limit that's positive or null" {
     expect dee.put("{path}/editions/late", `{}`).status() == 400
   })
 }
+
+test "edits made in one edition reach the master and the other editions" {
+  with_server(() => {
+    (ann, dee) = (hire("ann", "reporter"), hire("dee", "desk"))
+    path = file_story(ann)
+    (brief, web) = (set_edition(dee, path, "brief", 11), set_edition(dee, path, "web", none))
+
+    expect ann.patch("{brief}/sentences/1", correction(1, "A fire killed four.")).status() == 200
+    expect ann.post("{brief}/sentences", `{"text":"Crews remain.","before":4}`).status() == 201
+    expect ann.delete("{brief}/sentences/4?revision=1").status() == 204
+    expect ann.put("{web}/sentences/5/position", `{"before":2}`).status() == 204
+
+    expect ann.get(path).text_at("sentences.0.text") == "A fire killed four."
+    expect ann.get(brief).text_at("text")
+      == "A fire killed four. Crews remain. Chief Ada Okoro spoke."
+    expect ann.get(web).text_at("text")
+      == "A fire killed four. Crews remain. Chief Ada Okoro spoke. “It's out,” she said."
+  })
+}
+
+test "an edit in an edition that doesn't exist changes nothing" {
+  with_server(() => {
+    ann = hire("ann", "reporter")
+    path = file_story(ann)
+    expect ann.patch("{path}/editions/late/sentences/1", correction(1, "No.")).status() == 404
+    expect ann.get(path).int_at("sentences.0.revision") == 1
+  })
+}
