@@ -6,7 +6,7 @@ import ./story { Story }
 import ./trim { Piece }
 
 // A sentence as an edition shows it. An edit to it sends back its `id` and `revision`.
-pub data Line is Json { id: Int, revision: Int, text: Text }
+pub data Line is Json { id: Int, revision: Int, text: Text, reworded: Bool }
 
 pub data Fitted { words: Int, text: Text, sentences: List<Line>, omitted: List<Int> }
 
@@ -18,11 +18,11 @@ pub View is Json { tag = :member("status") }
 
 pub fn view(story: Story, name: Str) -> View {
   limit = story.edition(name).word_limit else Int.max_value()
-  kept = trim.trim(story.sentences.map(sentence => piece(story, sentence)), limit)
+  kept = trim.trim(story.sentences.map(sentence => piece(story, sentence, name)), limit)
 
   var lines = List<Line>(), omitted = List<Int>()
   for at, sentence in story.sentences {
-    if kept[at] { lines.push(line(sentence)) } else { omitted.push(sentence.id) }
+    if kept[at] { lines.push(line(sentence, name)) } else { omitted.push(sentence.id) }
   }
 
   words = lines.sum(shown => word_count(shown.text))
@@ -33,13 +33,20 @@ pub fn view(story: Story, name: Str) -> View {
   :fits(Fitted { words, text: lines.map(shown => shown.text).join(" "), sentences: lines, omitted })
 }
 
-fn line(sentence: Sentence) -> Line {
-  Line { id: sentence.id, revision: sentence.revision, text: sentence.text }
+// While there's a conflict, the edition has no rewording, and so shows the corrected sentence.
+fn line(sentence: Sentence, name: Str) -> Line {
+  rewording = sentence.rewordings.get(name)
+  Line {
+    id: sentence.id,
+    revision: sentence.revision,
+    text: rewording else sentence.text,
+    reworded: rewording is not none,
+  }
 }
 
-fn piece(story: Story, sentence: Sentence) -> Piece {
+fn piece(story: Story, sentence: Sentence, name: Str) -> Piece {
   Piece {
-    words: word_count(sentence.text),
+    words: word_count(line(sentence, name).text),
     priority: sentence.priority,
     required: sentence.required,
     needs: sentence.needs.map(need => story.find(need) else panic("a story has all that's needed")),

@@ -5,14 +5,19 @@ import json { Json }
 import server/http { Request, Response }
 import server/verbs { Verbs }
 import ./edition { View }
+import ./prose { Wording }
 import ./roles { AnyMember, Desk }
 import ./state { database }
 import ./story { Edition, EditionName, WordLimit }
 
+// No write replies with an edition's text. A reply is sent again to a request that repeats its
+// idempotency key, and could then show a rewording whose source has since been corrected.
 pub fn add_routes(edit router: http.Router<Text>) {
   router.read("GET /stories/:id/editions/:name", show)
   router.write("PUT /stories/:id/editions/:name", set)
   router.write("DELETE /stories/:id/editions/:name", delete)
+  router.write("PUT /stories/:id/editions/:name/rewordings/:sentence", reword)
+  router.write("DELETE /stories/:id/editions/:name/rewordings/:sentence", drop_rewording)
 }
 
 data EditionReply { name: Text, title: Text, word_limit: Int?, view: format.Flat<View> }
@@ -43,6 +48,29 @@ fn set(desk: Desk, request: Request, id: Str, name: Str, settings: Settings) -> 
 fn delete(desk: Desk, request: Request, id: Str, name: Str) -> Response {
   database.write(request, desk.caller, (state, _) => {
     state.change_story(id, story => story.remove_edition(name))
+    http.empty(204)
+  })
+}
+
+data Rewording is Json { revision: Int, text: Wording }
+
+fn reword(
+  desk: Desk,
+  request: Request,
+  id: Str,
+  name: Str,
+  sentence: Int,
+  new: Rewording,
+) -> Response {
+  database.write(request, desk.caller, (state, _) => {
+    state.change_story(id, story => story.reword(name, sentence, new.revision, new.text))
+    http.empty(204)
+  })
+}
+
+fn drop_rewording(desk: Desk, request: Request, id: Str, name: Str, sentence: Int) -> Response {
+  database.write(request, desk.caller, (state, _) => {
+    state.change_story(id, story => story.drop_local_wording(name, sentence))
     http.empty(204)
   })
 }

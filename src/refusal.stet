@@ -4,8 +4,10 @@ import error { conflict, not_found }
 pub type Refusal =
   | no_such_sentence(Int)
   | no_such_edition
+  | no_such_rewording
   | too_many_sentences
   | too_many_editions
+  | too_many_rewordings
   | unknown_need(Int)
   | still_needed(by: Int)
   | stale_revision(current: Int)
@@ -14,8 +16,11 @@ pub fn Refusal.to_error(self) -> error.Error {
   match self {
     :no_such_sentence(id) => not_found("the story has no sentence {id}")
     :no_such_edition => not_found("the story has no such edition")
+    :no_such_rewording => not_found("the edition has no rewording of that sentence")
     :too_many_sentences => conflict("the story has too many sentences", code: "too_many_sentences")
     :too_many_editions => conflict("the story has too many editions", code: "too_many_editions")
+    :too_many_rewordings =>
+      conflict("the story has too many rewordings", code: "too_many_rewordings")
     :unknown_need(id) => conflict("there's no sentence {id} to depend on", code: "unknown_need")
     :still_needed(by) => conflict("sentence {by} depends on this one", code: "still_needed")
     :stale_revision(now) => conflict("the sentence is at revision {now}", code: "stale_revision")

@@ -14,7 +14,7 @@ pub data SentenceReply is Json {
 }
 
 pub fn SentenceReply.new(sentence: Sentence) -> SentenceReply {
-  Sentence { id, revision, text, priority, required, needs } = sentence
+  Sentence { id, revision, text, priority, required, needs, .. } = sentence
   SentenceReply { id, revision, text, priority, required, needs }
 }
 

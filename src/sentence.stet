@@ -1,4 +1,4 @@
-// One sentence of a story's master text.
+// One sentence of a story's master text, with the editions' local wordings of it.
 import json { Json }
 import server/store
 import ./prose { Wording }
@@ -17,6 +17,10 @@ pub data Draft is Json {
   needs: Needs = [],
 }
 
+// A rewording that a correction has set aside, with the shared text that it was written for.
+pub data Conflict { rewording: Wording, source: Wording }
+
+// An edition has a rewording of a sentence, a conflict, or neither. Both are keyed by its name.
 pub type Sentence {
   pub readonly id: Int,
   pub readonly revision: Int = 1,
@@ -24,7 +28,13 @@ pub type Sentence {
   pub readonly priority: Priority,
   pub readonly required: Bool,
   pub readonly needs: Needs,
+  pub readonly rewordings: Map<Text, Wording> = Map(),
+  pub readonly conflicts: Map<Text, Conflict> = Map(),
 }
+  claim every edition, _ in @rewordings { not @conflicts.has(edition) }
+
+  // No rewording outlasts a correction.
+  claim every method { @text == old @text or @rewordings.is_empty() }
 
 pub Sentence is store.Row
 
@@ -55,10 +65,52 @@ pub fn Sentence.apply(edit self, change: Edit) {
   claim if succeeds { @revision > old @revision } else { identical(self, old self) }
   claim if succeeds and change.text is some(text) { @text == text }
 
+  // A correction turns each rewording into a conflict, and nothing else raises or clears one.
+  claim every edition: Text {
+    if @text != old @text and (old @rewordings).get(edition) is some(rewording) {
+      @conflicts.get(edition) == Conflict { rewording, source: old @text }
+    } else {
+      @conflicts.get(edition) == (old @conflicts).get(edition)
+    }
+  }
+
+  claim if @text == old @text { @rewordings == old @rewordings }
+
   @check_revision(change.revision)
-  if change.text is some(text) { @text = text }
+  if change.text is some(text) and text != @text {
+    for edition, rewording in @rewordings {
+      @conflicts[edition] = Conflict { rewording, source: @text }
+    }
+
+    @rewordings.clear()
+    @text = text
+  }
+
   if change.priority is some(priority) { @priority = priority }
   if change.required is some(required) { @required = required }
   if change.needs is some(needs) { @needs = needs }
   @revision += 1
+}
+
+pub fn Sentence.has_local_wording(self, edition: Str) -> Bool {
+  @rewordings.has(edition) or @conflicts.has(edition)
+}
+
+// This also settles the edition's conflict. It leaves the revision alone, so that the desk's work
+// never holds up a correction.
+pub fn Sentence.reword(edit self, edition: Str, revision: Int, text: Wording) {
+  // A rewording that was written before a correction can't arrive after it.
+  claim succeeds == (revision == old @revision)
+  claim if succeeds { @rewordings.get(edition) == text } else { identical(self, old self) }
+  claim @text == old @text
+
+  @check_revision(revision)
+  _ = @conflicts.swap_remove(edition)
+  @rewordings[edition] = text
+}
+
+// The edition goes back to the shared text, which also settles its conflict.
+pub fn Sentence.drop_local_wording(edit self, edition: Str) {
+  _ = @rewordings.swap_remove(edition)
+  _ = @conflicts.swap_remove(edition)
 }

@@ -1,11 +1,12 @@
 // A story, and the changes that can be made to it.
 import server/store
-import ./prose { Title }
+import ./prose { Title, Wording }
 import ./refusal { Refusal }
 import ./sentence { Draft, Edit, Sentence }
 
 const max_sentences = 1_000
 const max_editions = 20
+const max_local_wordings = 1_000  // Conflicts count too, so that a correction is never refused.
 
 pub type EditionName = Text
   where 1 <= it.size <= 40 and it.bytes.all(byte => byte is 'a'..='z' | '0'..='9' | '-')
@@ -96,4 +97,23 @@ pub fn Story.set_edition(edit self, name: EditionName, edition: Edition) {
 pub fn Story.remove_edition(edit self, name: Str) {
   _ = @edition(name)
   @editions.retain((other, _) => other != name)
+  for edit sentence in @sentences { sentence.drop_local_wording(name) }
+}
+
+pub fn Story.reword(edit self, name: Str, id: Int, revision: Int, text: Wording) {
+  _ = @edition(name)
+  at = @position(id)
+  in_use = @sentences.sum(sentence => sentence.rewordings.size + sentence.conflicts.size)
+  if in_use >= max_local_wordings and not @sentences[at].has_local_wording(name) {
+    fail Refusal.too_many_rewordings
+  }
+
+  @sentences[at].reword(name, revision, text)
+}
+
+pub fn Story.drop_local_wording(edit self, name: Str, id: Int) {
+  _ = @edition(name)
+  at = @position(id)
+  if not @sentences[at].has_local_wording(name) { fail Refusal.no_such_rewording }
+  @sentences[at].drop_local_wording(name)
 }

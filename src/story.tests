@@ -72,3 +72,15 @@ test "a story has at most 20 editions, whose limits can still change" {
   story.set_edition("e0", Edition { word_limit: 5 })
   expect story.edition("e0").word_limit == 5
 }
+
+test "a story has at most 1,000 rewordings, which can still be corrected and settled" {
+  var story = Story("Fire", List.filled(501, draft("More.")))
+  for name in ["a", "b"] {
+    story.set_edition(name, Edition { word_limit: none })
+    for id in 1..=500 { story.reword(name, id, 1, "Less.") }
+  }
+
+  story.apply(1, Edit { revision: 1, text: "Most." })
+  expect story.reword("a", 501, 1, "Less.") fails :too_many_rewordings
+  story.reword("a", 1, 2, "Least.")
+}

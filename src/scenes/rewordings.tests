@@ -1,0 +1,79 @@
+import tasks
+import server/scenarios
+import ./newsroom { correction, file_story, hire, set_edition, with_server }
+
+with scenarios
+
+test "a rewording stays in its edition, and counts toward its limit" {
+  with_server(() => {
+    (ann, dee) = (hire("ann", "reporter"), hire("dee", "desk"))
+    path = file_story(ann)
+    (brief, alert) = (set_edition(dee, path, "brief", 6), set_edition(dee, path, "alert", 6))
+    expect ann.put("{brief}/rewordings/1", correction(1, "Fire kills three.")).status() == 403
+    expect dee.put("{brief}/rewordings/1", correction(1, "Fire kills three.")).status() == 204
+
+    expect ann.get(brief).text_at("text") == "Fire kills three. Roads stay shut."
+    expect ann.get(brief).json_at("sentences.0.reworded") == "true"
+    expect ann.get(alert).text_at("text") == "A fire killed three people."
+    expect ann.get(path).text_at("sentences.0.text") == "A fire killed three people."
+
+    expect ann.delete("{brief}/rewordings/1").status() == 403
+    expect dee.delete("{brief}/rewordings/1").status() == 204
+    expect dee.delete("{brief}/rewordings/1").status() == 404
+    expect ann.get(brief).text_at("text") == "A fire killed three people."
+  })
+}
+
+test "a correction replaces a rewording, wherever it's made and however the rewording is resent" {
+  with_server(() => {
+    dee = hire("dee", "desk")
+    path = file_story(dee)
+    (brief, web) = (set_edition(dee, path, "brief", 6), set_edition(dee, path, "web", none))
+    (rewording, keyed) =
+      (correction(1, "Fire kills three."), dee.with_header("idempotency-key", "k"))
+    expect keyed.put("{brief}/rewordings/1", rewording).status() == 204
+
+    place = [path, web, brief][each(0..3)]
+    expect dee.patch("{place}/sentences/1", correction(1, "A fire killed four people.")).status()
+      == 200
+    expect keyed.put("{brief}/rewordings/1", rewording).body == ""
+    expect dee.put("{brief}/rewordings/1", rewording).text_at("error") == "stale_revision"
+
+    shown = dee.get(brief)
+    expect shown.text_at("text") == "A fire killed four people."
+    expect shown.json_at("sentences.0.reworded") == "false"
+    expect shown.header("cache-control") == "no-store"
+  })
+}
+
+test "when a rewording races a correction, the correction is what's shown" {
+  with_server(() => {
+    (ann, dee) = (hire("ann", "reporter"), hire("dee", "desk"))
+    path = file_story(ann)
+    brief = set_edition(dee, path, "brief", 5)
+    _ = simulate(
+      only: [],
+      () => tasks.all(
+        () => dee.put("{brief}/rewordings/1", correction(1, "Fire kills three.")),
+        () => ann.patch("{path}/sentences/1", correction(1, "A fire killed four people.")),
+      ),
+    )
+
+    expect dee.get(brief).text_at("text") == "A fire killed four people."
+  })
+}
+
+test "a deleted edition's rewordings don't come back with its name" {
+  with_server(() => {
+    dee = hire("dee", "desk")
+    path = file_story(dee)
+    brief = set_edition(dee, path, "brief", 5)
+    _ = dee.put("{brief}/rewordings/1", correction(1, "Fire kills three."))
+    expect dee.get(set_edition(dee, path, "brief", 3)).text_at("text") == "Fire kills three."
+
+    _ = dee.delete(brief)
+    expect dee.put("{brief}/rewordings/1", correction(1, "Fire kills three.")).status() == 404
+    expect dee.get(set_edition(dee, path, "brief", 5)).text_at("text")
+      == "A fire killed three people."
+  })
+}
