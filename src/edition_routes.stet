@@ -4,6 +4,7 @@ import format
 import json { Json }
 import server/http { Request, Response }
 import server/verbs { Verbs }
+import ./conflicts { Notice }
 import ./edition { View }
 import ./prose { Wording }
 import ./roles { AnyMember, Desk }
@@ -20,7 +21,14 @@ pub fn add_routes(edit router: http.Router<Text>) {
   router.write("DELETE /stories/:id/editions/:name/rewordings/:sentence", drop_rewording)
 }
 
-data EditionReply { name: Text, title: Text, word_limit: Int?, view: format.Flat<View> }
+data EditionReply {
+  name: Text,
+  title: Text,
+  word_limit: Int?,
+  view: format.Flat<View>,
+  conflicts: List<Notice>,
+}
+
 EditionReply is Json { writes_null = true }
 
 fn show(_: AnyMember, request: Request, id: Str, name: Str) -> EditionReply {
@@ -29,6 +37,7 @@ fn show(_: AnyMember, request: Request, id: Str, name: Str) -> EditionReply {
     title: story.title,
     word_limit: story.edition(name).word_limit,
     view: format.Flat { value: edition.view(story, name) },
+    conflicts: conflicts.in_edition(story, name),
   }))
 }
 

@@ -10,6 +10,7 @@ import server/http
 import server/members
 import server/saved_state
 import ./accounts
+import ./conflicts
 import ./edition_routes
 import ./roles { Role }
 import ./sentence_routes
@@ -21,6 +22,7 @@ fn add_routes(edit router: http.Router<Text>) {
   story_routes.add_routes(edit router)
   sentence_routes.add_routes(edit router)
   edition_routes.add_routes(edit router)
+  conflicts.add_routes(edit router)
   router.health("/healthz", () => true)
 }
 

@@ -11,11 +11,12 @@ pub data SentenceReply is Json {
   priority: Int,
   required: Bool,
   needs: List<Int>,
+  conflicts: List<Text>,  // The names of the editions that have one.
 }
 
 pub fn SentenceReply.new(sentence: Sentence) -> SentenceReply {
-  Sentence { id, revision, text, priority, required, needs, .. } = sentence
-  SentenceReply { id, revision, text, priority, required, needs }
+  Sentence { id, revision, text, priority, required, needs, conflicts, .. } = sentence
+  SentenceReply { id, revision, text, priority, required, needs, conflicts: conflicts.keys() }
 }
 
 pub data EditionHeading { name: Text, word_limit: Int? }

@@ -7,8 +7,21 @@ import ./refusal { Refusal }
 import ./roles { Role }
 import ./story { Story }
 
-pub type State { pub stories: store.Table<Text, Story> = store.Table() }
+pub type State {
+  pub stories: store.Table<Text, Story, store.InMemory, StoryIndexes> = store.Table(),
+}
+
 pub State is store.Tables
+
+pub data StoryIndexes { with_conflicts: store.Index<Text> }
+
+StoryIndexes is store.Indexes<Text, Story> {
+  fn add_keys(edit self, id: Text, story: Story) {
+    if story.sentences.any(sentence => not sentence.conflicts.is_empty()) {
+      @with_conflicts.add(id)
+    }
+  }
+}
 
 pub const database = saved_state.Database<State>.new()
 

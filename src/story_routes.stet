@@ -3,6 +3,7 @@ import error
 import json { Json }
 import server/http { Created, Reply, Request, Response }
 import server/verbs { Verbs }
+import ./paging { PageQuery }
 import ./prose { Title }
 import ./replies { StoryReply }
 import ./roles { AnyMember, Desk }
@@ -19,9 +20,6 @@ pub fn add_routes(edit router: http.Router<Text>) {
   // There's room for the most sentences that a story can have, each at its longest.
   router.with(http.Options { max_body: 8 << 20 }, group => group.write("POST /stories", create))
 }
-
-type PageSize = Int where 1 <= it <= 200
-data PageQuery is http.Query { from: Text = "", limit: PageSize = 50 }
 
 data StoryHeading is Json { id: Text, title: Text }
 data StoriesReply { stories: List<StoryHeading>, next: Text? }
