@@ -3,8 +3,10 @@
 import error
 import server/saved_state { Tx }
 import server/store
+import ./prose { Wording }
 import ./refusal { Refusal }
 import ./roles { Role }
+import ./sentence { Sentence }
 import ./story { Story }
 
 pub type State {
@@ -57,6 +59,15 @@ pub State is saved_state.Stored {
 
     same_editions = all_edits(before, after, (was, now) => now.editions == was.editions)
     tx.guard_rule("only the desk changes editions", is_desk or same_editions)
+
+    same_words = all_sentence_edits(before, after, (was, now) => desk_words(now) == desk_words(was))
+    tx.guard_rule("only the desk writes or discards a rewording", is_desk or same_words)
+
+    none_stale = all_sentence_edits(before, after, (was, now) => {
+      now.text == was.text or now.rewordings.is_empty()
+    })
+
+    tx.guard_rule("no rewording outlasts a correction", none_stale)
   }
 }
 
@@ -65,4 +76,18 @@ fn all_edits(before: State, after: State, rule: fn(Story, Story) -> Bool) -> Boo
   after.stories.all_changes(before.stories, (_, was, now) => {
     rule(was else return true, now else return true)
   })
+}
+
+// Tests each sentence that an edited story had before, and still has.
+fn all_sentence_edits(before: State, after: State, rule: fn(Sentence, Sentence) -> Bool) -> Bool {
+  all_edits(before, after, (was, now) => was.sentences.all(sentence => {
+    rule(sentence, now.sentences[now.find(sentence.id) else return true])
+  }))
+}
+
+// What the desk has written for each edition, whether it's current or in conflict.
+fn desk_words(sentence: Sentence) -> Map<Text, Wording> {
+  var words = copy sentence.rewordings
+  for edition, conflict in sentence.conflicts { words[edition] = conflict.rewording }
+  words
 }
