@@ -6,7 +6,7 @@ import ./story { Story }
 import ./trim { Piece }
 
 // A sentence as an edition shows it. An edit to it sends back its `id` and `revision`.
-pub data Line is Json { id: Int, revision: Int, text: Text, reworded: Bool }
+pub data Line is Json { id: Int, revision: Int, text: Text, words: Size, reworded: Bool }
 
 pub data Fitted { words: Int, text: Text, sentences: List<Line>, omitted: List<Int> }
 
@@ -16,39 +16,167 @@ pub data TooLong { required_words: Int, required_sentences: List<Line> }
 pub type View = fits(Fitted) | too_long(TooLong)
 pub View is Json { tag = :member("status") }
 
+spec fn shows(lines: [Line], id: Int) -> Bool {
+  any shown in lines { shown.id == id }
+}
+
+// Whether these ids include the required sentences, and all that any of them depends on.
+spec fn is_complete(story: Story, ids: Set<Int>) -> Bool {
+  every sentence in story.sentences {
+    if ids.has(sentence.id) {
+      every need in sentence.needs { ids.has(need) }
+    } else {
+      not sentence.required
+    }
+  }
+}
+
+spec fn words_in(lines: [Line], ids: Set<Int>) -> Int {
+  lines.sum(line => if ids.has(line.id) { line.words } else { 0 })
+}
+
 pub fn view(story: Story, name: Str) -> View {
+  claim succeeds == story.editions.has(name)
+
+  // It has the required sentences, and no sentence without those that it depends on.
+  claim if succeeds and result is :fits(fitted) {
+    every sentence in story.sentences {
+      if shows(fitted.sentences, sentence.id) {
+        every need in sentence.needs { shows(fitted.sentences, need) }
+      } else {
+        not sentence.required
+      }
+    }
+  }
+
+  // It's within its limit.
+  claim if succeeds and result is :fits(fitted) and story.editions[name].word_limit is some(most) {
+    fitted.words == fitted.sentences.sum(line => line.words) and fitted.words <= most
+  }
+
+  // It's only too long if every complete choice of sentences is.
+  claim if succeeds and result is :too_long(_) {
+    story.editions[name].word_limit is some(most) and every ids: Set<Int> {
+      if is_complete(story, ids) { words_in(all_lines(story, name), ids) > most }
+    }
+  }
+
+  // Each line is up to date.
+  claim if succeeds {
+    every line in match result {
+      :fits(fitted) => fitted.sentences
+      :too_long(report) => report.required_sentences
+    } {
+      all_lines(story, name).has(line)
+    }
+  }
+
   limit = story.edition(name).word_limit else Int.max_value()
-  kept = trim.trim(story.sentences.map(sentence => piece(story, sentence, name)), limit)
-
-  var lines = List<Line>(), omitted = List<Int>()
-  for at, sentence in story.sentences {
-    if kept[at] { lines.push(line(sentence, name)) } else { omitted.push(sentence.id) }
-  }
-
-  words = lines.sum(shown => word_count(shown.text))
+  lines = all_lines(story, name)
+  pieces = pieces_of(story, lines)
+  kept = trim.trim(pieces, limit)
+  sentences = kept_lines(lines, kept)
+  words = sentences.sum(line => line.words)
   if words > limit {
-    return :too_long(TooLong { required_words: words, required_sentences: lines })
+    prove every ids: Set<Int> {
+      if is_complete(story, ids) { words_in(lines, ids) > limit }
+    } by {
+      if is_complete(story, ids) { ids_are_a_choice(story, lines, pieces, ids) }
+    }
+
+    return :too_long(TooLong { required_words: words, required_sentences: sentences })
   }
 
-  :fits(Fitted { words, text: lines.map(shown => shown.text).join(" "), sentences: lines, omitted })
+  omitted = kept_lines(lines, kept.map(is_kept => not is_kept)).map(line => line.id)
+  :fits(Fitted { words, text: sentences.map(line => line.text).join(" "), sentences, omitted })
 }
 
-// While there's a conflict, the edition has no rewording, and so shows the corrected sentence.
-fn line(sentence: Sentence, name: Str) -> Line {
-  rewording = sentence.rewordings.get(name)
-  Line {
-    id: sentence.id,
-    revision: sentence.revision,
-    text: rewording else sentence.text,
-    reworded: rewording is not none,
+// Every sentence of the story, in this edition's words.
+fn all_lines(story: Story, name: Str) -> List<Line> {
+  claim result.size == story.sentences.size
+  claim every at, sentence in story.sentences {
+    result[at].id == sentence.id
+      and result[at].words == word_count(result[at].text)
+      and result[at].text == (sentence.rewordings.get(name) else sentence.text)
   }
+
+  // While it's in conflict, an edition shows the corrected sentence.
+  claim every at, sentence in story.sentences {
+    if sentence.conflicts.has(name) { result[at].text == sentence.text and not result[at].reworded }
+  }
+
+  story.sentences.map(sentence => {
+    rewording = sentence.rewordings.get(name)
+    text = rewording else sentence.text
+    Line {
+      id: sentence.id,
+      revision: sentence.revision,
+      text,
+      words: word_count(text),
+      reworded: rewording is not none,
+    }
+  })
 }
 
-fn piece(story: Story, sentence: Sentence, name: Str) -> Piece {
-  Piece {
-    words: word_count(line(sentence, name).text),
-    priority: sentence.priority,
-    required: sentence.required,
-    needs: sentence.needs.map(need => story.find(need) else panic("a story has all that's needed")),
+fn pieces_of(story: Story, lines: [Line]) -> List<Piece> {
+  require lines.size == story.sentences.size
+  claim result.size == lines.size
+  claim every at, sentence in story.sentences {
+    result[at].words == lines[at].words
+      and result[at].required == sentence.required
+      and result[at].priority == sentence.priority
+      and are_positions(story, result[at].needs, sentence.needs)
   }
+
+  List.filled_by(lines.size, at => {
+    Sentence { priority, required, needs, .. } = story.sentences[at]
+    Piece { words: lines[at].words, priority, required, needs: positions(story, needs) }
+  })
+}
+
+spec fn are_positions(story: Story, places: [Size], ids: [Int]) -> Bool {
+  places.size == ids.size and every i, id in ids { story.sentences.get(places[i])?.id == id }
+}
+
+fn positions(story: Story, ids: [Int]) -> List<Size> {
+  claim are_positions(story, result, ids)
+
+  ids.map(id => story.find(id) else panic("a story has all that its sentences need"))
+}
+
+fn kept_lines(lines: [Line], kept: [Bool]) -> List<Line> {
+  require kept.size == lines.size
+  claim every at, line in lines {
+    if kept[at] { result.has(line) }
+  }
+
+  claim every line in result {
+    any at in 0..lines.size { kept[at] and lines[at] == line }
+  }
+
+  claim result.sum(line => line.words)
+    == range_list(0, lines.size).sum(at => if kept[at] { lines[at].words } else { 0 })
+
+  var shown = List<Line>()
+  for at, line in lines {
+    if kept[at] { shown.push(line) }
+  }
+
+  shown
+}
+
+spec fn choice_of(lines: [Line], ids: Set<Int>) -> [Bool] { lines.map(line => ids.has(line.id)) }
+
+// This carries what's proved of trimming, which works by position, over to ids.
+proof fn ids_are_a_choice(story: Story, lines: [Line], pieces: [Piece], ids: Set<Int>) {
+  require is_complete(story, ids), lines.size == story.sentences.size, pieces.size == lines.size
+  require every at, sentence in story.sentences {
+    lines[at].id == sentence.id
+      and pieces[at].words == lines[at].words
+      and pieces[at].required == sentence.required
+      and are_positions(story, pieces[at].needs, sentence.needs)
+  }
+
+  claim trim.is_printable(pieces, choice_of(lines, ids))
+  claim trim.length(pieces, choice_of(lines, ids)) == words_in(lines, ids)
 }

@@ -28,6 +28,12 @@ pub type Story {
     every need in sentence.needs { @sentences.any(other => other.id == need) }
   }
 
+  // An id names one sentence.
+  // allow(slow-guard): as above.
+  claim every at, sentence in @sentences {
+    sentence.id <= @last_id and every earlier in 0..at { @sentences[earlier].id != sentence.id }
+  }
+
 pub Story is store.Row
 
 // The sentences get the ids 1, 2, 3 and so on, which is how the drafts name each other.
