@@ -1,0 +1,154 @@
+// Compares a story and its editions with a plain model of SPEC.md, over long random histories. The
+// model has no conflicts of its own: it notes when each thing happened, and compares the times.
+import random { Rng }
+import ./conflicts
+import ./edition
+import ./sentence { Draft, Edit }
+import ./story { Edition, Story }
+
+data Shared {
+  id: Int,
+  text: Text,
+  corrected_at: Int,
+  priority: Int,
+  required: Bool,
+  needs: List<Int>,
+}
+
+data Local { edition: Text, id: Int, text: Text, source: Text, written_at: Int }
+data Model { master: List<Shared> = [], locals: List<Local> = [], limits: Map<Text, Int> = Map() }
+
+fn Model.local(self, name: Str, id: Int) -> Local? {
+  @locals.first_where(local => local.edition == name and local.id == id)
+}
+
+fn Model.wording(self, name: Str, one: Shared) -> Text {
+  local = @local(name, one.id) else return one.text
+  if local.written_at > one.corrected_at { local.text } else { one.text }
+}
+
+fn Model.text(self, name: Str, ids: Set<Int>) -> Text {
+  @master.filter(one => ids.has(one.id)).map(one => @wording(name, one)).join(" ")
+}
+
+fn Model.with_needs(self, take ids: Set<Int>) -> Set<Int> {
+  for _ in @master {
+    for one in @master {
+      if ids.has(one.id) { ids.extend(one.needs) }
+    }
+  }
+
+  ids
+}
+
+// Returns the edition's text, or the length of its required sentences.
+fn Model.printed(self, name: Str) -> Text {
+  var ids = @with_needs(Set.of(@master.filter(one => one.required).map(one => one.id)))
+  required_words = @text(name, ids).words().count()
+  if required_words > @limits[name] { return "too long at {required_words}" }
+  for one in @master.sorted_by(each_one => each_one.priority) {
+    more = @with_needs(ids.union(Set.of([one.id])))
+    if @text(name, more).words().count() <= @limits[name] { ids = more }
+  }
+
+  @text(name, ids)
+}
+
+fn Model.conflicts(self, name: Str) -> List<Text> {
+  @master.filter_map(one => {
+    local = try @local(name, one.id)
+    if local.written_at > one.corrected_at { return none }
+    "{one.id}: {local.text} / {local.source} / {one.text}"
+  })
+}
+
+// Few enough that corrections often repeat or restore a text.
+const texts: List<Text> = [
+  "Fire.",
+  "Three died.",
+  "Four people died.",
+  "Crews fought it all night.",
+]
+
+const names: List<Text> = ["brief", "print"]
+
+fn take_step(edit real: Story, edit model: Model, edit rng: Rng, now: Int) {
+  (text, name) = (texts[rng.below(4)], names[rng.below(2)])
+  (priority, required) = (1 + rng.below(3), rng.below(6) == 0)
+  needs = model.master.filter(_ => rng.below(5) == 0).map(one => one.id)
+  if model.master.size < 2 + rng.below(6) {
+    at = rng.below(model.master.size + 1)
+    id = real.add(Draft { text, priority, required, needs }, model.master.get(at)?.id)
+    model.master.insert(at, Shared { id, text, corrected_at: now, priority, required, needs })
+    return
+  }
+
+  at = rng.below(model.master.size)
+  (id, revision) = (model.master[at].id, real.sentences[at].revision)
+  match rng.below(12) {
+    0..=2 => {
+      real.apply(id, Edit { revision, text })
+      if text != model.master[at].text {
+        model.master[at] = Shared { ..model.master[at], text, corrected_at: now }
+      }
+    }
+    3 => {
+      real.apply(id, Edit { revision, priority, required, needs })
+      model.master[at] = Shared { ..model.master[at], priority, required, needs }
+    }
+    4..=6 if model.limits.has(name) => {
+      real.reword(name, id, revision, text)
+      model.locals.retain(local => local.edition != name or local.id != id)
+      model.locals.push(Local {
+        edition: name,
+        id,
+        text,
+        source: model.master[at].text,
+        written_at: now,
+      })
+    }
+    7 if model.local(name, id) is not none => {
+      real.drop_local_wording(name, id)
+      model.locals.retain(local => local.edition != name or local.id != id)
+    }
+    8 if model.master.any(one => one.id != id and one.needs.has(id)) => {
+      expect real.remove(id, revision) fails :still_needed(_)
+    }
+    8 => {
+      real.remove(id, revision)
+      _ = model.master.remove(at)
+    }
+    9 => {
+      real.move(id, none)
+      moved = model.master.remove(at)
+      model.master.push(moved)
+    }
+    10 if model.limits.has(name) and rng.below(3) == 0 => {
+      real.remove_edition(name)
+      _ = model.limits.swap_remove(name)
+      model.locals.retain(local => local.edition != name)
+    }
+    else => {
+      model.limits[name] = 1 + rng.below(16)
+      real.set_edition(name, Edition { word_limit: model.limits[name] })
+    }
+  }
+}
+
+test "editions and conflicts agree with the model after every step" (seed: u64) {
+  var rng = random.new(seed), real = Story("Fire", []), model = Model {}
+  for now in 0..80 {
+    take_step(edit real, edit model, edit rng, now)
+    for name, _ in model.limits {
+      printed = match edition.view(real, name) {
+        :fits(fitted) => fitted.text
+        :too_long(report) => "too long at {report.required_words}"
+      }
+
+      expect printed == model.printed(name)
+      expect model.conflicts(name) == conflicts.in_edition(real, name).map(notice => {
+        "{notice.sentence}: {notice.rewording} / {notice.source} / {notice.corrected}"
+      })
+    }
+  }
+}
