@@ -1,0 +1,80 @@
+// Tests that cover every route, or every point at which a write can fail.
+import json
+import tasks
+import server/access_test { Customer }
+import server/request_search
+import server/scenarios { Reply, TestClient }
+import ./newsroom { add_member, correction, file_story, hire, log_in, set_edition, with_server }
+
+with scenarios
+
+// The set-up passes through a rewording and a conflict, so that generated requests can reach them.
+fn set_up_newsroom(name: Str) -> Customer {
+  (chief, desk, reporter) = (log_in("chief"), hire("{name}-desk", "desk"), hire(name, "reporter"))
+  leaver_id = add_member("{name}-leaver", "desk")
+  leaver = log_in("{name}-leaver")
+  expect chief.delete("/members/{leaver_id}").status() == 204
+  passwords = json.object()
+    .put("old_password", "{name}-spare password")
+    .put("new_password", "another password")
+  _ = hire("{name}-spare", "reporter").put("/me/password", passwords.finish())
+
+  path = file_story(reporter)
+  _ = reporter.patch(path, json.object().put("title", "Fire, by {name}").finish())
+  brief = set_edition(desk, path, "brief", 9)
+  _ = desk.put("{brief}/rewordings/1", correction(1, "{name} saw a fire."))
+  _ = desk.put("{brief}/rewordings/4", correction(1, "Roads shut."))
+  _ = reporter.patch("{brief}/sentences/1", correction(1, "A fire killed four, {name} says."))
+  Customer {
+    people: [chief, desk, reporter],
+    refused: [
+      (leaver, "/* except /login /healthz"),
+      (desk, "/members/*"),
+      (reporter, "/members/*"),
+      (reporter, "DELETE /stories/:id"),
+      (reporter, "PUT DELETE /stories/:id/editions/:name"),
+      (reporter, "/stories/:id/editions/:name/rewordings/*"),
+    ],
+  }
+}
+
+test "each route refuses strangers, people who have left, and roles that are too low" {
+  set_time_limit(5m)
+  access_test.run(with_server, set_up_newsroom, [:shared("/*")])
+}
+
+test "no sequence of requests breaks a rule or gets a 500" (seed: request_search.Seed) {
+  set_time_limit(5m)
+  request_search.run(with_server, seed, set_up_newsroom)
+}
+
+fn send_edit(ann: TestClient, brief: Str, which: Int) -> Reply {
+  keyed = ann.with_header("idempotency-key", "key-{which}")
+  if which == 0 {
+    keyed.patch("{brief}/sentences/1", correction(1, "A fire killed four people."))
+  } else {
+    keyed.post("{brief}/sentences", `{"text":"Two are missing."}`)
+  }
+}
+
+// This runs many times, with a crash, a power loss or a disk fault at each write and sync in turn.
+test "whatever fails, a correction is saved with its conflict or not at all, and only once" {
+  with_server(() => {
+    dee = hire("dee", "desk")
+    path = file_story(dee)
+    brief = set_edition(dee, path, "brief", 5)
+    _ = dee.put("{brief}/rewordings/1", correction(1, "Fire kills three."))
+    replies = simulate(() => tasks.map_index(2, which => send_edit(dee, brief, which)))
+
+    is_corrected = dee.get(path).text_at("sentences.0.text") == "A fire killed four people."
+    if replies[0].end is :status(200) { expect is_corrected }
+    shown = dee.get(brief)
+    expect shown.int_at("conflicts.size") == if is_corrected { 1 } else { 0 }
+    expect shown.text_at("text")
+      == if is_corrected { "A fire killed four people." } else { "Fire kills three." }
+
+    expect send_edit(dee, brief, 0).status() == 200 and send_edit(dee, brief, 1).status() == 201
+    expect dee.get(path).int_at("sentences.size") == 5
+    expect dee.get(brief).int_at("conflicts.0.revision") == 2
+  })
+}
