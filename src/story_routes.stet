@@ -17,8 +17,12 @@ pub fn add_routes(edit router: http.Router<Text>) {
   router.write("PATCH /stories/:id", retitle)
   router.write("DELETE /stories/:id", delete)
 
-  // There's room for the most sentences that a story can have, each at its longest.
-  router.with(http.Options { max_body: 8 << 20 }, group => group.write("POST /stories", create))
+  // There's room for the most sentences that a story can have, each at its longest. A body of that
+  // size that's full of tiny sentences takes about the default CPU limit just to read and refuse.
+  router.with(
+    http.Options { max_body: 8 << 20, cpu: 2s },
+    group => group.write("POST /stories", create),
+  )
 }
 
 data StoryHeading is Json { id: Text, title: Text }
