@@ -40,6 +40,7 @@ pub fn in_edition(story: Story, name: Str) -> List<Notice> {
       any notice in result {
         notice.sentence == sentence.id
           and notice.rewording == conflict.rewording
+          and notice.source == conflict.source
           and notice.corrected == sentence.text
       }
     }

@@ -36,6 +36,11 @@ pub type Sentence {
   // No rewording outlasts a correction.
   claim every method { @text == old @text or @rewordings.is_empty() }
 
+  // New text always has a new revision.
+  claim every method {
+    @revision > old @revision or (@revision == old @revision and @text == old @text)
+  }
+
 pub Sentence is store.Row
 
 pub fn Sentence.new(id: Int, draft: Draft) -> Sentence {

@@ -70,6 +70,20 @@ pub fn Story.add(edit self, draft: Draft, before: Int? = none) -> Int {
 }
 
 pub fn Story.apply(edit self, id: Int, change: Edit) {
+  // An edit reaches the sentence that it names, if it's the latest revision, and no other.
+  claim @sentences.size == (old @sentences).size
+  claim if succeeds {
+    any was in old @sentences { was.id == id and was.revision == change.revision }
+  }
+
+  claim every at, was in old @sentences {
+    if succeeds and was.id == id {
+      @sentences[at].id == id and @sentences[at].text == (change.text else was.text)
+    } else {
+      identical(@sentences[at], was)
+    }
+  }
+
   at = @position(id)
   if change.needs is some(needs) { check_needs(needs, @sentences) }
   @sentences[at].apply(change)
@@ -82,6 +96,10 @@ pub fn Story.move(edit self, id: Int, before: Int?) {
 }
 
 pub fn Story.remove(edit self, id: Int, revision: Int) {
+  claim if succeeds {
+    any was in old @sentences { was.id == id and was.revision == revision }
+  }
+
   at = @position(id)
   @sentences[at].check_revision(revision)
   for other in @sentences {
