@@ -68,7 +68,7 @@ pub fn Sentence.apply(edit self, change: Edit) {
   // Only someone who has seen the latest revision changes it, and nobody else has seen theirs.
   claim succeeds == (change.revision == old @revision)
   claim if succeeds { @revision > old @revision } else { identical(self, old self) }
-  claim if succeeds and change.text is some(text) { @text == text }
+  claim if succeeds { @id == old @id and @text == (change.text else old @text) }
 
   // A correction turns each rewording into a conflict, and nothing else raises or clears one.
   claim every edition: Text {
@@ -79,7 +79,7 @@ pub fn Sentence.apply(edit self, change: Edit) {
     }
   }
 
-  claim if @text == old @text { @rewordings == old @rewordings }
+  claim if @text == old @text { identical(@rewordings, old @rewordings) }
 
   @check_revision(change.revision)
   if change.text is some(text) and text != @text {
