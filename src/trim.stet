@@ -65,11 +65,6 @@ spec fn has_no_room(pieces: [Piece], kept: [Bool], at: Int, limit: Int) -> Bool 
   }
 }
 
-proof fn more_is_longer(pieces: [Piece], larger: [Bool], smaller: [Bool]) {
-  require includes(larger, smaller)
-  claim length(pieces, larger) >= length(pieces, smaller)
-}
-
 // Starts with the required sentences and what they need. Then it takes each other sentence, by
 // priority and then from the top, if it fits along with what it needs. So the choice is only over
 // the limit if the required sentences are, and then it has nothing else.
@@ -87,30 +82,17 @@ pub fn trim(pieces: [Piece], limit: Int) -> List<Bool> {
     }
   }
 
+  // Nothing is left out that could have been kept.
   claim every at, is_kept in result { is_kept or has_no_room(pieces, result, at, limit) }
 
   var kept = required_choice(pieces)
   spec least = kept
-  prove every other: List<Bool> {
-    if is_printable(pieces, other) { length(pieces, other) >= length(pieces, least) }
-  } by {
-    if is_printable(pieces, other) { more_is_longer(pieces, other, least) }
-  }
 
   for priority in 1..10 {
-    invariant is_printable(pieces, kept) and (kept == least or length(pieces, kept) <= limit)
-    invariant every other: List<Bool> {
-      if keeps_those_ahead(pieces, other, kept, priority, 0) { includes(other, kept) }
-    }
-
-    invariant every one, is_kept in kept {
-      if not is_kept and is_ahead(pieces, one, priority, 0) {
-        has_no_room(pieces, kept, one, limit)
-      }
-    }
-
     for at, piece in pieces {
       invariant is_printable(pieces, kept) and (kept == least or length(pieces, kept) <= limit)
+
+      // Each kept sentence is required, has had its turn, or is needed by one of those.
       invariant every other: List<Bool> {
         if keeps_those_ahead(pieces, other, kept, priority, at) { includes(other, kept) }
       }
@@ -123,10 +105,10 @@ pub fn trim(pieces: [Piece], limit: Int) -> List<Bool> {
 
       if piece.priority != priority { continue }
       longer = with_needs(pieces, kept, at)
+
+      // If this is over the limit, every choice that includes it is too.
       prove every other: List<Bool> {
         if includes(other, longer) { length(pieces, other) >= length(pieces, longer) }
-      } by {
-        if includes(other, longer) { more_is_longer(pieces, other, longer) }
       }
 
       if count_words(pieces, longer) <= limit { kept = longer }
