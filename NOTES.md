@@ -24,3 +24,21 @@
    acknowledged a crash doesn't lose it.
 6. Nobody overwrites a change to a shared sentence that they haven't seen.
 7. Only the newsroom sees its stories, and only the desk changes editions and rewordings.
+
+## Other rules that a user would notice
+- A word is whatever stands between spaces, so a dash on its own is one, and a language that's
+  written without spaces isn't counted usefully. The title doesn't count toward a limit.
+- The client splits the text into sentences. Each is one line, and there are no paragraphs: an
+  edition's text is its sentences in the master's order, with a space between them.
+- A sentence may need a later one. Sentences that need each other stay or go together, which is how
+  to keep a speaker's introduction from appearing without the quotation.
+- A short, less important sentence may fill room that a more important one couldn't use.
+- An edition with no required sentences is empty, and not too long, if nothing fits.
+- A correction is accepted even if it makes an edition too long.
+- An edit made in an edition may name a sentence that the edition has trimmed out. A sentence that's
+  added in an edition is trimmed like any other, and one that's removed there leaves every edition.
+- Every accepted edit raises a sentence's revision. Moving or rewording it doesn't.
+- A conflict stays until the desk settles it, even if a later correction restores the old text. To
+  keep the old rewording, the desk sends it again with the new revision.
+- If two people set the same rewording, limit, title or position, the later one wins.
+- An edition's name has 1 to 40 of a-z, 0-9 and -, and a title has at most 500 bytes.
