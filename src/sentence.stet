@@ -64,26 +64,51 @@ pub fn Sentence.check_revision(self, seen: Int) {
   if seen != @revision { fail Refusal.stale_revision(@revision) }
 }
 
+// Whether `now` has each field that the edit gives, and the others as they were, in a new revision.
+pub spec fn is_edited(was: Sentence, now: Sentence, change: Edit) -> Bool {
+  now.id == was.id
+    and now.revision == was.revision + 1
+    and now.text == (change.text else was.text)
+    and now.priority == (change.priority else was.priority)
+    and now.required == (change.required else was.required)
+    and now.needs == (change.needs else was.needs)
+}
+
+// Whether a correction has turned each rewording into a conflict that has the desk's words, and
+// left the earlier conflicts. If the text is the same, so are the rewordings and the conflicts.
+pub spec fn has_due_conflicts(was: Sentence, now: Sentence) -> Bool {
+  if now.text == was.text {
+    return identical(now.rewordings, was.rewordings) and identical(now.conflicts, was.conflicts)
+  }
+
+  now.rewordings.is_empty() and every edition: Text {
+    if was.rewordings.get(edition) is some(rewording) {
+      now.conflicts.get(edition) == Conflict { rewording, source: was.text }
+    } else {
+      now.conflicts.get(edition) == was.conflicts.get(edition)
+    }
+  }
+}
+
 pub fn Sentence.apply(edit self, change: Edit) {
   // Only someone who has seen the latest revision changes it, and nobody else has seen theirs.
   claim succeeds == (change.revision == old @revision)
-  claim if succeeds { @revision > old @revision } else { identical(self, old self) }
-  claim if succeeds { @id == old @id and @text == (change.text else old @text) }
+  claim if succeeds { is_edited(old self, self, change) } else { identical(self, old self) }
 
   // A correction turns each rewording into a conflict, and nothing else raises or clears one.
-  claim every edition: Text {
-    if @text != old @text and (old @rewordings).get(edition) is some(rewording) {
-      @conflicts.get(edition) == Conflict { rewording, source: old @text }
-    } else {
-      @conflicts.get(edition) == (old @conflicts).get(edition)
-    }
-  }
-
-  claim if @text == old @text { identical(@rewordings, old @rewordings) }
+  claim has_due_conflicts(old self, self)
 
   @check_revision(change.revision)
   if change.text is some(text) and text != @text {
     for edition, rewording in @rewordings {
+      invariant every name: Text {
+        if not _rest.has(name) and @rewordings.get(name) is some(words) {
+          @conflicts.get(name) == Conflict { rewording: words, source: @text }
+        } else {
+          @conflicts.get(name) == (old @conflicts).get(name)
+        }
+      }
+
       @conflicts[edition] = Conflict { rewording, source: @text }
     }
 

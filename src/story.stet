@@ -2,7 +2,7 @@
 import server/store
 import ./prose { Title, Wording }
 import ./refusal { Refusal }
-import ./sentence { Draft, Edit, Sentence }
+import ./sentence { Draft, Edit, Sentence, has_due_conflicts, is_edited }
 
 const max_sentences = 1_000
 const max_editions = 20
@@ -69,16 +69,33 @@ pub fn Story.add(edit self, draft: Draft, before: Int? = none) -> Int {
   @last_id
 }
 
-pub fn Story.apply(edit self, id: Int, change: Edit) {
-  // An edit reaches the sentence that it names, if it's the latest revision, and no other.
-  claim @sentences.size == (old @sentences).size
-  claim if succeeds {
-    any was in old @sentences { was.id == id and was.revision == change.revision }
-  }
+spec fn Story.has(self, id: Int) -> Bool { @sentences.any(sentence => sentence.id == id) }
 
+spec fn Story.has_all(self, ids: [Int]) -> Bool {
+  every id in ids { @has(id) }
+}
+
+spec fn Story.has_revision(self, id: Int, revision: Int) -> Bool {
+  @sentences.any(sentence => sentence.id == id and sentence.revision == revision)
+}
+
+spec fn same_title_and_editions(was: Story, now: Story) -> Bool {
+  now.title == was.title and identical(now.editions, was.editions)
+}
+
+pub fn Story.apply(edit self, id: Int, change: Edit) {
+  // An edit is accepted just if it names the latest revision, and needs nothing that's missing.
+  claim succeeds
+    == ((old self).has_revision(id, change.revision) and (old self).has_all(change.needs else []))
+
+  claim if fails { identical(self, old self) }
+
+  // It reaches the sentence that it names, whose rewordings become conflicts if it's a correction.
+  // Nothing else changes.
+  claim @sentences.size == (old @sentences).size and same_title_and_editions(old self, self)
   claim every at, was in old @sentences {
     if succeeds and was.id == id {
-      @sentences[at].id == id and @sentences[at].text == (change.text else was.text)
+      is_edited(was, @sentences[at], change) and has_due_conflicts(was, @sentences[at])
     } else {
       identical(@sentences[at], was)
     }
