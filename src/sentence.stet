@@ -43,6 +43,17 @@ pub type Sentence {
 
 pub Sentence is store.Row
 
+// Whether a sentence is just what was drafted, and no edition has words of its own for it.
+pub spec fn is_drafted(sentence: Sentence, draft: Draft) -> Bool {
+  sentence.revision == 1
+    and sentence.text == draft.text
+    and sentence.priority == draft.priority
+    and sentence.required == draft.required
+    and sentence.needs == draft.needs
+    and sentence.rewordings.is_empty()
+    and sentence.conflicts.is_empty()
+}
+
 pub fn Sentence.new(id: Int, draft: Draft) -> Sentence {
   Draft { text, priority, required, needs } = draft
   Sentence { id, text, priority, required, needs }

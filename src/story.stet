@@ -2,7 +2,7 @@
 import server/store
 import ./prose { Title, Wording }
 import ./refusal { Refusal }
-import ./sentence { Draft, Edit, Sentence, has_due_conflicts, is_edited }
+import ./sentence { Draft, Edit, Sentence, has_due_conflicts, is_drafted, is_edited }
 
 const max_sentences = 1_000
 const max_editions = 20
@@ -36,11 +36,44 @@ pub type Story {
 
 pub Story is store.Row
 
+spec fn Story.has(self, id: Int) -> Bool { @sentences.any(sentence => sentence.id == id) }
+
+spec fn Story.has_all(self, ids: [Int]) -> Bool {
+  every id in ids { @has(id) }
+}
+
+spec fn Story.has_revision(self, id: Int, revision: Int) -> Bool {
+  @sentences.any(sentence => sentence.id == id and sentence.revision == revision)
+}
+
+spec fn same_title_and_editions(was: Story, now: Story) -> Bool {
+  now.title == was.title and identical(now.editions, was.editions)
+}
+
 // The sentences get the ids 1, 2, 3 and so on, which is how the drafts name each other.
 pub fn Story.new(title: Title, drafts: [Draft]) -> Story {
+  claim succeeds
+    == (drafts.size <= 1_000 and every draft in drafts {
+      every need in draft.needs { 1 <= need <= drafts.size }
+    })
+
+  claim if succeeds {
+    result.title == title and result.editions.is_empty() and result.sentences.size == drafts.size
+  }
+
+  claim if succeeds {
+    every at, sentence in result.sentences {
+      sentence.id == at + 1 and is_drafted(sentence, drafts[at])
+    }
+  }
+
   if drafts.size > max_sentences { fail Refusal.too_many_sentences }
   sentences = List.filled_by(drafts.size, at => Sentence(at + 1, drafts[at]))
-  for sentence in sentences { check_needs(sentence.needs, sentences) }
+  prove every id in 1..=drafts.size { sentences.any(sentence => sentence.id == id) } by {
+    prove sentences[id - 1].id == id
+  }
+
+  for draft in drafts { check_needs(draft.needs, sentences) }
   Story { title, sentences, last_id: drafts.size }
 }
 
@@ -59,28 +92,39 @@ pub fn Story.position(self, id: Int) -> Size { @find(id) else fail Refusal.no_su
 // The position in front of a sentence, or the story's end.
 fn Story.position_before(self, id: Int?) -> Size { @position(id else return @sentences.size) }
 
+spec fn Story.has_place(self, before: Int?) -> Bool {
+  if before is some(id) { @has(id) } else { true }
+}
+
+// Whether the sentence at this position is just in front of `before`, or is last if that's none.
+spec fn Story.is_placed(self, at: Int, before: Int?) -> Bool {
+  @sentences.get(at + 1)?.id == before
+}
+
 // Returns the new sentence's id.
 pub fn Story.add(edit self, draft: Draft, before: Int? = none) -> Int {
+  claim succeeds
+    == ((old @sentences).size < 1_000
+      and (old self).has_all(draft.needs)
+      and (old self).has_place(before))
+
+  claim if fails { identical(self, old self) }
+
+  // The new sentence goes where it was asked to, and the others are as they were, in their order.
+  claim same_title_and_editions(old self, self)
+  claim if succeeds {
+    @find(result) is some(at)
+      and is_drafted(@sentences[at], draft)
+      and @is_placed(at, before)
+      and identical(@sentences.without(at), old @sentences)
+  }
+
   if @sentences.size >= max_sentences { fail Refusal.too_many_sentences }
   at = @position_before(before)
   check_needs(draft.needs, @sentences)
   @last_id += 1
   @sentences.insert(at, Sentence(@last_id, draft))
   @last_id
-}
-
-spec fn Story.has(self, id: Int) -> Bool { @sentences.any(sentence => sentence.id == id) }
-
-spec fn Story.has_all(self, ids: [Int]) -> Bool {
-  every id in ids { @has(id) }
-}
-
-spec fn Story.has_revision(self, id: Int, revision: Int) -> Bool {
-  @sentences.any(sentence => sentence.id == id and sentence.revision == revision)
-}
-
-spec fn same_title_and_editions(was: Story, now: Story) -> Bool {
-  now.title == was.title and identical(now.editions, was.editions)
 }
 
 pub fn Story.apply(edit self, id: Int, change: Edit) {
@@ -107,14 +151,37 @@ pub fn Story.apply(edit self, id: Int, change: Edit) {
 }
 
 pub fn Story.move(edit self, id: Int, before: Int?) {
+  claim succeeds == ((old self).has(id) and (old self).has_place(before))
+
+  // Only this sentence's position changes. To put it in front of itself is to leave it alone.
+  claim same_title_and_editions(old self, self)
+  claim if fails or before == id {
+    identical(self, old self)
+  } else {
+    (old self).find(id) is some(was_at)
+      and @find(id) is some(at)
+      and @is_placed(at, before)
+      and identical(@sentences[at], (old @sentences)[was_at])
+      and identical(@sentences.without(at), (old @sentences).without(was_at))
+  }
+
   (from, to) = (@position(id), @position_before(before))
   sentence = @sentences.remove(from)
   @sentences.insert(if to > from { to - 1 } else { to }, sentence)
 }
 
 pub fn Story.remove(edit self, id: Int, revision: Int) {
+  // A removal is accepted just if it names the latest revision, and no other sentence needs it.
+  claim succeeds
+    == ((old self).has_revision(id, revision)
+      and every other in old @sentences { other.id == id or not other.needs.has(id) })
+
+  // The other sentences are as they were, in their order.
+  claim same_title_and_editions(old self, self)
   claim if succeeds {
-    any was in old @sentences { was.id == id and was.revision == revision }
+    identical(@sentences, (old @sentences).filter(sentence => sentence.id != id))
+  } else {
+    identical(self, old self)
   }
 
   at = @position(id)
