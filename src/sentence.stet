@@ -137,13 +137,27 @@ pub fn Sentence.has_local_wording(self, edition: Str) -> Bool {
   @rewordings.has(edition) or @conflicts.has(edition)
 }
 
+// Whether one edition now has this rewording and no conflict, while the shared sentence and each
+// other edition's rewording or conflict are as they were.
+pub spec fn is_settled(was: Sentence, now: Sentence, edition: Str, rewording: Wording?) -> Bool {
+  (now.id, now.revision, now.text) == (was.id, was.revision, was.text)
+    and (now.priority, now.required, now.needs) == (was.priority, was.required, was.needs)
+    and now.rewordings.get(edition) == rewording
+    and not now.conflicts.has(edition)
+    and every other: Text {
+      if other != edition {
+        now.rewordings.get(other) == was.rewordings.get(other)
+          and now.conflicts.get(other) == was.conflicts.get(other)
+      }
+    }
+}
+
 // This also settles the edition's conflict. It leaves the revision alone, so that the desk's work
 // never holds up a correction.
 pub fn Sentence.reword(edit self, edition: Str, revision: Int, text: Wording) {
   // A rewording that was written before a correction can't arrive after it.
   claim succeeds == (revision == old @revision)
-  claim if succeeds { @rewordings.get(edition) == text } else { identical(self, old self) }
-  claim @text == old @text
+  claim if succeeds { is_settled(old self, self, edition, text) } else { identical(self, old self) }
 
   @check_revision(revision)
   _ = @conflicts.swap_remove(edition)
@@ -152,6 +166,8 @@ pub fn Sentence.reword(edit self, edition: Str, revision: Int, text: Wording) {
 
 // The edition goes back to the shared text, which also settles its conflict.
 pub fn Sentence.drop_local_wording(edit self, edition: Str) {
+  claim is_settled(old self, self, edition, none)
+
   _ = @rewordings.swap_remove(edition)
   _ = @conflicts.swap_remove(edition)
 }

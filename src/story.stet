@@ -2,7 +2,7 @@
 import server/store
 import ./prose { Title, Wording }
 import ./refusal { Refusal }
-import ./sentence { Draft, Edit, Sentence, has_due_conflicts, is_drafted, is_edited }
+import ./sentence { Draft, Edit, Sentence, has_due_conflicts, is_drafted, is_edited, is_settled }
 
 const max_sentences = 1_000
 const max_editions = 20
@@ -197,18 +197,71 @@ pub fn Story.edition(self, name: Str) -> Edition {
   @editions.get(name) else fail Refusal.no_such_edition
 }
 
+spec fn same_other_editions(was: Story, now: Story, name: Str) -> Bool {
+  every other: Text {
+    other == name or now.editions.get(other) == was.editions.get(other)
+  }
+}
+
 pub fn Story.set_edition(edit self, name: EditionName, edition: Edition) {
+  claim succeeds == ((old @editions).has(name) or (old @editions).size < 20)
+  claim if succeeds { @editions.get(name) == edition } else { identical(self, old self) }
+
+  // A new limit leaves every sentence, rewording and conflict alone.
+  claim @title == old @title and identical(@sentences, old @sentences)
+  claim same_other_editions(old self, self, name)
+
   if not @editions.has(name) and @editions.size >= max_editions { fail Refusal.too_many_editions }
   @editions[name] = edition
 }
 
 pub fn Story.remove_edition(edit self, name: Str) {
+  claim succeeds == (old @editions).has(name)
+  claim if succeeds { not @editions.has(name) } else { identical(self, old self) }
+
+  // Its own rewordings and conflicts go with it, and nothing else does.
+  claim @title == old @title and same_other_editions(old self, self, name)
+  claim @sentences.size == (old @sentences).size
+  claim if succeeds {
+    every at, was in old @sentences { is_settled(was, @sentences[at], name, none) }
+  }
+
   _ = @edition(name)
   @editions.retain((other, _) => other != name)
   for edit sentence in @sentences { sentence.drop_local_wording(name) }
 }
 
+spec fn Story.has_local_wording(self, name: Str, id: Int) -> Bool {
+  any sentence in @sentences {
+    sentence.id == id and (sentence.rewordings.has(name) or sentence.conflicts.has(name))
+  }
+}
+
+// Whether all that has changed is one edition's wording of one sentence.
+spec fn settles_only(was: Story, now: Story, name: Str, id: Int, rewording: Wording?) -> Bool {
+  same_title_and_editions(was, now)
+    and now.sentences.size == was.sentences.size
+    and every at, sentence in was.sentences {
+      if sentence.id == id {
+        is_settled(sentence, now.sentences[at], name, rewording)
+      } else {
+        identical(now.sentences[at], sentence)
+      }
+    }
+}
+
 pub fn Story.reword(edit self, name: Str, id: Int, revision: Int, text: Wording) {
+  // It has to name the latest revision. The limit never stops a conflict from being settled.
+  spec in_all = (old @sentences).sum(sentence => sentence.rewordings.size + sentence.conflicts.size)
+  spec has_room = in_all < 1_000 or (old self).has_local_wording(name, id)
+  claim succeeds
+    == ((old @editions).has(name) and (old self).has_revision(id, revision) and has_room)
+  claim if succeeds {
+    settles_only(old self, self, name, id, text)
+  } else {
+    identical(self, old self)
+  }
+
   _ = @edition(name)
   at = @position(id)
   in_use = @sentences.sum(sentence => sentence.rewordings.size + sentence.conflicts.size)
@@ -220,6 +273,13 @@ pub fn Story.reword(edit self, name: Str, id: Int, revision: Int, text: Wording)
 }
 
 pub fn Story.drop_local_wording(edit self, name: Str, id: Int) {
+  claim succeeds == ((old @editions).has(name) and (old self).has_local_wording(name, id))
+  claim if succeeds {
+    settles_only(old self, self, name, id, none)
+  } else {
+    identical(self, old self)
+  }
+
   _ = @edition(name)
   at = @position(id)
   if not @sentences[at].has_local_wording(name) { fail Refusal.no_such_rewording }
