@@ -32,21 +32,40 @@ fn Notice.new(edition: Str, sentence: Sentence, conflict: Conflict) -> Notice {
   }
 }
 
+// Whether a notice tells of a conflict that this sentence has in the notice's edition, with the
+// desk's words and the sentence as it is now.
+spec fn tells_of(notice: Notice, sentence: Sentence) -> Bool {
+  sentence.conflicts.get(notice.edition) is some(conflict)
+    and notice.sentence == sentence.id
+    and notice.revision == sentence.revision
+    and notice.rewording == conflict.rewording
+    and notice.source == conflict.source
+    and notice.corrected == sentence.text
+}
+
 // This includes the sentences that the edition has no room for at present.
 pub fn in_edition(story: Story, name: Str) -> List<Notice> {
-  // Every conflict is reported, with the desk's words and the sentence as it is now.
+  // There's one notice for each of the edition's conflicts, in reading order, and no other.
+  spec in_conflict = story.sentences.filter(sentence => sentence.conflicts.has(name))
+  claim result.size == in_conflict.size
+  claim every at, notice in result { notice.edition == name and tells_of(notice, in_conflict[at]) }
+
+  story.sentences.filter_map(sentence => Notice(name, sentence, try sentence.conflicts.get(name)))
+}
+
+fn in_story(story: Story) -> List<Notice> {
+  // Every conflict is reported, whichever edition it's in, and none is made up.
   claim every sentence in story.sentences {
-    if sentence.conflicts.get(name) is some(conflict) {
-      any notice in result {
-        notice.sentence == sentence.id
-          and notice.rewording == conflict.rewording
-          and notice.source == conflict.source
-          and notice.corrected == sentence.text
-      }
+    every name, _ in sentence.conflicts {
+      any notice in result { notice.edition == name and tells_of(notice, sentence) }
     }
   }
 
-  story.sentences.filter_map(sentence => Notice(name, sentence, try sentence.conflicts.get(name)))
+  claim every notice in result {
+    any sentence in story.sentences { tells_of(notice, sentence) }
+  }
+
+  story.editions.keys().flat_map(name => in_edition(story, name))
 }
 
 data StoryConflicts is Json { id: Text, title: Text, conflicts: List<Notice> }
@@ -57,8 +76,7 @@ fn list(_: AnyMember, request: Request, query: PageQuery) -> ConflictsReply {
   database.read(request, state => {
     stories = state.stories.all_by(it => it.with_conflicts).reversed()
     page = stories.page(query.from, query.limit, (id, story) => {
-      conflicts = story.editions.keys().flat_map(name => in_edition(story, name))
-      some(StoryConflicts { id, title: story.title, conflicts })
+      some(StoryConflicts { id, title: story.title, conflicts: in_story(story) })
     })
 
     ConflictsReply { stories: page.items, next: page.next }

@@ -34,6 +34,13 @@ pub type Story {
     sentence.id <= @last_id and every earlier in 0..at { @sentences[earlier].id != sentence.id }
   }
 
+  // Each rewording and conflict belongs to an edition, so there's somewhere to see and settle it.
+  // allow(slow-guard): as above.
+  claim every sentence in @sentences {
+    (every name, _ in sentence.rewordings { @editions.has(name) })
+      and every name, _ in sentence.conflicts { @editions.has(name) }
+  }
+
 pub Story is store.Row
 
 spec fn Story.has(self, id: Int) -> Bool { @sentences.any(sentence => sentence.id == id) }
