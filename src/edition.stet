@@ -35,6 +35,13 @@ spec fn words_in(lines: [Line], ids: Set<Int>) -> Int {
   lines.sum(line => if ids.has(line.id) { line.words } else { 0 })
 }
 
+spec fn lines_in(view: View) -> [Line] {
+  match view {
+    :fits(fitted) => fitted.sentences
+    :too_long(report) => report.required_sentences
+  }
+}
+
 pub fn view(story: Story, name: Str) -> View {
   claim succeeds == story.editions.has(name)
 
@@ -51,7 +58,7 @@ pub fn view(story: Story, name: Str) -> View {
 
   // It's within its limit.
   claim if succeeds and result is :fits(fitted) and story.editions[name].word_limit is some(most) {
-    fitted.words == fitted.sentences.sum(line => line.words) and fitted.words <= most
+    fitted.words <= most
   }
 
   // It's only too long if every complete choice of sentences is.
@@ -61,14 +68,18 @@ pub fn view(story: Story, name: Str) -> View {
     }
   }
 
-  // Each line is up to date.
+  // Its lines are up to date, and in the master's order, with none twice.
   claim if succeeds {
-    every line in match result {
-      :fits(fitted) => fitted.sentences
-      :too_long(report) => report.required_sentences
-    } {
-      all_lines(story, name).has(line)
-    }
+    lines_in(result) == all_lines(story, name).filter(line => shows(lines_in(result), line.id))
+  }
+
+  // What gets printed is those lines and nothing else, and every other sentence is listed.
+  claim if succeeds and result is :fits(fitted) {
+    fitted.text == fitted.sentences.map(line => line.text).join(" ")
+      and fitted.words == fitted.sentences.sum(line => line.words)
+      and fitted.omitted == story.sentences
+        .map(sentence => sentence.id)
+        .filter(id => not shows(fitted.sentences, id))
   }
 
   limit = story.edition(name).word_limit else Int.max_value()
@@ -76,6 +87,8 @@ pub fn view(story: Story, name: Str) -> View {
   pieces = pieces_of(story, lines)
   kept = trim.trim(pieces, limit)
   sentences = kept_lines(lines, kept)
+  prove every at, line in lines { kept[at] == shows(sentences, line.id) }
+  proof picked_by_id(lines, kept, id => shows(sentences, id))
   words = sentences.sum(line => line.words)
   if words > limit {
     prove every ids: Set<Int> {
@@ -87,6 +100,8 @@ pub fn view(story: Story, name: Str) -> View {
     return :too_long(TooLong { required_words: words, required_sentences: sentences })
   }
 
+  proof picked_by_id(lines, kept.map(is_kept => not is_kept), id => not shows(sentences, id))
+  prove lines.map(line => line.id) == story.sentences.map(sentence => sentence.id)
   omitted = kept_lines(lines, kept.map(is_kept => not is_kept)).map(line => line.id)
   :fits(Fitted { words, text: sentences.map(line => line.text).join(" "), sentences, omitted })
 }
@@ -96,6 +111,8 @@ fn all_lines(story: Story, name: Str) -> List<Line> {
   claim result.size == story.sentences.size
   claim every at, sentence in story.sentences {
     result[at].id == sentence.id
+      and result[at].revision == sentence.revision
+      and result[at].reworded == sentence.rewordings.has(name)
       and result[at].words == word_count(result[at].text)
       and result[at].text == (sentence.rewordings.get(name) else sentence.text)
   }
@@ -144,8 +161,21 @@ fn positions(story: Story, ids: [Int]) -> List<Size> {
   ids.map(id => story.find(id) else panic("a story has all that its sentences need"))
 }
 
+spec fn picked(lines: [Line], kept: [Bool]) -> [Line] {
+  last = lines.last() else return []
+  picked(lines[..lines.size - 1], kept) + if kept.get(lines.size - 1) == true { [last] } else { [] }
+}
+
+proof fn picked_by_id(lines: [Line], kept: [Bool], is_wanted: fn(Int) -> Bool) {
+  require every at, line in lines { kept.get(at) == is_wanted(line.id) }
+  claim picked(lines, kept) == lines.filter(line => is_wanted(line.id))
+  claim picked(lines, kept).map(line => line.id)
+    == lines.map(line => line.id).filter(id => is_wanted(id))
+}
+
 fn kept_lines(lines: [Line], kept: [Bool]) -> List<Line> {
   require kept.size == lines.size
+  claim result == picked(lines, kept)
   claim every at, line in lines {
     if kept[at] { result.has(line) }
   }
