@@ -42,14 +42,26 @@ spec fn lines_in(view: View) -> [Line] {
   }
 }
 
+// Whether these ids include the sentence at this position, and each shown one that ranks ahead of
+// it, by being more important, or as important and nearer the top.
+spec fn adds_to_those_ahead(story: Story, ids: Set<Int>, shown: [Line], at: Int) -> Bool {
+  story.sentences.get(at) is some(added)
+    and ids.has(added.id)
+    and every other_at, other in story.sentences {
+      is_ahead =
+        other.priority < added.priority or (other.priority == added.priority and other_at < at)
+      if is_ahead and shows(shown, other.id) { ids.has(other.id) }
+    }
+}
+
 pub fn view(story: Story, name: Str) -> View {
   claim succeeds == story.editions.has(name)
 
   // It has the required sentences, and no sentence without those that it depends on.
-  claim if succeeds and result is :fits(fitted) {
+  claim if succeeds {
     every sentence in story.sentences {
-      if shows(fitted.sentences, sentence.id) {
-        every need in sentence.needs { shows(fitted.sentences, need) }
+      if shows(lines_in(result), sentence.id) {
+        every need in sentence.needs { shows(lines_in(result), need) }
       } else {
         not sentence.required
       }
@@ -68,6 +80,39 @@ pub fn view(story: Story, name: Str) -> View {
     }
   }
 
+  // A report that it's too long has only the sentences that no choice can do without, and their
+  // total.
+  claim if succeeds and result is :too_long(report) {
+    report.required_words == report.required_sentences.sum(line => line.words)
+      and story.editions[name].word_limit is some(most)
+      and report.required_words > most
+      and every ids: Set<Int> {
+        if is_complete(story, ids) {
+          every line in report.required_sentences { ids.has(line.id) }
+        }
+      }
+  }
+
+  // A sentence is only left out if there's no room for it beside those that rank ahead of it.
+  claim if succeeds and result is :fits(fitted) and story.editions[name].word_limit is some(most) {
+    every at, sentence in story.sentences {
+      shows(fitted.sentences, sentence.id) or every ids: Set<Int> {
+        if is_complete(story, ids) and adds_to_those_ahead(story, ids, fitted.sentences, at) {
+          words_in(all_lines(story, name), ids) > most
+        }
+      }
+    }
+  }
+
+  // Nothing is cut from an edition that has no limit, or has room for the whole story.
+  claim if succeeds {
+    all = all_lines(story, name)
+    if story.editions[name].word_limit is none
+        or all.sum(line => line.words) <= (story.editions[name].word_limit else 0) {
+      result is :fits(fitted) and fitted.sentences == all
+    }
+  }
+
   // Its lines are up to date, and in the master's order, with none twice.
   claim if succeeds {
     lines_in(result) == all_lines(story, name).filter(line => shows(lines_in(result), line.id))
@@ -82,22 +127,44 @@ pub fn view(story: Story, name: Str) -> View {
         .filter(id => not shows(fitted.sentences, id))
   }
 
-  limit = story.edition(name).word_limit else Int.max_value()
+  word_limit = story.edition(name).word_limit
   lines = all_lines(story, name)
+  limit = word_limit else lines.sum(line => line.words)
   pieces = pieces_of(story, lines)
   kept = trim.trim(pieces, limit)
   sentences = kept_lines(lines, kept)
   prove every at, line in lines { kept[at] == shows(sentences, line.id) }
   proof picked_by_id(lines, kept, id => shows(sentences, id))
+  prove if lines.sum(line => line.words) <= limit {
+    every is_kept in kept { is_kept }
+  } by {
+    whole_is_a_choice(lines, pieces)
+  }
+
   words = sentences.sum(line => line.words)
   if words > limit {
     prove every ids: Set<Int> {
-      if is_complete(story, ids) { words_in(lines, ids) > limit }
+      if is_complete(story, ids) {
+        words_in(lines, ids) > limit and every line in sentences { ids.has(line.id) }
+      }
     } by {
       if is_complete(story, ids) { ids_are_a_choice(story, lines, pieces, ids) }
     }
 
     return :too_long(TooLong { required_words: words, required_sentences: sentences })
+  }
+
+  prove every at, is_kept in kept {
+    every ids: Set<Int> {
+      if not is_kept
+          and is_complete(story, ids)
+          and adds_to_those_ahead(story, ids, sentences, at) {
+        words_in(lines, ids) > limit
+      }
+    }
+  } by {
+    ids_are_a_choice(story, lines, pieces, ids)
+    prove trim.keeps_those_ahead(pieces, choice_of(lines, ids), kept, pieces[at].priority, at)
   }
 
   proof picked_by_id(lines, kept.map(is_kept => not is_kept), id => not shows(sentences, id))
@@ -209,4 +276,12 @@ proof fn ids_are_a_choice(story: Story, lines: [Line], pieces: [Piece], ids: Set
 
   claim trim.is_printable(pieces, choice_of(lines, ids))
   claim trim.length(pieces, choice_of(lines, ids)) == words_in(lines, ids)
+}
+
+proof fn whole_is_a_choice(lines: [Line], pieces: [Piece]) {
+  require trim.needs_exist(pieces), pieces.size == lines.size
+  require every at, line in lines { pieces[at].words == line.words }
+
+  claim trim.is_printable(pieces, lines.map(_ => true))
+  claim trim.length(pieces, lines.map(_ => true)) == lines.sum(line => line.words)
 }

@@ -43,7 +43,7 @@ spec fn is_ahead(pieces: [Piece], one: Int, priority: Int, at: Int) -> Bool {
 
 // Whether `other` is printable, and has each kept sentence that ranks ahead of this priority and
 // position.
-spec fn keeps_those_ahead(
+pub spec fn keeps_those_ahead(
   pieces: [Piece],
   other: [Bool],
   kept: [Bool],
@@ -79,6 +79,13 @@ pub fn trim(pieces: [Piece], limit: Int) -> List<Bool> {
   claim every other: List<Bool> {
     if is_printable(pieces, other) and length(pieces, other) <= limit {
       length(pieces, result) <= limit
+    }
+  }
+
+  // If it's over the limit, it has only what every choice has.
+  claim if length(pieces, result) > limit {
+    every other: List<Bool> {
+      if is_printable(pieces, other) { includes(other, result) }
     }
   }
 
