@@ -1,6 +1,6 @@
 // Works out what an edition shows. That's never stored, so it can't fall behind the master.
 import json { Json }
-import ./prose { word_count }
+import ./prose { word_count, words_in_text }
 import ./sentence { Sentence }
 import ./story { Story }
 import ./trim { Piece }
@@ -68,7 +68,8 @@ pub fn view(story: Story, name: Str) -> View {
     }
   }
 
-  // It's within its limit.
+  // The text that gets printed is within its limit.
+  claim if succeeds and result is :fits(fitted) { words_in_text(fitted.text) == fitted.words }
   claim if succeeds and result is :fits(fitted) and story.editions[name].word_limit is some(most) {
     fitted.words <= most
   }
@@ -169,6 +170,8 @@ pub fn view(story: Story, name: Str) -> View {
 
   proof picked_by_id(lines, kept.map(is_kept => not is_kept), id => not shows(sentences, id))
   prove lines.map(line => line.id) == story.sentences.map(sentence => sentence.id)
+  proof prose.joining_keeps_words(sentences.map(line => line.text))
+  prove every line in sentences { line.words == words_in_text(line.text) }
   omitted = kept_lines(lines, kept.map(is_kept => not is_kept)).map(line => line.id)
   :fits(Fitted { words, text: sentences.map(line => line.text).join(" "), sentences, omitted })
 }
@@ -180,7 +183,7 @@ fn all_lines(story: Story, name: Str) -> List<Line> {
     result[at].id == sentence.id
       and result[at].revision == sentence.revision
       and result[at].reworded == sentence.rewordings.has(name)
-      and result[at].words == word_count(result[at].text)
+      and result[at].words == words_in_text(result[at].text)
       and result[at].text == (sentence.rewordings.get(name) else sentence.text)
   }
 
