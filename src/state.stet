@@ -68,6 +68,21 @@ pub State is saved_state.Stored {
     })
 
     tx.guard_rule("no rewording outlasts a correction", none_stale)
+
+    revisions_rise = all_sentence_edits(before, after, (was, now) => {
+      now.revision > was.revision or is_same_revision(was, now)
+    })
+
+    tx.guard_rule("a sentence that changes gets a later revision", revisions_rise)
+
+    ids_are_new = all_edits(before, after, (was, now) => {
+      now.last_id >= was.last_id
+        and now.sentences.all(
+          sentence => sentence.id > was.last_id or was.find(sentence.id) is not none
+        )
+    })
+
+    tx.guard_rule("a sentence's id is never used again", ids_are_new)
   }
 }
 
@@ -83,6 +98,14 @@ fn all_sentence_edits(before: State, after: State, rule: fn(Sentence, Sentence) 
   all_edits(before, after, (was, now) => was.sentences.all(sentence => {
     rule(sentence, now.sentences[now.find(sentence.id) else return true])
   }))
+}
+
+fn is_same_revision(was: Sentence, now: Sentence) -> Bool {
+  now.revision == was.revision
+    and now.text == was.text
+    and now.priority == was.priority
+    and now.required == was.required
+    and now.needs == was.needs
 }
 
 // What the desk has written for each edition, whether it's current or in conflict.

@@ -20,7 +20,7 @@ pub type Story {
   pub title: Title,
   pub readonly sentences: List<Sentence>,  // The master text, in reading order.
   pub readonly editions: Map<Text, Edition> = Map(),
-  last_id: Int,  // An id isn't used again once its sentence is removed.
+  pub readonly last_id: Int,  // An id isn't used again once its sentence is removed.
 }
   // Every sentence that another depends on is in the story.
   // allow(slow-guard): a story has at most 1,000 sentences.
