@@ -3,10 +3,9 @@
 import error
 import server/saved_state { Tx }
 import server/store
-import ./prose { Wording }
 import ./refusal { Refusal }
 import ./roles { Role }
-import ./sentence { Sentence }
+import ./sentence { Conflict, Sentence }
 import ./story { Story }
 
 pub type State {
@@ -57,17 +56,37 @@ pub State is saved_state.Stored {
     none_deleted = stories.all_changes(before.stories, (_, _, story) => story is not none)
     tx.guard_rule("only the desk deletes a story", is_desk or none_deleted)
 
-    same_editions = all_edits(before, after, (was, now) => now.editions == was.editions)
+    same_editions = stories.all_changes(before.stories, (_, was, now) => match (was, now) {
+      (_, none) => true
+      (none, some(story)) => story.editions.is_empty()
+      (some(earlier), some(story)) => story.editions == earlier.editions
+    })
+
     tx.guard_rule("only the desk changes editions", is_desk or same_editions)
 
-    same_words = all_sentence_edits(before, after, (was, now) => desk_words(now) == desk_words(was))
-    tx.guard_rule("only the desk writes or discards a rewording", is_desk or same_words)
+    // What a correction does to the desk's words is fixed by the two rules after this one.
+    same_words = all_sentence_edits(before, after, (was, now) => {
+      now.text != was.text or (now.rewordings == was.rewordings and now.conflicts == was.conflicts)
+    })
+
+    no_new_words = all_edits(before, after, (was, now) => now.sentences.all(sentence => {
+      sentence.id <= was.last_id
+        or (sentence.rewordings.is_empty() and sentence.conflicts.is_empty())
+    }))
+
+    tx.guard_rule(
+      "only the desk writes or discards a rewording",
+      is_desk or (same_words and no_new_words),
+    )
 
     none_stale = all_sentence_edits(before, after, (was, now) => {
       now.text == was.text or now.rewordings.is_empty()
     })
 
     tx.guard_rule("no rewording outlasts a correction", none_stale)
+
+    conflicts_due = all_sentence_edits(before, after, has_right_conflicts)
+    tx.guard_rule("a correction raises conflicts, and nothing else does", conflicts_due)
 
     revisions_rise = all_sentence_edits(before, after, (was, now) => {
       now.revision > was.revision or is_same_revision(was, now)
@@ -108,9 +127,18 @@ fn is_same_revision(was: Sentence, now: Sentence) -> Bool {
     and now.needs == was.needs
 }
 
-// What the desk has written for each edition, whether it's current or in conflict.
-fn desk_words(sentence: Sentence) -> Map<Text, Wording> {
-  var words = copy sentence.rewordings
-  for edition, conflict in sentence.conflicts { words[edition] = conflict.rewording }
-  words
+// A correction adds a conflict for each rewording and keeps the rest, so the desk can't settle one
+// in the same change. Any other change can only take conflicts away.
+fn has_right_conflicts(was: Sentence, now: Sentence) -> Bool {
+  if now.text == was.text {
+    return every edition, conflict in now.conflicts { was.conflicts.get(edition) == conflict }
+  }
+
+  (every edition, rewording in was.rewordings {
+    now.conflicts.get(edition) == Conflict { rewording, source: was.text }
+  })
+    and (every edition, conflict in was.conflicts { now.conflicts.get(edition) == conflict })
+    and every edition, _ in now.conflicts {
+      was.rewordings.has(edition) or was.conflicts.has(edition)
+    }
 }

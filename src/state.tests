@@ -1,5 +1,6 @@
 // These tests break each rule in `State.rules` on purpose. The routes never do, so nothing else
 // would notice if a rule were weakened or removed.
+import ./prose { Wording }
 import ./sentence { Draft, Edit }
 
 fn fire() -> Story { Story("Fire", [Draft { text: "Three died." }]) }
@@ -11,7 +12,7 @@ fn broken_rule(role: Role, was: Story?, now: Story?, user_id: Str = "ann") -> Te
   if now is some(story) { after.stories.put("fire", story) }
   var tx = saved_state.fake_tx(user_id, Moment.epoch(), role.rank)
   saved_state.run_rules(before, after, edit tx)
-  (tx.broken_rule?.text()).map(line => copy Str(line))
+  "{try tx.broken_rule?.text()}"
 }
 
 fn is_allowed(role: Role, was: Story?, now: Story?, user_id: Str = "ann") -> Bool {
@@ -35,6 +36,7 @@ test "only the desk deletes a story" {
 test "only the desk changes editions" {
   briefed = with_brief("Three died.", none)
   expect is_allowed(:desk, fire(), briefed) and not is_allowed(:reporter, fire(), briefed)
+  expect is_allowed(:desk, none, briefed) and not is_allowed(:reporter, none, briefed)
 }
 
 fn with_brief(lead: Wording, rewording: Wording?) -> Story {
@@ -50,9 +52,45 @@ test "only the desk writes or discards a rewording" {
   expect not is_allowed(:reporter, plain, reworded) and not is_allowed(:reporter, reworded, plain)
 }
 
+fn corrected_to_four(take story: Story) -> Story {
+  edited(story, Edit { revision: 1, text: "Four died." })
+}
+
+test "only the desk settles a conflict, or rewords a sentence that's new" {
+  rule = "only the desk writes or discards a rewording"
+  in_conflict = corrected_to_four(with_brief("Three died.", "3 dead."))
+  var revived = copy in_conflict, dropped = copy in_conflict, added = copy in_conflict
+  revived.reword("brief", 1, 2, "3 dead.")
+  dropped.drop_local_wording("brief", 1)
+  id = added.add(Draft { text: "Roads are shut." })
+  added.reword("brief", id, 1, "Roads shut.")
+  var added_in_conflict = copy added
+  added_in_conflict.apply(id, Edit { revision: 1, text: "Roads are open." })
+  for now in [revived, dropped, added, added_in_conflict] {
+    expect is_allowed(:desk, in_conflict, now) and broken_rule(:reporter, in_conflict, now) == rule
+  }
+}
+
+test "not even the desk makes a correction that loses, alters or invents a conflict" {
+  (role, rule) = (each(Role.all), "a correction raises conflicts, and nothing else does")
+  (plain, reworded) = (with_brief("Three died.", none), with_brief("Three died.", "3 dead."))
+  in_conflict = corrected_to_four(reworded)
+  expect is_allowed(role, reworded, in_conflict)
+  expect broken_rule(role, reworded, corrected_to_four(plain)) == rule
+  expect broken_rule(role, reworded, corrected_to_four(with_brief("Three died.", "3 die."))) == rule
+  expect broken_rule(role, reworded, corrected_to_four(with_brief("Two died.", "3 dead."))) == rule
+  expect broken_rule(role, plain, in_conflict) == rule
+
+  again = Edit { revision: 2, text: "Five died." }
+  expect is_allowed(role, in_conflict, edited(in_conflict, again))
+  expect broken_rule(role, in_conflict, edited(corrected_to_four(plain), again)) == rule
+  expect broken_rule(:desk, corrected_to_four(plain), in_conflict) == rule
+}
+
 test "no rewording outlasts a correction" {
   reworded = with_brief("Three died.", "3 dead.")
-  expect not is_allowed(:desk, reworded, with_brief("Four died.", "3 dead."))
+  expect broken_rule(:desk, reworded, with_brief("Four died.", "3 dead."))
+    == "no rewording outlasts a correction"
 
   var corrected = copy reworded
   corrected.apply(1, Edit { revision: 1, text: "Four died." })
