@@ -95,10 +95,9 @@ pub State is saved_state.Stored {
     tx.guard_rule("a sentence that changes gets a later revision", revisions_rise)
 
     ids_are_new = all_edits(before, after, (was, now) => {
-      now.last_id >= was.last_id
-        and now.sentences.all(
-          sentence => sentence.id > was.last_id or was.find(sentence.id) is not none
-        )
+      now.last_id >= was.last_id and every at, sentence in now.sentences {
+        sentence.id > was.last_id or was.find_near(sentence.id, at) is not none
+      }
     })
 
     tx.guard_rule("a sentence's id is never used again", ids_are_new)
@@ -114,9 +113,13 @@ fn all_edits(before: State, after: State, rule: fn(Story, Story) -> Bool) -> Boo
 
 // Tests each sentence that an edited story had before, and still has.
 fn all_sentence_edits(before: State, after: State, rule: fn(Sentence, Sentence) -> Bool) -> Bool {
-  all_edits(before, after, (was, now) => was.sentences.all(sentence => {
-    rule(sentence, now.sentences[now.find(sentence.id) else return true])
-  }))
+  all_edits(before, after, (was, now) => every at, sentence in was.sentences {
+    if now.find_near(sentence.id, at) is some(found) {
+      rule(sentence, now.sentences[found])
+    } else {
+      true
+    }
+  })
 }
 
 fn is_same_revision(was: Sentence, now: Sentence) -> Bool {

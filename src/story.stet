@@ -94,6 +94,17 @@ fn check_needs(needs: [Int], sentences: [Sentence]) {
 
 pub fn Story.find(self, id: Int) -> Size? { @sentences.find_where(sentence => sentence.id == id) }
 
+// This is quicker if the sentence is at or next to `at`, as all but one are after any one change.
+pub fn Story.find_near(self, id: Int, at: Size) -> Size? {
+  claim result == @find(id)
+
+  for near in at - 1..=at + 1 {
+    if @sentences.get(near)?.id == id { return near }
+  }
+
+  @find(id)
+}
+
 pub fn Story.position(self, id: Int) -> Size { @find(id) else fail Refusal.no_such_sentence(id) }
 
 // The position in front of a sentence, or the story's end.
