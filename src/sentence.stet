@@ -137,11 +137,15 @@ pub fn Sentence.has_local_wording(self, edition: Str) -> Bool {
   @rewordings.has(edition) or @conflicts.has(edition)
 }
 
+spec fn same_shared(was: Sentence, now: Sentence) -> Bool {
+  (now.id, now.revision, now.text) == (was.id, was.revision, was.text)
+    and (now.priority, now.required, now.needs) == (was.priority, was.required, was.needs)
+}
+
 // Whether one edition now has this rewording and no conflict, while the shared sentence and each
 // other edition's rewording or conflict are as they were.
 pub spec fn is_settled(was: Sentence, now: Sentence, edition: Str, rewording: Wording?) -> Bool {
-  (now.id, now.revision, now.text) == (was.id, was.revision, was.text)
-    and (now.priority, now.required, now.needs) == (was.priority, was.required, was.needs)
+  same_shared(was, now)
     and now.rewordings.get(edition) == rewording
     and not now.conflicts.has(edition)
     and every other: Text {
@@ -150,6 +154,13 @@ pub spec fn is_settled(was: Sentence, now: Sentence, edition: Str, rewording: Wo
           and now.conflicts.get(other) == was.conflicts.get(other)
       }
     }
+}
+
+// Whether a sentence has been edited, or has kept its revision and gained no conflict.
+pub spec fn may_become(was: Sentence, now: Sentence) -> Bool {
+  if now.revision > was.revision { return has_due_conflicts(was, now) }
+  same_shared(was, now)
+    and every edition, conflict in now.conflicts { was.conflicts.get(edition) == conflict }
 }
 
 // This also settles the edition's conflict. It leaves the revision alone, so that the desk's work

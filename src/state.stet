@@ -6,7 +6,7 @@ import server/store
 import ./refusal { Refusal }
 import ./roles { Role }
 import ./sentence { Conflict, Sentence }
-import ./story { Story }
+import ./story { Story, is_fair_change }
 
 pub type State {
   pub stories: store.Table<Text, Story, store.InMemory, StoryIndexes> = store.Table(),
@@ -46,6 +46,8 @@ pub State is saved_state.Stored {
   keeps_members = true
 
   // This runs after every change, whichever route made it. If a rule is broken, nothing is saved.
+  // Those that use `keeps_rule` are also proved of every route. The rest are about who is calling,
+  // which a proof can't tie to the route's own check.
   fn rules(before: State, after: State, edit tx: Tx) {
     State { stories } = after  // A new table won't compile until it's listed here.
 
@@ -64,43 +66,26 @@ pub State is saved_state.Stored {
 
     tx.guard_rule("only the desk changes editions", is_desk or same_editions)
 
-    // What a correction does to the desk's words is fixed by the two rules after this one.
-    same_words = all_sentence_edits(before, after, (was, now) => {
-      now.text != was.text or (now.rewordings == was.rewordings and now.conflicts == was.conflicts)
-    })
+    same_words = all_edits(before, after, leaves_desk_words)
+    tx.guard_rule("only the desk writes or discards a rewording", is_desk or same_words)
 
-    no_new_words = all_edits(before, after, (was, now) => now.sentences.all(sentence => {
-      sentence.id <= was.last_id
-        or (sentence.rewordings.is_empty() and sentence.conflicts.is_empty())
-    }))
+    none_stale = all_edits(before, after, ends_stale_rewordings)
+    kept_none_stale = tx.keeps_rule("no rewording outlasts a correction", none_stale)
+    proved require kept_none_stale
 
-    tx.guard_rule(
-      "only the desk writes or discards a rewording",
-      is_desk or (same_words and no_new_words),
-    )
+    conflicts_due = all_edits(before, after, raises_due_conflicts)
+    kept_conflicts_due =
+      tx.keeps_rule("a correction raises conflicts, and nothing else does", conflicts_due)
+    proved require kept_conflicts_due
 
-    none_stale = all_sentence_edits(before, after, (was, now) => {
-      now.text == was.text or now.rewordings.is_empty()
-    })
+    revisions_rise = all_edits(before, after, raises_revisions)
+    kept_revisions_rise =
+      tx.keeps_rule("a sentence that changes gets a later revision", revisions_rise)
+    proved require kept_revisions_rise
 
-    tx.guard_rule("no rewording outlasts a correction", none_stale)
-
-    conflicts_due = all_sentence_edits(before, after, has_right_conflicts)
-    tx.guard_rule("a correction raises conflicts, and nothing else does", conflicts_due)
-
-    revisions_rise = all_sentence_edits(before, after, (was, now) => {
-      now.revision > was.revision or is_same_revision(was, now)
-    })
-
-    tx.guard_rule("a sentence that changes gets a later revision", revisions_rise)
-
-    ids_are_new = all_edits(before, after, (was, now) => {
-      now.last_id >= was.last_id and every at, sentence in now.sentences {
-        sentence.id > was.last_id or was.find_near(sentence.id, at) is not none
-      }
-    })
-
-    tx.guard_rule("a sentence's id is never used again", ids_are_new)
+    ids_are_new = all_edits(before, after, reuses_no_id)
+    kept_ids_are_new = tx.keeps_rule("a sentence's id is never used again", ids_are_new)
+    proved require kept_ids_are_new
   }
 }
 
@@ -111,28 +96,45 @@ fn all_edits(before: State, after: State, rule: fn(Story, Story) -> Bool) -> Boo
   })
 }
 
-// Tests each sentence that an edited story had before, and still has.
-fn all_sentence_edits(before: State, after: State, rule: fn(Sentence, Sentence) -> Bool) -> Bool {
-  all_edits(before, after, (was, now) => every at, sentence in was.sentences {
-    if now.find_near(sentence.id, at) is some(found) {
-      rule(sentence, now.sentences[found])
+// Tests each sentence that a story had before, and still has.
+fn all_sentences(before: Story, after: Story, rule: fn(Sentence, Sentence) -> Bool) -> Bool {
+  every at, was in before.sentences {
+    if after.find_near(was.id, at) is some(found) {
+      rule(was, after.sentences[found])
     } else {
       true
     }
+  }
+}
+
+// What a correction does to the desk's words is left to the two rules below.
+fn leaves_desk_words(before: Story, after: Story) -> Bool {
+  none_on_new_sentences = after.sentences.all(now => {
+    now.id <= before.last_id or (now.rewordings.is_empty() and now.conflicts.is_empty())
+  })
+
+  none_on_new_sentences and all_sentences(before, after, (was, now) => {
+    now.text != was.text or (now.rewordings == was.rewordings and now.conflicts == was.conflicts)
   })
 }
 
-fn is_same_revision(was: Sentence, now: Sentence) -> Bool {
-  now.revision == was.revision
-    and now.text == was.text
-    and now.priority == was.priority
-    and now.required == was.required
-    and now.needs == was.needs
+fn ends_stale_rewordings(before: Story, after: Story) -> Bool {
+  claim if is_fair_change(before, after) { result }
+
+  all_sentences(before, after, (was, now) => now.rewordings.is_empty() or now.text == was.text)
+}
+
+fn raises_due_conflicts(before: Story, after: Story) -> Bool {
+  claim if is_fair_change(before, after) { result }
+
+  all_sentences(before, after, has_right_conflicts)
 }
 
 // A correction adds a conflict for each rewording and keeps the rest, so the desk can't settle one
 // in the same change. Any other change can only take conflicts away.
 fn has_right_conflicts(was: Sentence, now: Sentence) -> Bool {
+  claim if sentence.may_become(was, now) { result }
+
   if now.text == was.text {
     return every edition, conflict in now.conflicts { was.conflicts.get(edition) == conflict }
   }
@@ -144,4 +146,30 @@ fn has_right_conflicts(was: Sentence, now: Sentence) -> Bool {
     and every edition, _ in now.conflicts {
       was.rewordings.has(edition) or was.conflicts.has(edition)
     }
+}
+
+fn raises_revisions(before: Story, after: Story) -> Bool {
+  claim if is_fair_change(before, after) { result }
+
+  all_sentences(
+    before,
+    after,
+    (was, now) => now.revision > was.revision or is_same_revision(was, now),
+  )
+}
+
+fn is_same_revision(was: Sentence, now: Sentence) -> Bool {
+  now.revision == was.revision
+    and now.text == was.text
+    and now.priority == was.priority
+    and now.required == was.required
+    and now.needs == was.needs
+}
+
+fn reuses_no_id(before: Story, after: Story) -> Bool {
+  claim if is_fair_change(before, after) { result }
+
+  after.last_id >= before.last_id and every at, now in after.sentences {
+    now.id > before.last_id or before.find_near(now.id, at) is not none
+  }
 }

@@ -17,7 +17,7 @@ pub type WordLimit = Int where it >= 1
 pub data Edition { word_limit: WordLimit? }
 
 pub type Story {
-  pub title: Title,
+  pub readonly title: Title,
   pub readonly sentences: List<Sentence>,  // The master text, in reading order.
   pub readonly editions: Map<Text, Edition> = Map(),
   pub readonly last_id: Int,  // An id isn't used again once its sentence is removed.
@@ -41,7 +41,18 @@ pub type Story {
       and every name, _ in sentence.conflicts { @editions.has(name) }
   }
 
+  claim every method { is_fair_change(old self, self) }
+
 pub Story is store.Row
+
+// What any one change keeps to. The proofs of the rules in state.stet rest on this.
+pub spec fn is_fair_change(was: Story, now: Story) -> Bool {
+  now.last_id >= was.last_id and every later in now.sentences {
+    (later.id > was.last_id or was.has(later.id)) and every earlier in was.sentences {
+      if earlier.id == later.id { sentence.may_become(earlier, later) }
+    }
+  }
+}
 
 spec fn Story.has(self, id: Int) -> Bool { @sentences.any(sentence => sentence.id == id) }
 
@@ -91,6 +102,8 @@ fn check_needs(needs: [Int], sentences: [Sentence]) {
     if not sentences.any(sentence => sentence.id == need) { fail Refusal.unknown_need(need) }
   }
 }
+
+pub fn Story.retitle(edit self, title: Title) { @title = title }
 
 pub fn Story.find(self, id: Int) -> Size? { @sentences.find_where(sentence => sentence.id == id) }
 

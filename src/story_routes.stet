@@ -58,7 +58,7 @@ data NewTitle is Json { title: Title }
 
 fn retitle(caller: AnyMember, request: Request, id: Str, new: NewTitle) -> Response {
   database.write(request, caller, (state, _) => {
-    state.change_story(id, story => { story.title = new.title })
+    state.change_story(id, story => story.retitle(new.title))
     http.empty(204)
   })
 }
