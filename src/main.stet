@@ -18,6 +18,13 @@ import ./state { database }
 import ./story_routes
 
 fn add_routes(edit router: http.Router<Text>) {
+  // Stories are unpublished, so only these two routes answer someone who isn't signed in.
+  claim before http.Router.adds(_, route, _) {
+    route.entry is :credential | :staff
+      or route.text == "POST /login"
+      or route.text == "GET /healthz"
+  }
+
   accounts.add_routes(edit router)
   story_routes.add_routes(edit router)
   sentence_routes.add_routes(edit router)

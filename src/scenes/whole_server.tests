@@ -3,7 +3,8 @@ import json
 import tasks
 import server/access_test { Customer }
 import server/request_search
-import server/scenarios { Reply, TestClient }
+import server/scenarios { Reply, TestClient, anonymous }
+import server/two_worlds
 import ./newsroom { add_member, correction, file_story, hire, log_in, set_edition, with_server }
 
 with scenarios
@@ -41,6 +42,30 @@ fn set_up_newsroom(name: Str) -> Customer {
 test "each route refuses strangers, people who have left, and roles that are too low" {
   set_time_limit(5m)
   access_test.run(with_server, set_up_newsroom, [:shared("/*")])
+}
+
+test "neither a stranger nor someone who has left can tell that a story was filed" {
+  set_time_limit(5m)
+  two_worlds.run(with_server, worlds => {
+    (dee, leaver_id) = (hire("dee", "desk"), add_member("lee", "desk"))
+    outsiders = [log_in("lee"), anonymous()]
+    expect log_in("chief").delete("/members/{leaver_id}").status() == 204
+    _ = worlds.secretly(owner: dee, outsiders, () => dee.post("/stories", `{"title":"Scoop"}`))
+  })
+}
+
+test "someone who has left can't tell that a story they knew was corrected" {
+  set_time_limit(5m)
+  two_worlds.run(with_server, worlds => {
+    (dee, leaver_id) = (hire("dee", "desk"), add_member("lee", "desk"))
+    lee = log_in("lee")
+    brief = set_edition(lee, file_story(lee), "brief", 9)
+    expect lee.put("{brief}/rewordings/1", correction(1, "Fire kills three.")).status() == 204
+    expect log_in("chief").delete("/members/{leaver_id}").status() == 204
+    _ = worlds.secretly(owner: dee, outsiders: [lee, anonymous()], () => {
+      dee.patch("{brief}/sentences/1", correction(1, "It was arson."))
+    })
+  })
 }
 
 test "no sequence of requests breaks a rule or gets a 500" (seed: request_search.Seed) {
