@@ -1,0 +1,146 @@
+// The proofs stop at a Story's methods and the functions that read one. This sends random requests
+// to the server, makes the same calls on a Story of its own, and compares all that can be read.
+import json
+import random { Rng }
+import server/scenarios { Reply, TestClient, kill, start }
+import /src/conflicts
+import /src/edition
+import /src/refusal { Refusal }
+import /src/sentence { Draft, Edit }
+import /src/story { Edition, Story }
+import ./newsroom { correction, log_in, with_server }
+
+with scenarios
+
+const texts: List<Text> = ["Fire.", "Three died.", "Four people died."]
+const names: List<Text> = ["brief", "print"]
+
+// Expects the server to have accepted a request if the story does, or to refuse it in the same way.
+fn expect_outcome(reply: Reply, status: Int, change: fn() fails Refusal) {
+  change() catch refusal {
+    expect reply.status() == refusal.to_error().status
+    expect reply.text_at("message") == "{refusal.to_error()}"
+    return
+  }
+
+  expect reply.status() == status
+}
+
+// Ids, revisions and editions are sometimes wrong, so that each kind of request is also refused.
+fn send_change(desk: TestClient, path: Str, edit own: Story, edit rng: Rng) {
+  (text, name) = (texts[rng.below(3)], names[rng.below(2)])
+  (priority, required) = (1 + rng.below(3), rng.below(4) == 0)
+  ids = own.sentences.map(sentence => sentence.id) + [own.last_id + 1]
+  id = ids[rng.below(ids.size)]
+  before = ids.get(rng.below(ids.size + 1))
+  needs = ids.filter(_ => rng.below(6) == 0)
+  latest = own.sentences.first_where(sentence => sentence.id == id)?.revision else 1
+  revision = if rng.below(6) == 0 { latest - 1 } else { latest }
+  edition_path = "{path}/editions/{name}"
+  place = if own.editions.has(name) and rng.below(2) == 0 { edition_path } else { copy path }
+  fields = json.object().put("priority", priority).put("required", required).put("needs", needs)
+  match rng.below(16) {
+    0 => expect_outcome(
+      desk.post("{place}/sentences", fields.put("text", text).put("before", before).finish()),
+      201,
+      () => {
+        _ = own.add(Draft { text, priority, required, needs }, before)
+      },
+    )
+    1..=3 => expect_outcome(
+      desk.patch("{place}/sentences/{id}", correction(revision, text)),
+      200,
+      () => own.apply(id, Edit { revision, text }),
+    )
+    4 => expect_outcome(
+      desk.patch("{place}/sentences/{id}", fields.put("revision", revision).finish()),
+      200,
+      () => own.apply(id, Edit { revision, priority, required, needs }),
+    )
+    5 => expect_outcome(
+      desk.put("{place}/sentences/{id}/position", json.object().put("before", before).finish()),
+      204,
+      () => own.move(id, before),
+    )
+    6 => expect_outcome(
+      desk.delete("{place}/sentences/{id}?revision={revision}"),
+      204,
+      () => own.remove(id, revision),
+    )
+    7..=10 => expect_outcome(
+      desk.put("{edition_path}/rewordings/{id}", correction(revision, text)),
+      204,
+      () => own.reword(name, id, revision, text),
+    )
+    11 => expect_outcome(
+      desk.delete("{edition_path}/rewordings/{id}"),
+      204,
+      () => own.drop_local_wording(name, id),
+    )
+    12 => expect_outcome(desk.delete(edition_path), 204, () => own.remove_edition(name))
+    else => {
+      word_limit = story.WordLimit.of(rng.below(8))
+      expect_outcome(
+        desk.put(edition_path, `{"word_limit":` + json.encode(word_limit) + `}`),
+        204,
+        () => own.set_edition(name, Edition { word_limit }),
+      )
+    }
+  }
+}
+
+fn expect_same_master(shown: Reply, own: Story) {
+  expect shown.int_at("sentences.size") == own.sentences.size
+  expect shown.int_at("editions.size") == own.editions.size
+  for at, sentence in own.sentences {
+    expect shown.json_at("sentences.{at}")
+      == json.object()
+        .put("id", sentence.id)
+        .put("revision", sentence.revision)
+        .put("text", sentence.text)
+        .put("priority", sentence.priority)
+        .put("required", sentence.required)
+        .put("needs", sentence.needs)
+        .put("conflicts", sentence.conflicts.keys())
+        .finish()
+  }
+}
+
+fn expect_same_edition(shown: Reply, own: Story, name: Str) {
+  expect shown.json_at("word_limit") == json.encode(own.edition(name).word_limit)
+  expect shown.json_at("conflicts") == json.encode(conflicts.in_edition(own, name))
+  expect json.decode<edition.View>(shown.body) == edition.view(own, name)
+}
+
+fn expect_same_conflicts(listed: Reply, own: Story) {
+  notices = own.editions.keys().flat_map(name => conflicts.in_edition(own, name))
+  expect listed.int_at("stories.size") == min(notices.size, 1)
+  if not notices.is_empty() {
+    expect listed.json_at("stories.0.conflicts") == json.encode(notices)
+  }
+}
+
+test "the server stays in step with a story, through refusals and restarts" (seed: u64) {
+  set_time_limit(5m)
+  with_server(() => {
+    desk = log_in("chief")
+    drafts = texts.map(text => Draft { text })
+    filed =
+      desk.post("/stories", json.object().put("title", "Fire").put("sentences", drafts).finish())
+    path = "/stories/{filed.text_at("id")}"
+    var own = Story("Fire", drafts), rng = random.new(seed)
+    for step in 1..=40 {
+      send_change(desk, path, edit own, edit rng)
+      if step % 20 == 0 {
+        kill()
+        start([])
+      }
+
+      expect_same_master(desk.get(path), own)
+      expect_same_conflicts(desk.get("/conflicts"), own)
+      for name, _ in own.editions {
+        expect_same_edition(desk.get("{path}/editions/{name}"), own, name)
+      }
+    }
+  })
+}
