@@ -21,6 +21,19 @@ test "each edition is trimmed to its own limit" {
   })
 }
 
+test "a line has the revision to edit it by, and says whether it's a rewording" {
+  with_server(() => {
+    dee = hire("dee", "desk")
+    path = file_story(dee)
+    brief = set_edition(dee, path, "brief", 5)
+    expect dee.patch("{path}/sentences/1", correction(1, "Four died.")).status() == 200
+    expect dee.put("{brief}/rewordings/4", correction(1, "Roads shut.")).status() == 204
+    corrected = `{"id":1,"revision":2,"text":"Four died.","words":2,"reworded":false}`
+    reworded = `{"id":4,"revision":1,"text":"Roads shut.","words":2,"reworded":true}`
+    expect dee.get(brief).json_at("sentences") == "[{corrected},{reworded}]"
+  })
+}
+
 test "a correction that makes an edition too long is kept, and the edition reports it" {
   with_server(() => {
     dee = hire("dee", "desk")

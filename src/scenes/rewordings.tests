@@ -51,7 +51,7 @@ test "when a rewording races a correction, the correction is what's shown" {
     (ann, dee) = (hire("ann", "reporter"), hire("dee", "desk"))
     path = file_story(ann)
     brief = set_edition(dee, path, "brief", 5)
-    _ = simulate(
+    (reworded, corrected) = simulate(
       only: [],
       () => tasks.all(
         () => dee.put("{brief}/rewordings/1", correction(1, "Fire kills three.")),
@@ -59,7 +59,16 @@ test "when a rewording races a correction, the correction is what's shown" {
       ),
     )
 
-    expect dee.get(brief).text_at("text") == "A fire killed four people."
+    expect corrected.status() == 200
+    shown = dee.get(brief)
+    expect shown.text_at("text") == "A fire killed four people."
+
+    // The desk's words are either kept as a conflict, or sent back.
+    if reworded.status() == 204 {
+      expect shown.text_at("conflicts.0.rewording") == "Fire kills three."
+    } else {
+      expect reworded.text_at("error") == "stale_revision" and shown.json_at("conflicts") == "[]"
+    }
   })
 }
 

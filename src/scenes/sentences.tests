@@ -1,6 +1,6 @@
 import tasks
 import server/scenarios
-import ./newsroom { correction, file_story, hire, with_server }
+import ./newsroom { correction, file_story, hire, set_edition, with_server }
 
 with scenarios
 
@@ -33,5 +33,44 @@ test "when three reporters correct one sentence at once, one wins and the others
     expect statuses.sorted() == [200, 409, 409]
     winner = statuses.find(200) else panic("one was 200")
     expect reporters[0].get(path).text_at("sentences.0.text") == "Version {winner}."
+  })
+}
+
+// Each change saves its whole story, so one that began from an old copy would undo the others.
+test "changes to different parts of a story at once are all kept" {
+  with_server(() => {
+    (ann, bo, dee) = (hire("ann", "reporter"), hire("bo", "reporter"), hire("dee", "desk"))
+    path = file_story(ann)
+    web = set_edition(dee, path, "web", none)
+    statuses = simulate(only: [], () => tasks.map_index(4, i => match i {
+      0 => ann.patch("{path}/sentences/1", correction(1, "Four died.")).status()
+      1 => bo.delete("{web}/sentences/3?revision=1").status()
+      2 => dee.put("{web}/rewordings/2", correction(1, "Okoro spoke.")).status()
+      else => bo.post("{path}/sentences", `{"text":"Crews remain."}`).status()
+    }))
+
+    expect statuses == [200, 204, 204, 201]
+    expect dee.get(web).text_at("text") == "Four died. Okoro spoke. Roads stay shut. Crews remain."
+  })
+}
+
+test "when a removal races a correction, only one of them is accepted" {
+  with_server(() => {
+    (ann, bo) = (hire("ann", "reporter"), hire("bo", "reporter"))
+    path = file_story(ann)
+    statuses = simulate(
+      only: [],
+      () => tasks.all(
+        () => ann.patch("{path}/sentences/4", correction(1, "Roads have reopened.")).status(),
+        () => bo.delete("{path}/sentences/4?revision=1").status(),
+      ),
+    )
+
+    if statuses.0 == 200 {
+      expect statuses.1 == 409
+        and ann.get(path).text_at("sentences.3.text") == "Roads have reopened."
+    } else {
+      expect statuses == (404, 204) and ann.get(path).int_at("sentences.size") == 3
+    }
   })
 }
