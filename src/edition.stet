@@ -134,8 +134,12 @@ pub fn view(story: Story, name: Str) -> View {
   pieces = pieces_of(story, lines)
   kept = trim.trim(pieces, limit)
   sentences = kept_lines(lines, kept)
+
+  // Trimming's claims are about positions. No two lines share an id, so they hold of ids too.
   prove every at, line in lines { kept[at] == shows(sentences, line.id) }
   proof picked_by_id(lines, kept, id => shows(sentences, id))
+
+  // Keeping every sentence is one of the choices, so if that fits, none can lack room.
   prove if lines.sum(line => line.words) <= limit {
     every is_kept in kept { is_kept }
   } by {
@@ -155,6 +159,7 @@ pub fn view(story: Story, name: Str) -> View {
     return :too_long(TooLong { required_words: words, required_sentences: sentences })
   }
 
+  // What trimming had no room for, no set of ids has room for.
   prove every at, is_kept in kept {
     every ids: Set<Int> {
       if not is_kept
@@ -168,10 +173,12 @@ pub fn view(story: Story, name: Str) -> View {
     prove trim.keeps_those_ahead(pieces, choice_of(lines, ids), kept, pieces[at].priority, at)
   }
 
+  // The first two steps are for `omitted`, and the other two for the words in `text`.
   proof picked_by_id(lines, kept.map(is_kept => not is_kept), id => not shows(sentences, id))
   prove lines.map(line => line.id) == story.sentences.map(sentence => sentence.id)
   proof prose.joining_keeps_words(sentences.map(line => line.text))
   prove every line in sentences { line.words == words_in_text(line.text) }
+
   omitted = kept_lines(lines, kept.map(is_kept => not is_kept)).map(line => line.id)
   :fits(Fitted { words, text: sentences.map(line => line.text).join(" "), sentences, omitted })
 }
@@ -231,6 +238,7 @@ fn positions(story: Story, ids: [Int]) -> List<Size> {
   ids.map(id => story.find(id) else panic("a story has all that its sentences need"))
 }
 
+// The lines at the kept positions, in order.
 spec fn picked(lines: [Line], kept: [Bool]) -> [Line] {
   last = lines.last() else return []
   picked(lines[..lines.size - 1], kept) + if kept.get(lines.size - 1) == true { [last] } else { [] }

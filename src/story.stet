@@ -87,9 +87,7 @@ pub fn Story.new(title: Title, drafts: [Draft]) -> Story {
 
   if drafts.size > max_sentences { fail Refusal.too_many_sentences }
   sentences = List.filled_by(drafts.size, at => Sentence(at + 1, drafts[at]))
-  prove every id in 1..=drafts.size { sentences.any(sentence => sentence.id == id) } by {
-    prove sentences[id - 1].id == id
-  }
+  prove every id in 1..=drafts.size { sentences.any(sentence => sentence.id == id) }
 
   for draft in drafts { check_needs(draft.needs, sentences) }
   Story { title, sentences, last_id: drafts.size }
