@@ -121,3 +121,13 @@ test "nobody puts back a story from before a sentence was added or removed" {
   expect is_allowed(role, fire(), longer) and broken_rule(role, longer, fire()) == rule
   expect is_allowed(role, fire(), shorter) and broken_rule(role, shorter, fire()) == rule
 }
+
+test "the rules follow a sentence wherever the change has moved it" {
+  var original = Story("Fire", List.filled(5, Draft { text: "More." }))
+  (id, before) = (each(1..=5), each(some(1), some(3), none))
+  var newer = copy original
+  newer.apply(id, Edit { revision: 1, text: "Less." })
+  original.move(id, before)
+  expect is_allowed(:reporter, original, newer)
+  expect broken_rule(:reporter, newer, original) == "a sentence that changes gets a later revision"
+}
