@@ -8,7 +8,8 @@
 - **Does every change of a sentence's text count as a correction?** Yes, even a comma, since the
   service can't tell a change of style from a change of fact.
 - **Does removing a sentence raise a conflict?** No. Its rewordings and conflicts go with it, since
-  there's nothing left to reword.
+  there's nothing left to reword. This is the one way in which a reporter can discard the desk's words,
+  so it's an exception to rules 4 and 7.
 - **Who may do what?** The spec names reporters and desk editors, and gives only rewordings to the
   desk. Here a server is one newsroom, whose members all read and edit every story. The desk also
   sets the editions and deletes stories, and an admin adds the members.

@@ -91,23 +91,54 @@ memory, and each edit saves its whole story, so delete the ones that you no long
 
 ## How it's checked
 
-Proved, for every story:
-- An edition that fits has its required sentences, and no sentence without those it depends on.
-- Its sentences' word counts add up to no more than its limit. It reports `too_long` only if no choice
-  of sentences with the required ones and their needs would fit. Counting a sentence's words, and
-  joining the sentences in order, are only tested.
-- Trimming leaves out a sentence only if keeping it would push out a required one, or a kept one
-  that ranks ahead of it. That an edition shows all that trimming kept is only tested.
-- An edition shows each sentence as the master has it now, or as its own current rewording.
-- Changing a sentence's text ends all of its rewordings, and turns each into a conflict that keeps the
-  desk's words. An edition's list of conflicts has each of its own.
-- A sentence refuses an edit, a removal or a rewording that names an old revision.
-- A story never has a sentence that needs a missing one, or two sentences with one id.
+**Proved of what an edition shows,** for every story:
+- It has its required sentences, and no sentence without those it depends on.
+- Its `text` is its sentences in the master's order, each once, with a space between them. That text
+  has `words` words, which is within the limit, and `omitted` lists all the other sentences.
+- It leaves out a sentence only if keeping it would push out a required one, or a shown one that ranks
+  ahead of it. Nothing is cut if there's no limit, or the whole story fits.
+- It reports `too_long` only if no choice of sentences with the required ones and their needs would
+  fit. The report has just those sentences, and `required_words` is their total.
+- Each line has its sentence's `revision`. Its text is the edition's current rewording if there is
+  one, and otherwise the master's, and `reworded` says which.
+- Its list of conflicts has exactly its own, each with the desk's words, the text that they were
+  written for, and the sentence and its revision as they are now. A story's list has those of all its
+  editions, and no others.
 
-Checked on every change before it's saved, whichever route made it: no rewording outlasts a
-correction, only members change stories, and only the desk deletes one or changes its editions and
-rewordings.
+**Proved of each change to a story:**
+- An edit, a removal or a rewording that names an old revision is refused. Each change to a sentence
+  or an edition is accepted just when it's valid, and one that's refused changes nothing.
+- Changing a sentence's text ends all of its rewordings, turns each into a conflict that keeps the
+  desk's words, and keeps its earlier conflicts.
+- Adding, editing, moving or removing a sentence does what was asked, and leaves the other sentences
+  as they were, with their rewordings and conflicts. A removed sentence's own go with it.
+- Rewording, settling a conflict, and setting or deleting an edition leave the shared sentences, and
+  the other editions' limits, rewordings and conflicts, as they were.
+- A story never has a sentence that needs a missing one, two sentences with one id, or a rewording or
+  a conflict for an edition that it doesn't have.
 
-Only tested: that the routes call the proved functions and send their answers, who may call each
-route, `GET /conflicts`, requests that race, and crashes and disk faults during a correction. Trimming
-is also compared with a search of every subset, and long random histories with a plain model.
+Those proofs stop at the functions that the routes call. They don't cover reading a request or
+writing its reply.
+
+**Proved of every route,** including any that's added later. The first three are also checked on each
+change to a saved story, and their proofs assume that Stet's store works as it says.
+- No rewording outlasts a correction. Each becomes a conflict, whoever made the correction, and a
+  conflict arises in no other way.
+- A sentence that changes gets a later revision, so an older one can't be put back.
+- A story never uses a sentence's id again.
+- Only `POST /login` and `GET /healthz` can be called without signing in. That signing in finds the
+  right member is only tested.
+
+**Checked on every change before it's saved,** but not proved: only members change stories, and only
+the desk deletes one, changes its editions, writes or drops a rewording, or settles a conflict. Any
+member can still correct or remove the sentence beneath a rewording.
+
+**Only tested:**
+- That the routes call the proved functions, with the revision that the client sent, and send their
+  answers. Random requests are compared with the same calls made directly.
+- Which stories `GET /conflicts` and `GET /stories` list, and changing a title.
+- Which role may call each route, and that a stranger or someone who has left gets the same replies
+  whether or not a story was filed or corrected.
+- Requests that race, and crashes and disk faults during a correction.
+
+Trimming is also compared with a search of every subset, and long random histories with a plain model.
