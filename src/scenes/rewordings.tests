@@ -46,6 +46,21 @@ test "a correction replaces a rewording, wherever it's made and however the rewo
   })
 }
 
+test "typing the shared sentence over a rewording is refused, since the edition wouldn't show it" {
+  with_server(() => {
+    (ann, dee) = (hire("ann", "reporter"), hire("dee", "desk"))
+    brief = set_edition(dee, file_story(ann), "brief", 5)
+    expect dee.put("{brief}/rewordings/1", correction(1, "Fire kills thirty.")).status() == 204
+
+    reply = ann.patch("{brief}/sentences/1", correction(1, "A fire killed three people."))
+    expect reply.status() == 409 and reply.text_at("error") == "reworded"
+    expect ann.get(brief).int_at("sentences.0.revision") == 1
+
+    expect dee.delete("{brief}/rewordings/1").status() == 204
+    expect ann.get(brief).text_at("text") == "A fire killed three people."
+  })
+}
+
 test "when a rewording races a correction, the correction is what's shown" {
   with_server(() => {
     (ann, dee) = (hire("ann", "reporter"), hire("dee", "desk"))
