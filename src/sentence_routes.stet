@@ -37,7 +37,7 @@ fn save(caller: AnyMember, request: Request, id: Str, edition: Str?, change: Cha
         Created(reply_for(story, added)).respond()
       }
       :apply(sentence, fields) => {
-        story.apply(sentence, fields)
+        story.apply(sentence, fields, made_in: edition)
         http.json_of(200, reply_for(story, sentence))
       }
       :move(sentence, to) => {

@@ -156,7 +156,8 @@ pub fn Story.add(edit self, draft: Draft, before: Int? = none) -> Int {
   @last_id
 }
 
-pub fn Story.apply(edit self, id: Int, change: Edit) {
+// `made_in` is the edition that the edit's author was reading, or none for the master.
+pub fn Story.apply(edit self, id: Int, change: Edit, made_in: Str? = none) {
   // An edit is accepted just if it names the latest revision, and needs nothing that's missing.
   claim succeeds
     == ((old self).has_revision(id, change.revision) and (old self).has_all(change.needs else []))
@@ -171,6 +172,13 @@ pub fn Story.apply(edit self, id: Int, change: Edit) {
       is_edited(was, @sentences[at], change) and has_due_conflicts(was, @sentences[at])
     } else {
       identical(@sentences[at], was)
+    }
+  }
+
+  // The edition that it was made in then has the words that were typed.
+  claim if succeeds and made_in is some(name) and change.text is some(text) {
+    every sentence in @sentences {
+      if sentence.id == id { (sentence.rewordings.get(name) else sentence.text) == text }
     }
   }
 

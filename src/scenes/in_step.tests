@@ -37,7 +37,8 @@ fn send_change(desk: TestClient, path: Str, edit own: Story, edit rng: Rng) {
   latest = own.sentences.first_where(sentence => sentence.id == id)?.revision else 1
   revision = if rng.below(6) == 0 { latest - 1 } else { latest }
   edition_path = "{path}/editions/{name}"
-  place = if own.editions.has(name) and rng.below(2) == 0 { edition_path } else { copy path }
+  made_in = if own.editions.has(name) and rng.below(2) == 0 { some(name) } else { none }
+  place = if made_in is none { copy path } else { edition_path }
   fields = json.object().put("priority", priority).put("required", required).put("needs", needs)
   match rng.below(16) {
     0 => expect_outcome(
@@ -50,12 +51,12 @@ fn send_change(desk: TestClient, path: Str, edit own: Story, edit rng: Rng) {
     1..=3 => expect_outcome(
       desk.patch("{place}/sentences/{id}", correction(revision, text)),
       200,
-      () => own.apply(id, Edit { revision, text }),
+      () => own.apply(id, Edit { revision, text }, made_in),
     )
     4 => expect_outcome(
       desk.patch("{place}/sentences/{id}", fields.put("revision", revision).finish()),
       200,
-      () => own.apply(id, Edit { revision, priority, required, needs }),
+      () => own.apply(id, Edit { revision, priority, required, needs }, made_in),
     )
     5 => expect_outcome(
       desk.put("{place}/sentences/{id}/position", json.object().put("before", before).finish()),

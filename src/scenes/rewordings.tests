@@ -61,6 +61,24 @@ test "typing the shared sentence over a rewording is refused, since the edition 
   })
 }
 
+test "wherever an edit is accepted, that place then shows what was typed" {
+  with_server(() => {
+    dee = hire("dee", "desk")
+    path = file_story(dee)
+    (brief, web) = (set_edition(dee, path, "brief", 5), set_edition(dee, path, "web", none))
+    texts = ["A fire killed three people.", "Fire kills three.", "Fire kills four."]
+    _ = dee.put("{brief}/rewordings/1", correction(1, texts[each(0..2)]))
+
+    (place, typed) = ([path, web, brief][each(0..3)], texts[each(0..3)])
+    before = dee.get(place).body
+    if dee.patch("{place}/sentences/1", correction(1, typed)).status() == 200 {
+      expect dee.get(place).text_at("sentences.0.text") == typed
+    } else {
+      expect place == brief and typed == texts[0] and dee.get(place).body == before
+    }
+  })
+}
+
 test "when a rewording races a correction, the correction is what's shown" {
   with_server(() => {
     (ann, dee) = (hire("ann", "reporter"), hire("dee", "desk"))
