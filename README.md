@@ -78,6 +78,9 @@ for `/stories/:id`, and `E` for `S/editions/:name`.
   and `needs`, the ids of the sentences that it can't appear without.
 - **`revision`** is the one that you last read. If the sentence has changed since, you get 409
   `stale_revision`.
+- **Text that's sent to an edition's sentence** replaces the master's, even if the edition has
+  reworded it, so leave `text` out unless it was changed. If it's what the master already says, and a
+  rewording would go on hiding it, you get 409 `reworded`. The desk can then drop the rewording.
 - **An edition's `status`** is `fits`, with `text`, `words`, `sentences` and the `omitted` ids, or
   `too_long`, with `required_words` and `required_sentences` and no text. Both come with 200.
 - **Trimming** starts with the required sentences and what they need. It then takes each other
@@ -110,6 +113,8 @@ memory, and each edit saves its whole story, so delete the ones that you no long
   or an edition is accepted just when it's valid, and one that's refused changes nothing.
 - Changing a sentence's text ends all of its rewordings, turns each into a conflict that keeps the
   desk's words, and keeps its earlier conflicts.
+- Once an edit made in an edition is accepted, that edition's wording of the sentence is the text that
+  was sent.
 - Adding, editing, moving or removing a sentence does what was asked, and leaves the other sentences
   as they were, with their rewordings and conflicts. A removed sentence's own go with it.
 - Rewording, settling a conflict, and setting or deleting an edition leave the shared sentences, and

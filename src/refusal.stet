@@ -11,6 +11,7 @@ pub type Refusal =
   | unknown_need(Int)
   | still_needed(by: Int)
   | stale_revision(current: Int)
+  | reworded
 
 pub fn Refusal.to_error(self) -> error.Error {
   match self {
@@ -24,5 +25,9 @@ pub fn Refusal.to_error(self) -> error.Error {
     :unknown_need(id) => conflict("there's no sentence {id} to depend on", code: "unknown_need")
     :still_needed(by) => conflict("sentence {by} depends on this one", code: "still_needed")
     :stale_revision(now) => conflict("the sentence is at revision {now}", code: "stale_revision")
+    :reworded => conflict(
+      "the master already has that text, and only the desk can drop this edition's rewording",
+      code: "reworded",
+    )
   }
 }

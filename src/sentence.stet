@@ -75,6 +75,15 @@ pub fn Sentence.check_revision(self, seen: Int) {
   if seen != @revision { fail Refusal.stale_revision(@revision) }
 }
 
+// Sending the shared text again is no correction, so the edition's rewording would stay on top of
+// it. An old revision is reported first, since its author may not have seen that rewording.
+pub fn Sentence.check_shows(self, edition: Str, change: Edit) {
+  @check_revision(change.revision)
+  if change.text == @text and @rewordings.get(edition) is some(rewording) and rewording != @text {
+    fail Refusal.reworded
+  }
+}
+
 // Whether `now` has each field that the edit gives, and the others as they were, in a new revision.
 pub spec fn is_edited(was: Sentence, now: Sentence, change: Edit) -> Bool {
   now.id == was.id

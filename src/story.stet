@@ -156,11 +156,24 @@ pub fn Story.add(edit self, draft: Draft, before: Int? = none) -> Int {
   @last_id
 }
 
+// Whether this text is the shared sentence's already, while the edition has other words for it.
+spec fn Story.hides(self, edition: Str?, id: Int, text: Wording?) -> Bool {
+  edition is some(name) and any sentence in @sentences {
+    sentence.id == id
+      and text == sentence.text
+      and sentence.rewordings.get(name) is some(rewording)
+      and rewording != sentence.text
+  }
+}
+
 // `made_in` is the edition that the edit's author was reading, or none for the master.
 pub fn Story.apply(edit self, id: Int, change: Edit, made_in: Str? = none) {
-  // An edit is accepted just if it names the latest revision, and needs nothing that's missing.
+  // An edit is accepted just if it names the latest revision, needs nothing that's missing, and
+  // wouldn't be hidden by a rewording.
   claim succeeds
-    == ((old self).has_revision(id, change.revision) and (old self).has_all(change.needs else []))
+    == ((old self).has_revision(id, change.revision)
+      and (old self).has_all(change.needs else [])
+      and not (old self).hides(made_in, id, change.text))
 
   claim if fails { identical(self, old self) }
 
@@ -184,6 +197,7 @@ pub fn Story.apply(edit self, id: Int, change: Edit, made_in: Str? = none) {
 
   at = @position(id)
   if change.needs is some(needs) { check_needs(needs, @sentences) }
+  if made_in is some(name) { @sentences[at].check_shows(name, change) }
   @sentences[at].apply(change)
 }
 

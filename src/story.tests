@@ -57,6 +57,15 @@ test "a sentence that has changed since it was seen isn't edited or removed" {
   expect story.remove(1, revision: 1) fails :stale_revision(2)
 }
 
+test "under a rewording, an edit's other fields are accepted, and an old revision is reported first" {
+  var story = quoted()
+  story.set_edition("brief", Edition { word_limit: 5 })
+  story.reword("brief", 1, 1, "3 dead.")
+  story.apply(1, Edit { revision: 1, priority: 1 }, made_in: "brief")
+  expect story.apply(1, Edit { revision: 1, text: "Three died." }, "brief") fails :stale_revision(2)
+  expect story.apply(1, Edit { revision: 2, text: "Three died." }, "brief") fails :reworded
+}
+
 test "a sentence stays while another needs it, and its id isn't used again" {
   var story = quoted()
   expect story.remove(2, revision: 1) fails :still_needed(3)
