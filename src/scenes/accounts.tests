@@ -1,5 +1,5 @@
 import server/scenarios { anonymous, as_user, count_writes_containing }
-import ./newsroom { add_member, hire, log_in, with_server }
+import ./newsroom { add_member, file_story, hire, log_in, with_server }
 
 with scenarios
 
@@ -24,6 +24,15 @@ test "a new role or a removal applies to a member's next request" {
     expect chief.put("/members/{ann_id}/role", `{"role":"admin"}`).status() == 204
     expect ann.delete("/members/{bo_id}").status() == 204
     expect bo.post("/stories", `{"title":"Fire"}`).status() == 401
+  })
+}
+
+test "an admin who has left is removed, and reads no more stories" {
+  with_server(() => {
+    id = add_member("lee", "admin")
+    (chief, lee) = (log_in("chief"), log_in("lee"))
+    expect chief.delete("/members/{id}").status() == 204
+    expect lee.get(file_story(chief)).status() == 401
   })
 }
 
