@@ -1,4 +1,7 @@
-import server/scenarios { anonymous, as_user, count_writes_containing }
+import json
+import tasks
+import server/scenarios { TestClient, anonymous, as_user, count_writes_containing, start }
+import /src/roles { Role }
 import ./newsroom { add_member, file_story, hire, log_in, with_server }
 
 with scenarios
@@ -33,6 +36,52 @@ test "an admin who has left is removed, and reads no more stories" {
     (chief, lee) = (log_in("chief"), log_in("lee"))
     expect chief.delete("/members/{id}").status() == 204
     expect lee.get(file_story(chief)).status() == 401
+  })
+}
+
+test "whatever role a member has, an admin can give them any other, or remove them" {
+  with_server(() => {
+    (was, now) = (each(Role.all), each(Role.all))
+    id = add_member("lee", was.name)
+    (chief, lee) = (log_in("chief"), log_in("lee"))
+    story = file_story(chief)
+    expect chief.put("/members/{id}/role", json.object().put("role", now).finish()).status() == 204
+    expect lee.get("/members").status() == if now == :admin { 200 } else { 403 }
+    expect chief.delete("/members/{id}").status() == 204
+    expect lee.get(story).status() == 401
+  })
+}
+
+test "a new admin who's named at a restart can remove the first one, who doesn't come back" {
+  with_server(() => {
+    chief = log_in("chief")
+    id = chief.get("/members").text_at("members.0.id")
+    start(["ADMIN_NAME=heir", "ADMIN_PASSWORD=heir password"])
+    expect log_in("heir").delete("/members/{id}").status() == 204
+
+    start(["ADMIN_NAME=chief", "ADMIN_PASSWORD=chief password"])
+    expect chief.get("/stories").status() == 401
+    expect log_in("heir").get("/members").int_at("members.size") == 1
+  })
+}
+
+fn oust(admin: TestClient, id: Str, by_removal: Bool) -> Bool {
+  if by_removal { return admin.delete("/members/{id}").status() == 204 }
+  admin.put("/members/{id}/role", `{"role":"desk"}`).status() == 204
+}
+
+test "when two admins remove or demote each other at once, just one is left" {
+  with_server(() => {
+    admins = [log_in("chief"), hire("lee", "admin")]
+    ids = [0, 1].map(i => admins[0].get("/members").text_at("members.{i}.id"))
+    by_removal = [each(true, false), each(true, false)]
+    won = simulate(
+      only: [],
+      () => tasks.map_index(2, i => oust(admins[i], ids[1 - i], by_removal[i])),
+    )
+
+    expect won[0] != won[1]
+    for i, admin in admins { expect (admin.get("/members").status() == 200) == won[i] }
   })
 }
 
