@@ -42,4 +42,5 @@
 - A conflict stays until the desk settles it, even if a later correction restores the old text. To
   keep the old rewording, the desk sends it again with the new revision.
 - If two people set the same rewording, limit, title or position, the later one wins.
+- An admin can remove or demote any other admin, but not themselves, so there's always one left.
 - An edition's name has 1 to 40 of a-z, 0-9 and -, and a title has at most 500 bytes.

@@ -14,7 +14,8 @@ rewording waits as a conflict until the desk settles it.
     ADMIN_NAME=chief ADMIN_PASSWORD='a long password' tmp/main
 
 It listens on 127.0.0.1:8080 and saves in data/, unless you set `HOST`, `PORT` or `DATA`. Behind a
-proxy, set `HOSTS` to the names that it answers to. In another shell:
+proxy, set `HOSTS` to the names that it answers to. If an admin is lost or can't be trusted, start it
+with an `ADMIN_NAME` that's never been used, and have that admin remove them. In another shell:
 
 ```sh
 field() { python3 -c "import json, sys; print(json.load(sys.stdin)['$1'])"; }
@@ -71,7 +72,7 @@ for `/stories/:id`, and `E` for `S/editions/:name`.
 | `POST /logout` | reporter | |
 | `PUT /me/password` | reporter | `{old_password, new_password}`. Returns a new `token` |
 | `GET /members`, `POST /members` | admin | Lists members, or adds `{name, password, role}` |
-| `PUT /members/:id/role`, `DELETE /members/:id` | admin | `{role}`, or removes them. Not for another admin |
+| `PUT /members/:id/role`, `DELETE /members/:id` | admin | `{role}`, or removes them. For anyone but yourself |
 | `GET /healthz` | anyone | |
 
 - **A sentence** has `text`, a `priority` from 1 (the most important) to 9 (5 by default), `required`,

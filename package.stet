@@ -8,3 +8,5 @@ limits src/main.stet
   may edit ($DATA or data) including $MORE_DATA
   // So no change escapes the proofs of the rules in src/state.stet.
   nobody may use saved_state.Tx.skip_proof
+  // It covers every member's account, so it stays beside the check on who may use it.
+  only src/accounts may use members.allowed_by_app

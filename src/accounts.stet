@@ -1,8 +1,10 @@
 // The newsroom's members. Nobody joins by themselves, since every member sees unpublished stories.
+import error
 import json { Json }
 import server/account
 import server/http { Anyone, Created, NoLimit, Reply, Request, Response }
 import server/members
+import server/saved_state { Tx }
 import server/verbs { Verbs }
 import ./roles { Admin, AnyMember, Role }
 import ./state { database }
@@ -66,18 +68,29 @@ fn add(admin: Admin, request: Request, new: NewMember) -> Response {
   })
 }
 
+// `members.as_staff` doesn't cover other admins, so one who had left could never be shut out.
+// Nobody acts on themselves, and the store refuses a write whose caller has just lost their role,
+// so there's always an admin left.
+fn permission_over(_: Admin, tx: Tx, id: Str) -> members.Permission {
+  if id == tx.user_id {
+    fail error.forbidden("only another admin can remove you or change your role", code: "outranked")
+  }
+
+  members.allowed_by_app()
+}
+
 data RoleChange is Json { role: Role }
 
 fn set_role(admin: Admin, request: Request, id: Str, change: RoleChange) -> Response {
   database.write(request, admin, (_, tx) => {
-    members.set_role(edit tx, id, change.role.rank, members.as_staff(admin), database)
+    members.set_role(edit tx, id, change.role.rank, permission_over(admin, tx, id), database)
     http.empty(204)
   })
 }
 
 fn remove(admin: Admin, request: Request, id: Str) -> Response {
   database.write(request, admin, (_, tx) => {
-    members.remove_account(edit tx, id, members.as_staff(admin), database)
+    members.remove_account(edit tx, id, permission_over(admin, tx, id), database)
     http.empty(204)
   })
 }
