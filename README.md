@@ -120,6 +120,7 @@ memory, and each edit saves its whole story, so delete the ones that you no long
   as they were, with their rewordings and conflicts. A removed sentence's own go with it.
 - Rewording, settling a conflict, and setting or deleting an edition leave the shared sentences, and
   the other editions' limits, rewordings and conflicts, as they were.
+- A new title leaves the sentences, editions, rewordings and conflicts as they were.
 - A story never has a sentence that needs a missing one, two sentences with one id, or a rewording or
   a conflict for an edition that it doesn't have.
 
@@ -142,7 +143,7 @@ member can still correct or remove the sentence beneath a rewording.
 **Only tested:**
 - That the routes call the proved functions, with the revision that the client sent, and send their
   answers. Random requests are compared with the same calls made directly.
-- Which stories `GET /conflicts` and `GET /stories` list, and changing a title.
+- Which stories `GET /conflicts` and `GET /stories` list.
 - Which role may call each route, and that a stranger or someone who has left gets the same replies
   whether or not a story was filed or corrected.
 - Requests that race, and crashes and disk faults during a correction.

@@ -101,7 +101,12 @@ fn check_needs(needs: [Int], sentences: [Sentence]) {
   }
 }
 
-pub fn Story.retitle(edit self, title: Title) { @title = title }
+pub fn Story.retitle(edit self, title: Title) {
+  claim @title == title
+  claim identical(@sentences, old @sentences) and identical(@editions, old @editions)
+
+  @title = title
+}
 
 pub fn Story.find(self, id: Int) -> Size? { @sentences.find_where(sentence => sentence.id == id) }
 

@@ -40,7 +40,7 @@ fn send_change(desk: TestClient, path: Str, edit own: Story, edit rng: Rng) {
   made_in = if own.editions.has(name) and rng.below(2) == 0 { some(name) } else { none }
   place = if made_in is none { copy path } else { edition_path }
   fields = json.object().put("priority", priority).put("required", required).put("needs", needs)
-  match rng.below(16) {
+  match rng.below(17) {
     0 => expect_outcome(
       desk.post("{place}/sentences", fields.put("text", text).put("before", before).finish()),
       201,
@@ -79,6 +79,11 @@ fn send_change(desk: TestClient, path: Str, edit own: Story, edit rng: Rng) {
       () => own.drop_local_wording(name, id),
     )
     12 => expect_outcome(desk.delete(edition_path), 204, () => own.remove_edition(name))
+    13 => expect_outcome(
+      desk.patch(path, json.object().put("title", text).finish()),
+      204,
+      () => own.retitle(text),
+    )
     else => {
       word_limit = story.WordLimit.of(rng.below(8))
       expect_outcome(
@@ -91,6 +96,7 @@ fn send_change(desk: TestClient, path: Str, edit own: Story, edit rng: Rng) {
 }
 
 fn expect_same_master(shown: Reply, own: Story) {
+  expect shown.text_at("title") == own.title
   expect shown.int_at("sentences.size") == own.sentences.size
   expect shown.int_at("editions.size") == own.editions.size
   for at, sentence in own.sentences {
