@@ -5,14 +5,25 @@
   carries edits in any edition back to the master, so this one replaces the shared sentence too,
   even if it was typed over the shorter local wording. The rewording becomes a conflict, which still
   has the shared text that was replaced. Changing only the local wording is a separate request.
+  The edition didn't show that shared text, so this is an exception to rule 6. And a client that sends
+  the rewording back unchanged, as when it saves a new priority, puts it in every edition. The
+  alternative is to refuse all text that's sent to a reworded line.
+- **Should typing the master's own text over a rewording set it aside?** It's refused, since nothing
+  was corrected and only the desk drops a rewording. The alternative is to make it a conflict.
 - **Does every change of a sentence's text count as a correction?** Yes, even a comma, since the
   service can't tell a change of style from a change of fact.
 - **Does removing a sentence raise a conflict?** No. Its rewordings and conflicts go with it, since
   there's nothing left to reword. This is the one way in which a reporter can discard the desk's words,
-  so it's an exception to rules 4 and 7.
+  so it's an exception to rules 4 and 7. A reporter who corrects a sentence by removing it and adding
+  another tells the desk nothing. The alternative is to let only the desk remove a reworded sentence.
 - **Who may do what?** The spec names reporters and desk editors, and gives only rewordings to the
   desk. Here a server is one newsroom, whose members all read and edit every story. The desk also
-  sets the editions and deletes stories, and an admin adds the members.
+  sets the editions and deletes stories, and an admin adds the members. An admin can remove or demote
+  any other admin. The alternative is an owner who outranks them, and whom nobody could remove.
+- **How large do stories get, and are members trusted not to flood the server?** They have no quota,
+  so one can fill its memory, and nobody can then file a story until the desk deletes some. Each edit
+  also saves its whole story, which is costly at the largest size (README.md has figures). The
+  alternatives are a quota and a lower limit on a story's size, or saving each sentence by itself.
 
 ## Rules that must always hold
 1. No edition includes a sentence without those it depends on.
@@ -42,5 +53,4 @@
 - A conflict stays until the desk settles it, even if a later correction restores the old text. To
   keep the old rewording, the desk sends it again with the new revision.
 - If two people set the same rewording, limit, title or position, the later one wins.
-- An admin can remove or demote any other admin, but not themselves, so there's always one left.
 - An edition's name has 1 to 40 of a-z, 0-9 and -, and a title has at most 500 bytes.

@@ -87,11 +87,16 @@ for `/stories/:id`, and `E` for `S/editions/:name`.
 - **Trimming** starts with the required sentences and what they need. It then takes each other
   sentence, by priority and then from the top, if it fits along with what it needs.
 - The lists of stories and conflicts take `?limit=` and `?from=`, which is the last page's `next`. An
-  error is `{error, message}`. A write that repeats its `idempotency-key` header isn't done twice.
+  error is `{error, message}`. A write that repeats its `idempotency-key` header within a day isn't
+  done twice.
 
 A story can have 1,000 sentences, 20 editions and 1,000 rewordings. A sentence can have 2,000 bytes
 and 20 needs. At all of those limits together, a read or an edit took under 0.2 s. Stories are held in
 memory, and each edit saves its whole story, so delete the ones that you no longer need.
+
+Leave room on the disk if stories are very large. Editing one of the largest 2,000 times in three
+minutes grew the data to 5.5 GB, and a restart then took 45 s. It shrank again after about a minute of
+quiet. After 20,000 edits to a story of 3,000 words, the data took 4 MB.
 
 ## How it's checked
 
@@ -136,6 +141,11 @@ change to a saved story, and their proofs assume that Stet's store works as it s
 - Only `POST /login` and `GET /healthz` can be called without signing in. That signing in finds the
   right member is only tested.
 
+The first three compare a story with what was saved under its id just before. So they wouldn't stop a
+later route from restoring a deleted story from an old copy, or from replacing a sentence with a new
+one. What's proved is that the checks in src/state.stet never fail. That they refuse a bad change is
+only tested.
+
 **Checked on every change before it's saved,** but not proved: only members change stories, and only
 the desk deletes one, changes its editions, writes or drops a rewording, or settles a conflict. Any
 member can still correct or remove the sentence beneath a rewording.
@@ -146,6 +156,7 @@ member can still correct or remove the sentence beneath a rewording.
 - Which stories `GET /conflicts` and `GET /stories` list.
 - Which role may call each route, and that a stranger or someone who has left gets the same replies
   whether or not a story was filed or corrected.
+- That an admin can end any other member's access, and that one admin is always left.
 - Requests that race, and crashes and disk faults during a correction.
 
 Trimming is also compared with a search of every subset, and long random histories with a plain model.
