@@ -47,3 +47,22 @@ pub fn set_edition(desk: TestClient, story: Str, name: Str, word_limit: Int?) ->
   expect desk.put(path, `{"word_limit":` + json.encode(word_limit) + `}`).status() == 204
   path
 }
+
+pub const lead = "A fire at a dockside warehouse killed three people."
+
+// Files a story whose brief has reworded the first two of its three sentences, with a typo in the
+// lead. Returns the paths of the story, the brief and the full edition.
+pub fn file_reworded_story(desk: TestClient) -> (Text, Text, Text) {
+  story = `
+    {"title": "Dock fire", "sentences": [
+      {"text": "A fire at a dockside warehouse killed three people.", "required": true},
+      {"text": "Quay Road stays shut until Monday."},
+      {"text": "Police are investigating."}
+    ]}
+    `
+  path = "/stories/{desk.post("/stories", story).text_at("id")}"
+  (web, brief) = (set_edition(desk, path, "web", none), set_edition(desk, path, "brief", 10))
+  expect desk.put("{brief}/rewordings/1", correction(1, "Fire kils three.")).status() == 204
+  expect desk.put("{brief}/rewordings/2", correction(1, "Quay Road shut.")).status() == 204
+  (path, brief, web)
+}

@@ -1,0 +1,37 @@
+// Edits that are sent to a line whose shared sentence the edition doesn't show.
+import server/scenarios
+import ./newsroom { correction, file_reworded_story, hire, lead, with_server }
+
+with scenarios
+
+test "mending a typo in a rewording is refused, and the master keeps its lead" {
+  with_server(() => {
+    (ann, dee) = (hire("ann", "reporter"), hire("dee", "desk"))
+    (path, brief, _) = file_reworded_story(dee)
+    for member in [ann, dee] {
+      reply = member.patch("{brief}/sentences/1", correction(1, "Fire kills three."))
+      expect reply.status() == 409 and reply.text_at("error") == "reworded"
+      expect reply.text_at("message").contains("replaces")
+    }
+
+    master = ann.get(path)
+    expect master.text_at("sentences.0.text") == lead and master.int_at("sentences.0.revision") == 1
+    expect ann.get("/conflicts").json_at("stories") == "[]"
+  })
+}
+
+test "a rewording that's sent back with a new priority changes only the priority" {
+  with_server(() => {
+    ann = hire("ann", "reporter")
+    (path, brief, _) = file_reworded_story(hire("dee", "desk"))
+    resent = `{"revision":1,"text":"Quay Road shut.","priority":2}`
+    expect ann.patch("{brief}/sentences/2", resent).status() == 200
+
+    master = ann.get(path)
+    expect master.text_at("sentences.1.text") == "Quay Road stays shut until Monday."
+    expect master.int_at("sentences.1.revision") == 2 and master.int_at("sentences.1.priority") == 2
+    shown = ann.get(brief)
+    expect shown.text_at("text") == "Fire kils three. Quay Road shut. Police are investigating."
+    expect shown.json_at("conflicts") == "[]"
+  })
+}
