@@ -60,9 +60,10 @@ pub fn Sentence.new(id: Int, draft: Draft) -> Sentence {
 }
 
 // A change to a shared sentence. `revision` is the one that its author saw, and a field that's
-// left out stays as it is.
+// left out stays as it is. `replaces` quotes the shared text that its author means to change.
 pub data Edit {
   revision: Int,
+  replaces: Text? = none,
   text: Wording? = none,
   priority: Priority? = none,
   required: Bool? = none,

@@ -200,6 +200,13 @@ pub fn Story.apply(edit self, id: Int, change: Edit, made_in: Str? = none) {
     }
   }
 
+  // A shared sentence that the edition doesn't show is only replaced by someone who quotes it.
+  claim every at, was in old @sentences {
+    if made_in is some(name) and was.rewordings.has(name) and change.replaces != was.text {
+      @sentences[at].text == was.text
+    }
+  }
+
   at = @position(id)
   if change.needs is some(needs) { check_needs(needs, @sentences) }
   if made_in is some(name) { @sentences[at].check_shows(name, change) }

@@ -1,6 +1,7 @@
 // Edits that are sent to a line whose shared sentence the edition doesn't show.
+import json
 import server/scenarios
-import ./newsroom { correction, file_reworded_story, hire, lead, with_server }
+import ./newsroom { correction, file_reworded_story, hire, lead, set_edition, with_server }
 
 with scenarios
 
@@ -33,5 +34,25 @@ test "a rewording that's sent back with a new priority changes only the priority
     shown = ann.get(brief)
     expect shown.text_at("text") == "Fire kils three. Quay Road shut. Police are investigating."
     expect shown.json_at("conflicts") == "[]"
+  })
+}
+
+// A limit of 3 trims sentence 2 out of the brief, and its rewording still counts.
+test "a shared sentence is only replaced by someone who was shown it, or who quotes it" {
+  with_server(() => {
+    dee = hire("dee", "desk")
+    (path, brief, web) = file_reworded_story(dee)
+    _ = set_edition(dee, path, "brief", each(10, 3))
+    (shared, reworded) = ("Quay Road stays shut until Monday.", "Quay Road shut.")
+    place = [path, web, brief][each(0..3)]
+    typed = each(shared, reworded, "Quay Road open.")
+    quoted = each(none, some(shared), some(reworded))
+
+    var body = json.object().put("revision", 1).put("text", typed)
+    if quoted is some(text) { body = body.put("replaces", text) }
+    _ = dee.patch("{place}/sentences/2", body.finish())
+
+    knows_it = if quoted is none { place != brief } else { quoted == shared }
+    expect dee.get(web).text_at("sentences.1.text") == if knows_it { typed } else { shared }
   })
 }
