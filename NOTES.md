@@ -1,15 +1,6 @@
 # Notes
 
 ## Open questions about the spec
-- **What does an edit made in an edition do to a sentence that the edition has reworded?** The spec
-  carries edits in any edition back to the master, so this one replaces the shared sentence too,
-  even if it was typed over the shorter local wording. The rewording becomes a conflict, which still
-  has the shared text that was replaced. Changing only the local wording is a separate request.
-  The edition didn't show that shared text, so this is an exception to rule 6. And a client that sends
-  the rewording back unchanged, as when it saves a new priority, puts it in every edition. The
-  alternative is to refuse all text that's sent to a reworded line.
-- **Should typing the master's own text over a rewording set it aside?** It's refused, since nothing
-  was corrected and only the desk drops a rewording. The alternative is to make it a conflict.
 - **Does every change of a sentence's text count as a correction?** Yes, even a comma, since the
   service can't tell a change of style from a change of fact.
 - **Does removing a sentence raise a conflict?** No. Its rewordings and conflicts go with it, since
@@ -34,7 +25,8 @@
    until the desk settles it.
 5. A correction, wherever it's made, reaches the master and every edition, and once it's
    acknowledged a crash doesn't lose it.
-6. Nobody overwrites a change to a shared sentence that they haven't seen.
+6. Nobody overwrites a change to a shared sentence that they haven't seen. Text typed over a current
+   rewording never replaces the shared sentence unless the request quotes that sentence.
 7. Only the newsroom sees its stories, and only the desk changes editions and rewordings.
 
 ## Other rules that a user would notice
@@ -49,6 +41,8 @@
 - A correction is accepted even if it makes an edition too long.
 - An edit made in an edition may name a sentence that the edition has trimmed out. A sentence that's
   added in an edition is trimmed like any other, and one that's removed there leaves every edition.
+- `replaces` is checked whenever it's sent, even with no `text`. With the right one, text that's
+  exactly the rewording isn't left out: it becomes the shared sentence, like any other correction.
 - Every accepted edit raises a sentence's revision. Moving or rewording it doesn't.
 - A conflict stays until the desk settles it, even if a later correction restores the old text. To
   keep the old rewording, the desk sends it again with the new revision.

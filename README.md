@@ -58,7 +58,7 @@ for `/stories/:id`, and `E` for `S/editions/:name`.
 | `PATCH S` | reporter | `{title}` |
 | `DELETE S` | desk | |
 | `POST S/sentences` | reporter | A sentence, which goes at the end, or in front of the id in `before` |
-| `PATCH S/sentences/:n` | reporter | `{revision}`, and any of a sentence's fields |
+| `PATCH S/sentences/:n` | reporter | `{revision}`, any of a sentence's fields, and perhaps `replaces` |
 | `PUT S/sentences/:n/position` | reporter | `{before}`, or `{}` for the end |
 | `DELETE S/sentences/:n?revision=R` | reporter | Refused while another sentence needs it |
 | Those four under `E/sentences` | reporter | The same edits, made in an edition. They change the master |
@@ -79,9 +79,17 @@ for `/stories/:id`, and `E` for `S/editions/:name`.
   and `needs`, the ids of the sentences that it can't appear without.
 - **`revision`** is the one that you last read. If the sentence has changed since, you get 409
   `stale_revision`.
-- **Text that's sent to an edition's sentence** replaces the master's, even if the edition has
-  reworded it, so leave `text` out unless it was changed. If it's what the master already says, and a
-  rewording would go on hiding it, you get 409 `reworded`. The desk can then drop the rewording.
+- **`replaces`** quotes the master's text, in the master or in an edition. If it isn't exactly that,
+  you get 409 `wrong_source`.
+- **Text that's sent to an edition's sentence** replaces the master's. Where the edition has a current
+  rewording, even one that's trimmed out, it needs `replaces`, or you get 409 `reworded`. Without
+  `replaces`, text that's exactly the rewording counts as left out. The master's own text, typed over
+  a different rewording, always gets `reworded`, since only the desk can drop that rewording.
+- **If the desk drops a rewording** between your read and your edit, the service can't tell what you
+  saw unless you send `replaces`, and your text replaces the master's. To be safe, always quote the
+  text that you edited.
+- **A refused edit** changes nothing. A missing sentence, an unknown need or a stale revision is
+  reported first, then `wrong_source`, then `reworded`.
 - **An edition's `status`** is `fits`, with `text`, `words`, `sentences` and the `omitted` ids, or
   `too_long`, with `required_words` and `required_sentences` and no text. Both come with 200.
 - **Trimming** starts with the required sentences and what they need. It then takes each other
@@ -121,6 +129,8 @@ quiet. After 20,000 edits to a story of 3,000 words, the data took 4 MB.
   desk's words, and keeps its earlier conflicts.
 - Once an edit made in an edition is accepted, that edition's wording of the sentence is the text that
   was sent.
+- An edit made in an edition that has a current rewording of the sentence leaves the shared text as it
+  was, unless `replaces` is exactly that text.
 - Adding, editing, moving or removing a sentence does what was asked, and leaves the other sentences
   as they were, with their rewordings and conflicts. A removed sentence's own go with it.
 - Rewording, settling a conflict, and setting or deleting an edition leave the shared sentences, and

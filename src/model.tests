@@ -62,6 +62,21 @@ fn Model.conflicts(self, name: Str) -> List<Text> {
   })
 }
 
+// An edit that's accepted leaves the master with this text.
+type Answer = accepted(Text) | refused(code: Text)
+
+fn Model.answer(self, one: Shared, change: Edit, made_in: Str?) -> Answer {
+  if change.replaces is not none and change.replaces != one.text { return :refused("wrong_source") }
+  typed = change.text else return :accepted(one.text)
+  local = @local(made_in else return :accepted(typed), one.id) else return :accepted(typed)
+  if local.written_at < one.corrected_at { return :accepted(typed) }
+  if change.replaces is none {
+    return if typed == local.text { :accepted(one.text) } else { :refused("reworded") }
+  }
+
+  if typed == one.text and typed != local.text { :refused("reworded") } else { :accepted(typed) }
+}
+
 // Few enough that corrections often repeat or restore a text.
 const texts: List<Text> = [
   "Fire.",
@@ -87,9 +102,19 @@ fn take_step(edit real: Story, edit model: Model, edit rng: Rng, now: Int) {
   (id, revision) = (model.master[at].id, real.sentences[at].revision)
   match rng.below(12) {
     0..=2 => {
-      real.apply(id, Edit { revision, text })
-      if text != model.master[at].text {
-        model.master[at] = Shared { ..model.master[at], text, corrected_at: now }
+      shared = model.master[at]
+      made_in = if model.limits.has(name) and rng.below(2) == 0 { some(name) } else { none }
+      replaces = [none, none, some(shared.text), some(texts[rng.below(4)])][rng.below(4)]
+      change = Edit { revision, replaces, text }
+      match model.answer(shared, change, made_in) {
+        :refused(code) =>
+          expect real.apply(id, change, made_in) fails refusal and refusal.to_error().code == code
+        :accepted(shared_text) => {
+          real.apply(id, change, made_in)
+          if shared_text != shared.text {
+            model.master[at] = Shared { ..shared, text: shared_text, corrected_at: now }
+          }
+        }
       }
     }
     3 => {

@@ -11,7 +11,9 @@ pub type Refusal =
   | unknown_need(Int)
   | still_needed(by: Int)
   | stale_revision(current: Int)
-  | reworded
+  | wrong_source
+  | source_not_quoted
+  | stays_hidden
 
 pub fn Refusal.to_error(self) -> error.Error {
   match self {
@@ -25,7 +27,12 @@ pub fn Refusal.to_error(self) -> error.Error {
     :unknown_need(id) => conflict("there's no sentence {id} to depend on", code: "unknown_need")
     :still_needed(by) => conflict("sentence {by} depends on this one", code: "still_needed")
     :stale_revision(now) => conflict("the sentence is at revision {now}", code: "stale_revision")
-    :reworded => conflict(
+    :wrong_source => conflict("`replaces` isn't the master's text", code: "wrong_source")
+    :source_not_quoted => conflict(
+      "this edition has reworded that sentence. To correct it in every edition, send the master's text as `replaces`. To change only this edition, the desk can reword it again",
+      code: "reworded",
+    )
+    :stays_hidden => conflict(
       "the master already has that text, and only the desk can drop this edition's rewording",
       code: "reworded",
     )

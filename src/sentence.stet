@@ -76,13 +76,21 @@ pub fn Sentence.check_revision(self, seen: Int) {
   if seen != @revision { fail Refusal.stale_revision(@revision) }
 }
 
-// Sending the shared text again is no correction, so the edition's rewording would stay on top of
-// it. An old revision is reported first, since its author may not have seen that rewording.
-pub fn Sentence.check_shows(self, edition: Str, change: Edit) {
+// Returns what an edit asks of the shared sentence, given the edition that its author was reading.
+// An old revision is reported first, since its author may not have seen this text or its rewording.
+pub fn Sentence.shared_edit(self, change: Edit, made_in: Str?) -> Edit {
   @check_revision(change.revision)
-  if change.text == @text and @rewordings.get(edition) is some(rewording) and rewording != @text {
-    fail Refusal.reworded
-  }
+  if change.replaces is some(quoted) and quoted != @text { fail Refusal.wrong_source }
+
+  name = made_in else return change
+  rewording = @rewordings.get(name) else return change
+  text = change.text else return change
+  if text == rewording and change.replaces is none { return Edit { ..change, text: none } }
+
+  // Sending the shared text again is no correction, so the rewording would stay on top of it.
+  if text == @text and rewording != @text { fail Refusal.stays_hidden }
+  if change.replaces is none { fail Refusal.source_not_quoted }
+  change
 }
 
 // Whether `now` has each field that the edit gives, and the others as they were, in a new revision.

@@ -171,13 +171,36 @@ spec fn Story.hides(self, edition: Str?, id: Int, text: Wording?) -> Bool {
   }
 }
 
+// Whether the edit quotes something other than the shared sentence.
+spec fn Story.is_misquoted(self, id: Int, change: Edit) -> Bool {
+  change.replaces is some(quoted)
+    and any sentence in @sentences { sentence.id == id and sentence.text != quoted }
+}
+
+// Whether the edit types other words over the edition's rewording, and quotes nothing.
+spec fn Story.lacks_quote(self, edition: Str?, id: Int, change: Edit) -> Bool {
+  edition is some(name)
+    and change.text is some(text)
+    and change.replaces is none
+    and any sentence in @sentences {
+      sentence.id == id and sentence.rewordings.get(name) is some(rewording) and rewording != text
+    }
+}
+
+// Whether the edit only sends back the edition's rewording, which counts as leaving the text out.
+spec fn resends(change: Edit, sentence: Sentence, edition: Str?) -> Bool {
+  edition is some(name) and change.replaces is none and change.text == sentence.rewordings.get(name)
+}
+
 // `made_in` is the edition that the edit's author was reading, or none for the master.
 pub fn Story.apply(edit self, id: Int, change: Edit, made_in: Str? = none) {
-  // An edit is accepted just if it names the latest revision, needs nothing that's missing, and
-  // wouldn't be hidden by a rewording.
+  // An edit is accepted just if it names the latest revision, needs nothing that's missing, quotes
+  // the shared sentence where it has to and nothing else, and wouldn't be hidden by a rewording.
   claim succeeds
     == ((old self).has_revision(id, change.revision)
       and (old self).has_all(change.needs else [])
+      and not (old self).is_misquoted(id, change)
+      and not (old self).lacks_quote(made_in, id, change)
       and not (old self).hides(made_in, id, change.text))
 
   claim if fails { identical(self, old self) }
@@ -187,7 +210,8 @@ pub fn Story.apply(edit self, id: Int, change: Edit, made_in: Str? = none) {
   claim @sentences.size == (old @sentences).size and same_title_and_editions(old self, self)
   claim every at, was in old @sentences {
     if succeeds and was.id == id {
-      is_edited(was, @sentences[at], change) and has_due_conflicts(was, @sentences[at])
+      asked = if resends(change, was, made_in) { Edit { ..change, text: none } } else { change }
+      is_edited(was, @sentences[at], asked) and has_due_conflicts(was, @sentences[at])
     } else {
       identical(@sentences[at], was)
     }
@@ -209,8 +233,8 @@ pub fn Story.apply(edit self, id: Int, change: Edit, made_in: Str? = none) {
 
   at = @position(id)
   if change.needs is some(needs) { check_needs(needs, @sentences) }
-  if made_in is some(name) { @sentences[at].check_shows(name, change) }
-  @sentences[at].apply(change)
+  shared_change = @sentences[at].shared_edit(change, made_in)
+  @sentences[at].apply(shared_change)
 }
 
 pub fn Story.move(edit self, id: Int, before: Int?) {

@@ -63,7 +63,18 @@ test "under a rewording, an edit's other fields are accepted, and an old revisio
   story.reword("brief", 1, 1, "3 dead.")
   story.apply(1, Edit { revision: 1, priority: 1 }, made_in: "brief")
   expect story.apply(1, Edit { revision: 1, text: "Three died." }, "brief") fails :stale_revision(2)
-  expect story.apply(1, Edit { revision: 2, text: "Three died." }, "brief") fails :reworded
+  expect story.apply(1, Edit { revision: 2, text: "Three died." }, "brief") fails :stays_hidden
+}
+
+test "of an edit's faults, the one that's reported is the first in this order" {
+  var story = quoted()
+  story.set_edition("brief", Edition { word_limit: 5 })
+  story.reword("brief", 1, 1, "3 dead.")
+  wrong = Edit { revision: 2, replaces: "3 dead.", text: "Three died.", needs: [9] }
+  expect story.apply(9, wrong, "brief") fails :no_such_sentence(9)
+  expect story.apply(1, wrong, "brief") fails :unknown_need(9)
+  expect story.apply(1, Edit { ..wrong, needs: none }, "brief") fails :stale_revision(1)
+  expect story.apply(1, Edit { ..wrong, needs: none, revision: 1 }, "brief") fails :wrong_source
 }
 
 test "a sentence stays while another needs it, and its id isn't used again" {

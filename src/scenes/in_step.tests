@@ -8,7 +8,7 @@ import /src/edition
 import /src/refusal { Refusal }
 import /src/sentence { Draft, Edit }
 import /src/story { Edition, Story }
-import ./newsroom { correction, log_in, with_server }
+import ./newsroom { correction, log_in, replacement, with_server }
 
 with scenarios
 
@@ -48,11 +48,19 @@ fn send_change(desk: TestClient, path: Str, edit own: Story, edit rng: Rng) {
         _ = own.add(Draft { text, priority, required, needs }, before)
       },
     )
-    1..=3 => expect_outcome(
+    1 | 2 => expect_outcome(
       desk.patch("{place}/sentences/{id}", correction(revision, text)),
       200,
       () => own.apply(id, Edit { revision, text }, made_in),
     )
+    3 => {
+      replaces = texts[rng.below(3)]
+      expect_outcome(
+        desk.patch("{place}/sentences/{id}", replacement(revision, replaces, text)),
+        200,
+        () => own.apply(id, Edit { revision, replaces, text }, made_in),
+      )
+    }
     4 => expect_outcome(
       desk.patch("{place}/sentences/{id}", fields.put("revision", revision).finish()),
       200,

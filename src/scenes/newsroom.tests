@@ -41,6 +41,11 @@ pub fn correction(revision: Int, text: Str) -> Text {
   json.object().put("revision", revision).put("text", text).finish()
 }
 
+// The same, for a request that also quotes the shared sentence.
+pub fn replacement(revision: Int, replaces: Str, text: Str) -> Text {
+  json.object().put("revision", revision).put("replaces", replaces).put("text", text).finish()
+}
+
 // Returns the edition's path.
 pub fn set_edition(desk: TestClient, story: Str, name: Str, word_limit: Int?) -> Text {
   path = "{story}/editions/{name}"

@@ -1,7 +1,9 @@
 // Edits that are sent to a line whose shared sentence the edition doesn't show.
 import json
 import server/scenarios
-import ./newsroom { correction, file_reworded_story, hire, lead, set_edition, with_server }
+import ./newsroom {
+  correction, file_reworded_story, hire, lead, replacement, set_edition, with_server,
+}
 
 with scenarios
 
@@ -34,6 +36,68 @@ test "a rewording that's sent back with a new priority changes only the priority
     shown = ann.get(brief)
     expect shown.text_at("text") == "Fire kils three. Quay Road shut. Police are investigating."
     expect shown.json_at("conflicts") == "[]"
+  })
+}
+
+const new_lead = "A fire at a dockside warehouse killed four people."
+
+test "an edit that quotes the shared sentence corrects it everywhere, and raises a conflict" {
+  with_server(() => {
+    ann = hire("ann", "reporter")
+    (_, brief, web) = file_reworded_story(hire("dee", "desk"))
+    expect ann.patch("{brief}/sentences/1", replacement(1, lead, new_lead)).status() == 200
+
+    expect ann.get(web).text_at("text").starts_with(new_lead)
+    shown = ann.get(brief)
+    expect shown.text_at("text") == new_lead and shown.int_at("words") == 9
+    expect shown.int_at("conflicts.size") == 1
+    expect shown.text_at("conflicts.0.rewording") == "Fire kils three."
+  })
+}
+
+test "a wrong quotation is refused, as is the shared sentence typed over a rewording" {
+  with_server(() => {
+    ann = hire("ann", "reporter")
+    (path, brief, _) = file_reworded_story(hire("dee", "desk"))
+    before = (ann.get(path).body, ann.get(brief).body)
+    for (place, body, code) in [
+      (brief, replacement(1, "Fire kils three.", new_lead), "wrong_source"),
+      (path, replacement(1, "Fire kils three.", new_lead), "wrong_source"),
+      (brief, replacement(1, "{lead} ", new_lead), "wrong_source"),
+      (path, `{"revision":1,"replaces":"","priority":2}`, "wrong_source"),
+      (brief, replacement(2, "Fire kils three.", new_lead), "stale_revision"),
+      (path, replacement(2, "Fire kils three.", new_lead), "stale_revision"),
+      (brief, replacement(1, lead, lead), "reworded"),
+    ] {
+      reply = ann.patch("{place}/sentences/1", body)
+      expect reply.status() == 409 and reply.text_at("error") == code
+      expect (ann.get(path).body, ann.get(brief).body) == before
+    }
+  })
+}
+
+test "a line that isn't reworded is corrected with no quotation, and removed with no conflict" {
+  with_server(() => {
+    ann = hire("ann", "reporter")
+    (_, brief, web) = file_reworded_story(hire("dee", "desk"))
+    expect ann.patch("{brief}/sentences/3", correction(1, "Police suspect arson.")).status() == 200
+    expect ann.get(web).text_at("text").ends_with("Police suspect arson.")
+    expect ann.delete("{brief}/sentences/3?revision=2").status() == 204
+    expect ann.get("/conflicts").json_at("stories") == "[]"
+  })
+}
+
+test "if the desk drops a rewording after it was read, only a quotation shows what was seen" {
+  with_server(() => {
+    (ann, dee) = (hire("ann", "reporter"), hire("dee", "desk"))
+    (_, brief, web) = file_reworded_story(dee)
+    seen = ann.get(brief).text_at("sentences.0.text")
+    expect dee.delete("{brief}/rewordings/1").status() == 204
+
+    quoting = ann.patch("{brief}/sentences/1", replacement(1, seen, "Fire kills three."))
+    expect quoting.text_at("error") == "wrong_source"
+    expect ann.patch("{brief}/sentences/1", correction(1, "Fire kills three.")).status() == 200
+    expect ann.get(web).text_at("sentences.0.text") == "Fire kills three."
   })
 }
 

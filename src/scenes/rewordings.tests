@@ -1,6 +1,6 @@
 import tasks
 import server/scenarios
-import ./newsroom { correction, file_story, hire, set_edition, with_server }
+import ./newsroom { correction, file_story, hire, replacement, set_edition, with_server }
 
 with scenarios
 
@@ -34,8 +34,8 @@ test "a correction replaces a rewording, wherever it's made and however the rewo
     expect keyed.put("{brief}/rewordings/1", rewording).status() == 204
 
     place = [path, web, brief][each(0..3)]
-    expect dee.patch("{place}/sentences/1", correction(1, "A fire killed four people.")).status()
-      == 200
+    four = replacement(1, "A fire killed three people.", "A fire killed four people.")
+    expect dee.patch("{place}/sentences/1", four).status() == 200
     expect keyed.put("{brief}/rewordings/1", rewording).body == ""
     expect dee.put("{brief}/rewordings/1", rewording).text_at("error") == "stale_revision"
 
@@ -71,7 +71,7 @@ test "wherever an edit is accepted, that place then shows what was typed" {
 
     (place, typed) = ([path, web, brief][each(0..3)], texts[each(0..3)])
     before = dee.get(place).body
-    if dee.patch("{place}/sentences/1", correction(1, typed)).status() == 200 {
+    if dee.patch("{place}/sentences/1", replacement(1, texts[0], typed)).status() == 200 {
       expect dee.get(place).text_at("sentences.0.text") == typed
     } else {
       expect place == brief and typed == texts[0] and dee.get(place).body == before

@@ -5,9 +5,13 @@ import server/access_test { Customer }
 import server/request_search
 import server/scenarios { Reply, TestClient, anonymous }
 import server/two_worlds
-import ./newsroom { add_member, correction, file_story, hire, log_in, set_edition, with_server }
+import ./newsroom {
+  add_member, correction, file_story, hire, log_in, replacement, set_edition, with_server,
+}
 
 with scenarios
+
+const lead = "A fire killed three people."
 
 // The set-up passes through a rewording and a conflict, so that generated requests can reach them.
 fn set_up_newsroom(name: Str) -> Customer {
@@ -25,7 +29,8 @@ fn set_up_newsroom(name: Str) -> Customer {
   brief = set_edition(desk, path, "brief", 9)
   _ = desk.put("{brief}/rewordings/1", correction(1, "{name} saw a fire."))
   _ = desk.put("{brief}/rewordings/4", correction(1, "Roads shut."))
-  _ = reporter.patch("{brief}/sentences/1", correction(1, "A fire killed four, {name} says."))
+  _ = reporter.patch("{brief}/sentences/1", replacement(1, lead, "Four died, {name} says."))
+  _ = reporter.patch("{path}/sentences/2", replacement(1, "Chief Ada Okoro spoke.", "Okoro spoke."))
   Customer {
     people: [chief, desk, reporter],
     refused: [
@@ -63,7 +68,7 @@ test "someone who has left can't tell that a story they knew was corrected" {
     expect lee.put("{brief}/rewordings/1", correction(1, "Fire kills three.")).status() == 204
     expect log_in("chief").delete("/members/{leaver_id}").status() == 204
     _ = worlds.secretly(owner: dee, outsiders: [lee, anonymous()], () => {
-      dee.patch("{brief}/sentences/1", correction(1, "It was arson."))
+      dee.patch("{brief}/sentences/1", replacement(1, lead, "It was arson."))
     })
   })
 }
@@ -76,7 +81,7 @@ test "no sequence of requests breaks a rule or gets a 500" (seed: request_search
 fn send_edit(ann: TestClient, brief: Str, which: Int) -> Reply {
   keyed = ann.with_header("idempotency-key", "key-{which}")
   if which == 0 {
-    keyed.patch("{brief}/sentences/1", correction(1, "A fire killed four people."))
+    keyed.patch("{brief}/sentences/1", replacement(1, lead, "A fire killed four people."))
   } else {
     keyed.post("{brief}/sentences", `{"text":"Two are missing."}`)
   }
