@@ -79,6 +79,7 @@ for `/stories/:id`, and `E` for `S/editions/:name`.
   and `needs`, the ids of the sentences that it can't appear without.
 - **`revision`** is the one that you last read. If the sentence has changed since, you get 409
   `stale_revision`.
+- **A reworded line** of an edition has `source`, the master's text. Other lines don't.
 - **`replaces`** quotes the master's text, in the master or in an edition. If it isn't exactly that,
   you get 409 `wrong_source`.
 - **Text that's sent to an edition's sentence** replaces the master's. Where the edition has a current
@@ -117,7 +118,8 @@ quiet. After 20,000 edits to a story of 3,000 words, the data took 4 MB.
 - It reports `too_long` only if no choice of sentences with the required ones and their needs would
   fit. The report has just those sentences, and `required_words` is their total.
 - Each line has its sentence's `revision`. Its text is the edition's current rewording if there is
-  one, and otherwise the master's, and `reworded` says which.
+  one, and otherwise the master's, and `reworded` says which. Only a reworded line has `source`, which
+  is the master's text.
 - Its list of conflicts has exactly its own, each with the desk's words, the text that they were
   written for, and the sentence and its revision as they are now. A story's list has those of all its
   editions, and no others.

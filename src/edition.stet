@@ -6,7 +6,14 @@ import ./story { Story }
 import ./trim { Piece }
 
 // A sentence as an edition shows it. An edit to it sends back its `id` and `revision`.
-pub data Line is Json { id: Int, revision: Int, text: Text, words: Size, reworded: Bool }
+pub data Line is Json {
+  id: Int,
+  revision: Int,
+  text: Text,
+  words: Size,
+  reworded: Bool,
+  source: Text?,  // The master's text if the line is reworded, for an edit to quote as `replaces`.
+}
 
 pub data Fitted { words: Int, text: Text, sentences: List<Line>, omitted: List<Int> }
 
@@ -192,6 +199,8 @@ fn all_lines(story: Story, name: Str) -> List<Line> {
       and result[at].reworded == sentence.rewordings.has(name)
       and result[at].words == words_in_text(result[at].text)
       and result[at].text == (sentence.rewordings.get(name) else sentence.text)
+      and result[at].source
+        == if sentence.rewordings.has(name) { some(sentence.text) } else { none }
   }
 
   // While it's in conflict, an edition shows the corrected sentence.
@@ -208,6 +217,7 @@ fn all_lines(story: Story, name: Str) -> List<Line> {
       text,
       words: word_count(text),
       reworded: rewording is not none,
+      source: if rewording is none { none } else { some(sentence.text) },
     }
   })
 }

@@ -29,7 +29,7 @@ test "a line has the revision to edit it by, and says whether it's a rewording" 
     expect dee.patch("{path}/sentences/1", correction(1, "Four died.")).status() == 200
     expect dee.put("{brief}/rewordings/4", correction(1, "Roads shut.")).status() == 204
     corrected = `{"id":1,"revision":2,"text":"Four died.","words":2,"reworded":false}`
-    reworded = `{"id":4,"revision":1,"text":"Roads shut.","words":2,"reworded":true}`
+    reworded = `{"id":4,"revision":1,"text":"Roads shut.","words":2,"reworded":true,"source":"Roads stay shut."}`
     expect dee.get(brief).json_at("sentences") == "[{corrected},{reworded}]"
   })
 }

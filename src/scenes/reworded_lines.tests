@@ -7,6 +7,20 @@ import ./newsroom {
 
 with scenarios
 
+test "only a reworded line has a source, which is the master's text" {
+  with_server(() => {
+    dee = hire("dee", "desk")
+    (path, brief, web) = file_reworded_story(dee)
+    shown = dee.get(brief)
+    expect shown.text_at("sentences.0.source") == lead
+    expect not shown.json_at("sentences.2").contains("source")
+    expect not dee.get(web).body.contains("source")
+
+    too_long = dee.get(set_edition(dee, path, "brief", 2))
+    expect too_long.text_at("required_sentences.0.source") == lead
+  })
+}
+
 test "mending a typo in a rewording is refused, and the master keeps its lead" {
   with_server(() => {
     (ann, dee) = (hire("ann", "reporter"), hire("dee", "desk"))
