@@ -131,3 +131,29 @@ test "the rules follow a sentence wherever the change has moved it" {
   expect is_allowed(:reporter, original, newer)
   expect broken_rule(:reporter, newer, original) == "a sentence that changes gets a later revision"
 }
+
+fn dockside(road_rewording: Wording?) -> Story {
+  var fire_story = Story("Dock fire", [
+    Draft { text: "A fire at a dockside warehouse killed three people.", required: true },
+    Draft { text: "Quay Road stays shut until Monday." },
+    Draft { text: "Police are investigating." },
+  ])
+  fire_story.set_edition("web", story.Edition { word_limit: none })
+  fire_story.set_edition("brief", story.Edition { word_limit: 10 })
+  fire_story.reword("brief", 1, 1, "Fire kils three.")
+  if road_rewording is some(text) { fire_story.reword("brief", 2, 1, text) }
+  fire_story
+}
+
+fn with_road_swapped(take story: Story) -> Story {
+  story.remove(2, revision: 1)
+  _ = story.add(Draft { text: "Quay Road reopens on Friday." })
+  story
+}
+
+test "nobody swaps a reworded sentence for a new one without raising a conflict" {
+  (role, reworded) = (each(Role.all), dockside("Quay Road shut."))
+  expect broken_rule(role, reworded, with_road_swapped(dockside(none)))
+    == "a removal raises conflicts that keep the desk's words"
+  expect is_allowed(role, reworded, with_road_swapped(reworded))
+}
