@@ -17,8 +17,11 @@ pub data Draft is Json {
   needs: Needs = [],
 }
 
-// A rewording that a correction has set aside, with the shared text that it was written for.
+// A rewording that has been set aside, with the shared text that it was written for.
 pub data Conflict { rewording: Wording, source: Wording }
+
+// A conflict whose sentence has been removed, with that sentence's last revision.
+pub data Orphan { conflict: Conflict, revision: Int }
 
 // An edition has a rewording of a sentence, a conflict, or neither. Both are keyed by its name.
 pub type Sentence {
@@ -149,6 +152,18 @@ pub fn Sentence.apply(edit self, change: Edit) {
   if change.required is some(required) { @required = required }
   if change.needs is some(needs) { @needs = needs }
   @revision += 1
+}
+
+// Whether this is all that an edition should have left of a removed sentence: its rewording as a
+// conflict, or the conflict that it already had, or else nothing.
+pub spec fn is_due_orphan(was: Sentence, edition: Str, orphan: Orphan?) -> Bool {
+  kept = orphan else return not was.rewordings.has(edition) and not was.conflicts.has(edition)
+  kept.revision == was.revision
+    and if was.rewordings.get(edition) is some(rewording) {
+      kept.conflict == Conflict { rewording, source: was.text }
+    } else {
+      was.conflicts.get(edition) == kept.conflict
+    }
 }
 
 pub fn Sentence.has_local_wording(self, edition: Str) -> Bool {

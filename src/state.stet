@@ -5,8 +5,8 @@ import server/saved_state { Tx }
 import server/store
 import ./refusal { Refusal }
 import ./roles { Role }
-import ./sentence { Conflict, Sentence }
-import ./story { Story, is_fair_change }
+import ./sentence { Conflict, Orphan, Sentence }
+import ./story { Story, has_due_orphans, is_fair_change }
 
 pub type State {
   pub stories: store.Table<Text, Story, store.InMemory, StoryIndexes> = store.Table(),
@@ -75,8 +75,13 @@ pub State is saved_state.Stored {
 
     conflicts_due = all_edits(before, after, raises_due_conflicts)
     kept_conflicts_due =
-      tx.keeps_rule("a correction raises conflicts, and nothing else does", conflicts_due)
+      tx.keeps_rule("a correction raises conflicts, and no other edit does", conflicts_due)
     proved require kept_conflicts_due
+
+    orphans_due = all_edits(before, after, raises_due_orphans)
+    kept_orphans_due =
+      tx.keeps_rule("a removal raises conflicts that keep the desk's words", orphans_due)
+    proved require kept_orphans_due
 
     revisions_rise = all_edits(before, after, raises_revisions)
     kept_revisions_rise =
@@ -107,13 +112,14 @@ fn all_sentences(before: Story, after: Story, rule: fn(Sentence, Sentence) -> Bo
   }
 }
 
-// What a correction does to the desk's words is left to the two rules below.
+// What a correction or a removal does to the desk's words is left to the three rules below.
 fn leaves_desk_words(before: Story, after: Story) -> Bool {
   none_on_new_sentences = after.sentences.all(now => {
     now.id <= before.last_id or (now.rewordings.is_empty() and now.conflicts.is_empty())
   })
 
-  none_on_new_sentences and all_sentences(before, after, (was, now) => {
+  orphans_stay = every key, _ in before.orphans { after.orphans.has(key) }
+  none_on_new_sentences and orphans_stay and all_sentences(before, after, (was, now) => {
     now.text != was.text or (now.rewordings == was.rewordings and now.conflicts == was.conflicts)
   })
 }
@@ -145,6 +151,32 @@ fn has_right_conflicts(was: Sentence, now: Sentence) -> Bool {
     and (every edition, conflict in was.conflicts { now.conflicts.get(edition) == conflict })
     and every edition, _ in now.conflicts {
       was.rewordings.has(edition) or was.conflicts.has(edition)
+    }
+}
+
+// A removal keeps all of the desk's words, so the desk can't settle one in the same change. Any
+// other change can only take orphans away.
+fn raises_due_orphans(before: Story, after: Story) -> Bool {
+  claim if has_due_orphans(before, after) { result }
+
+  none_lost = every at, was in before.sentences {
+    after.find_near(was.id, at) is not none or has_orphans_of(was, after)
+  }
+
+  none_lost and every key, orphan in after.orphans {
+    (edition, id) = key
+    before.orphans.get(key) == orphan
+      or (before.find(id) is some(at) and before.sentences[at].has_local_wording(edition))
+  }
+}
+
+fn has_orphans_of(was: Sentence, story: Story) -> Bool {
+  (every edition, rewording in was.rewordings {
+    story.orphans.get((edition, was.id))
+      == Orphan { conflict: Conflict { rewording, source: was.text }, revision: was.revision }
+  })
+    and every edition, conflict in was.conflicts {
+      story.orphans.get((edition, was.id)) == Orphan { conflict, revision: was.revision }
     }
 }
 

@@ -72,7 +72,7 @@ test "only the desk settles a conflict, or rewords a sentence that's new" {
 }
 
 test "not even the desk makes a correction that loses, alters or invents a conflict" {
-  (role, rule) = (each(Role.all), "a correction raises conflicts, and nothing else does")
+  (role, rule) = (each(Role.all), "a correction raises conflicts, and no other edit does")
   (plain, reworded) = (with_brief("Three died.", none), with_brief("Three died.", "3 dead."))
   in_conflict = corrected_to_four(reworded)
   expect is_allowed(role, reworded, in_conflict)

@@ -2,7 +2,10 @@
 import server/store
 import ./prose { Title, Wording }
 import ./refusal { Refusal }
-import ./sentence { Draft, Edit, Sentence, has_due_conflicts, is_drafted, is_edited, is_settled }
+import ./sentence {
+  Draft, Edit, Orphan, Sentence, has_due_conflicts, is_drafted, is_due_orphan, is_edited,
+  is_settled,
+}
 
 const max_sentences = 1_000
 const max_editions = 20
@@ -21,6 +24,7 @@ pub type Story {
   pub readonly sentences: List<Sentence>,  // The master text, in reading order.
   pub readonly editions: Map<Text, Edition> = Map(),
   pub readonly last_id: Int,  // An id isn't used again once its sentence is removed.
+  pub readonly orphans: Map<(Text, Int), Orphan> = Map(),  // By edition and removed sentence.
 }
   // Every sentence that another depends on is in the story.
   // allow(slow-guard): a story has at most 1,000 sentences.
@@ -41,17 +45,37 @@ pub type Story {
       and every name, _ in sentence.conflicts { @editions.has(name) }
   }
 
+  // So does each orphan, and its sentence is gone for good.
+  // allow(slow-guard): as above, and a story has at most 1,000 conflicts.
+  claim every (name, id), _ in @orphans {
+    @editions.has(name) and id <= @last_id and not @sentences.any(sentence => sentence.id == id)
+  }
+
   claim every method { is_fair_change(old self, self) }
+  claim every method { has_due_orphans(old self, self) }
 
 pub Story is store.Row
 
-// What any one change keeps to. The proofs of the rules in state.stet rest on this.
+// What any one change keeps to. The proofs of the rules in state.stet rest on this and the next.
 pub spec fn is_fair_change(was: Story, now: Story) -> Bool {
   now.last_id >= was.last_id and every later in now.sentences {
     (later.id > was.last_id or was.has(later.id)) and every earlier in was.sentences {
       if earlier.id == later.id { sentence.may_become(earlier, later) }
     }
   }
+}
+
+// Whether the desk's words for each sentence that has gone are now orphans, and no other orphan is
+// new or altered.
+pub spec fn has_due_orphans(was: Story, now: Story) -> Bool {
+  (every earlier in was.sentences {
+    now.has(earlier.id) or every name: Text {
+      is_due_orphan(earlier, name, now.orphans.get((name, earlier.id)))
+    }
+  })
+    and every (name, id), orphan in now.orphans {
+      was.has(id) or was.orphans.get((name, id)) == orphan
+    }
 }
 
 spec fn Story.has(self, id: Int) -> Bool { @sentences.any(sentence => sentence.id == id) }
@@ -315,6 +339,7 @@ pub fn Story.remove_edition(edit self, name: Str) {
 
   _ = @edition(name)
   @editions.retain((other, _) => other != name)
+  @orphans.retain(((other, _), _) => other != name)
   for edit sentence in @sentences { sentence.drop_local_wording(name) }
 }
 
