@@ -3,10 +3,6 @@
 ## Open questions about the spec
 - **Does every change of a sentence's text count as a correction?** Yes, even a comma, since the
   service can't tell a change of style from a change of fact.
-- **Does removing a sentence raise a conflict?** No. Its rewordings and conflicts go with it, since
-  there's nothing left to reword. This is the one way in which a reporter can discard the desk's words,
-  so it's an exception to rules 4 and 7. A reporter who corrects a sentence by removing it and adding
-  another tells the desk nothing. The alternative is to let only the desk remove a reworded sentence.
 - **Who may do what?** The spec names reporters and desk editors, and gives only rewordings to the
   desk. Here a server is one newsroom, whose members all read and edit every story. The desk also
   sets the editions and deletes stories, and an admin adds the members. An admin can remove or demote
@@ -21,8 +17,8 @@
 2. An edition fits its word limit with all of its required sentences, or reports that they're too
    long. It never reports that when they'd fit.
 3. A local rewording is never shown as current after its source is corrected.
-4. When the sentence beneath my rewording is corrected, I get a conflict, and my words are kept
-   until the desk settles it.
+4. When the sentence beneath my rewording is corrected or removed, I get a conflict. The desk's words
+   are kept until the desk itself lets them go, even if the sentence beneath them is removed.
 5. A correction, wherever it's made, reaches the master and every edition, and once it's
    acknowledged a crash doesn't lose it.
 6. Nobody overwrites a change to a shared sentence that they haven't seen. Text typed over a current

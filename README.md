@@ -6,7 +6,7 @@ so corrections reach every edition.
 A story is a list of sentences, each with a priority and the sentences that it needs. An edition is a
 word limit, and is trimmed from the master each time it's read. The desk can reword a sentence for
 one edition. When the shared sentence is corrected, the edition shows the correction at once, and the
-rewording waits as a conflict until the desk settles it.
+rewording waits as a conflict until the desk settles it. It does the same if the sentence is removed.
 
 ## Running it
 
@@ -60,11 +60,11 @@ for `/stories/:id`, and `E` for `S/editions/:name`.
 | `POST S/sentences` | reporter | A sentence, which goes at the end, or in front of the id in `before` |
 | `PATCH S/sentences/:n` | reporter | `{revision}`, any of a sentence's fields, and perhaps `replaces` |
 | `PUT S/sentences/:n/position` | reporter | `{before}`, or `{}` for the end |
-| `DELETE S/sentences/:n?revision=R` | reporter | Refused while another sentence needs it |
+| `DELETE S/sentences/:n?revision=R` | reporter | Refused while another sentence needs it. Its rewordings become conflicts |
 | Those four under `E/sentences` | reporter | The same edits, made in an edition. They change the master |
 | `PUT E` | desk | `{word_limit}`, which is null for a full edition. Adds or changes it |
 | `GET E` | reporter | The trimmed edition, and its conflicts |
-| `DELETE E` | desk | Its rewordings go too |
+| `DELETE E` | desk | Its rewordings and conflicts go too |
 | `PUT E/rewordings/:n` | desk | `{revision, text}`. Rewords a sentence here only, and settles its conflict |
 | `DELETE E/rewordings/:n` | desk | Goes back to the shared sentence, and settles its conflict |
 | `GET /conflicts` | reporter | Lists the stories that have conflicts, with those conflicts |
@@ -91,6 +91,10 @@ for `/stories/:id`, and `E` for `S/editions/:name`.
   text that you edited.
 - **A refused edit** changes nothing. A missing sentence, an unknown need or a stale revision is
   reported first, then `wrong_source`, then `reworded`.
+- **A conflict** has its `edition` and `sentence`, the desk's `rewording`, the `source` that it was
+  written for, and the sentence's `revision` and `corrected` text. If the sentence has been removed,
+  `corrected` is null and `revision` is its last. Those come after the edition's other conflicts,
+  lowest id first. The desk settles one by deleting the rewording, and gets 404 for putting another.
 - **An edition's `status`** is `fits`, with `text`, `words`, `sentences` and the `omitted` ids, or
   `too_long`, with `required_words` and `required_sentences` and no text. Both come with 200.
 - **Trimming** starts with the required sentences and what they need. It then takes each other
@@ -121,8 +125,9 @@ quiet. After 20,000 edits to a story of 3,000 words, the data took 4 MB.
   one, and otherwise the master's, and `reworded` says which. Only a reworded line has `source`, which
   is the master's text.
 - Its list of conflicts has exactly its own, each with the desk's words, the text that they were
-  written for, and the sentence and its revision as they are now. A story's list has those of all its
-  editions, and no others.
+  written for, and the sentence and its revision as they are now. Those of removed sentences come
+  last, lowest id first, with the last revision and no corrected text. A story's list has those of
+  all its editions, and no others.
 
 **Proved of each change to a story:**
 - An edit, a removal or a rewording that names an old revision is refused. Each change to a sentence
@@ -134,7 +139,9 @@ quiet. After 20,000 edits to a story of 3,000 words, the data took 4 MB.
 - An edit made in an edition that has a current rewording of the sentence leaves the shared text as it
   was, unless `replaces` is exactly that text.
 - Adding, editing, moving or removing a sentence does what was asked, and leaves the other sentences
-  as they were, with their rewordings and conflicts. A removed sentence's own go with it.
+  as they were, with their rewordings and conflicts.
+- Removing a sentence turns each of its rewordings into a conflict, and keeps those that it had. They
+  then stay through every change but settling them or deleting their edition.
 - Rewording, settling a conflict, and setting or deleting an edition leave the shared sentences, and
   the other editions' limits, rewordings and conflicts, as they were.
 - A new title leaves the sentences, editions, rewordings and conflicts as they were.
@@ -144,19 +151,19 @@ quiet. After 20,000 edits to a story of 3,000 words, the data took 4 MB.
 Those proofs stop at the functions that the routes call. They don't cover reading a request or
 writing its reply.
 
-**Proved of every route,** including any that's added later. The first three are also checked on each
+**Proved of every route,** including any that's added later. The first four are also checked on each
 change to a saved story, and their proofs assume that Stet's store works as it says.
-- No rewording outlasts a correction. Each becomes a conflict, whoever made the correction, and a
-  conflict arises in no other way.
+- No rewording outlasts a correction. Each becomes a conflict, whoever made the correction.
+- A sentence that's removed, or swapped for a new one, leaves each of its rewordings and conflicts as
+  a conflict with the desk's words. A conflict arises in no way but these two.
 - A sentence that changes gets a later revision, so an older one can't be put back.
 - A story never uses a sentence's id again.
 - Only `POST /login` and `GET /healthz` can be called without signing in. That signing in finds the
   right member is only tested.
 
-The first three compare a story with what was saved under its id just before. So they wouldn't stop a
-later route from restoring a deleted story from an old copy, or from replacing a sentence with a new
-one. What's proved is that the checks in src/state.stet never fail. That they refuse a bad change is
-only tested.
+The first four compare a story with what was saved under its id just before. So they wouldn't stop a
+later route from restoring a deleted story from an old copy. What's proved is that the checks in
+src/state.stet never fail. That they refuse a bad change is only tested.
 
 **Checked on every change before it's saved,** but not proved: only members change stories, and only
 the desk deletes one, changes its editions, writes or drops a rewording, or settles a conflict. Any

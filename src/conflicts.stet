@@ -1,25 +1,27 @@
-// Tells the desk which rewordings have been set aside by a correction.
+// Tells the desk which rewordings have been set aside by a correction or a removal.
 import json { Json }
 import server/http { Request }
 import server/verbs { Verbs }
 import ./paging { PageQuery }
 import ./roles { AnyMember }
-import ./sentence { Conflict, Sentence }
+import ./sentence { Conflict, Orphan, Sentence }
 import ./state { database }
 import ./story { Story }
 
 pub fn add_routes(edit router: http.Router<Text>) { router.read("GET /conflicts", list) }
 
 // `rewording` was written for `source`, which now reads `corrected`. A new rewording has to be sent
-// with this `revision`.
-pub data Notice is Json {
+// with this `revision`. If the sentence has been removed, `corrected` is null.
+pub data Notice {
   edition: Text,
   sentence: Int,
   revision: Int,
   rewording: Text,
   source: Text,
-  corrected: Text,
+  corrected: Text?,
 }
+
+pub Notice is Json { writes_null = true }
 
 fn Notice.new(edition: Str, sentence: Sentence, conflict: Conflict) -> Notice {
   Notice {
@@ -29,6 +31,17 @@ fn Notice.new(edition: Str, sentence: Sentence, conflict: Conflict) -> Notice {
     rewording: conflict.rewording,
     source: conflict.source,
     corrected: sentence.text,
+  }
+}
+
+fn Notice.of_orphan(edition: Str, id: Int, orphan: Orphan) -> Notice {
+  Notice {
+    edition,
+    sentence: id,
+    revision: orphan.revision,
+    rewording: orphan.conflict.rewording,
+    source: orphan.conflict.source,
+    corrected: none,
   }
 }
 
@@ -43,14 +56,45 @@ spec fn tells_of(notice: Notice, sentence: Sentence) -> Bool {
     and notice.corrected == sentence.text
 }
 
+// The same for a sentence that has been removed.
+spec fn tells_of_orphan(notice: Notice, story: Story) -> Bool {
+  story.orphans.get((notice.edition, notice.sentence)) is some(orphan)
+    and notice.revision == orphan.revision
+    and notice.rewording == orphan.conflict.rewording
+    and notice.source == orphan.conflict.source
+    and notice.corrected is none
+}
+
 // This includes the sentences that the edition has no room for at present.
 pub fn in_edition(story: Story, name: Str) -> List<Notice> {
-  // There's one notice for each of the edition's conflicts, in reading order, and no other.
+  // There's one notice for each of the edition's conflicts, in reading order, and then only
+  // orphans.
   spec in_conflict = story.sentences.filter(sentence => sentence.conflicts.has(name))
-  claim result.size == in_conflict.size
-  claim every at, notice in result { notice.edition == name and tells_of(notice, in_conflict[at]) }
+  claim result.size >= in_conflict.size
+  claim every at, notice in result {
+    notice.edition == name
+      and if at < in_conflict.size {
+        tells_of(notice, in_conflict[at])
+      } else {
+        tells_of_orphan(notice, story)
+      }
+  }
 
-  story.sentences.filter_map(sentence => Notice(name, sentence, try sentence.conflicts.get(name)))
+  // Each of its orphans comes once, lowest id first.
+  claim every (edition, id), _ in story.orphans {
+    edition != name
+      or any notice in result { notice.sentence == id and tells_of_orphan(notice, story) }
+  }
+
+  claim every at in in_conflict.size + 1..result.size {
+    result[at - 1].sentence < result[at].sentence
+  }
+
+  corrected =
+    story.sentences.filter_map(sentence => Notice(name, sentence, try sentence.conflicts.get(name)))
+  removed =
+    story.orphans.keys().filter(((edition, _)) => edition == name).sorted_by(((_, id)) => id)
+  corrected + removed.map(key => Notice.of_orphan(name, key.1, story.orphans[key]))
 }
 
 fn in_story(story: Story) -> List<Notice> {
@@ -61,8 +105,14 @@ fn in_story(story: Story) -> List<Notice> {
     }
   }
 
+  claim every (name, id), _ in story.orphans {
+    any notice in result {
+      notice.edition == name and notice.sentence == id and tells_of_orphan(notice, story)
+    }
+  }
+
   claim every notice in result {
-    any sentence in story.sentences { tells_of(notice, sentence) }
+    tells_of_orphan(notice, story) or any sentence in story.sentences { tells_of(notice, sentence) }
   }
 
   story.editions.keys().flat_map(name => in_edition(story, name))

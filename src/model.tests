@@ -16,7 +16,13 @@ data Shared {
 }
 
 data Local { edition: Text, id: Int, text: Text, source: Text, written_at: Int }
-data Model { master: List<Shared> = [], locals: List<Local> = [], limits: Map<Text, Int> = Map() }
+
+data Model {
+  master: List<Shared> = [],
+  locals: List<Local> = [],
+  limits: Map<Text, Int> = Map(),
+  last_revisions: Map<Int, Int> = Map(),  // Of the sentences that have been removed.
+}
 
 fn Model.local(self, name: Str, id: Int) -> Local? {
   @locals.first_where(local => local.edition == name and local.id == id)
@@ -55,10 +61,15 @@ fn Model.printed(self, name: Str) -> Text {
 }
 
 fn Model.conflicts(self, name: Str) -> List<Text> {
-  @master.filter_map(one => {
+  corrected = @master.filter_map(one => {
     local = try @local(name, one.id)
     if local.written_at > one.corrected_at { return none }
     "{one.id}: {local.text} / {local.source} / {one.text}"
+  })
+
+  corrected + @last_revisions.keys().sorted().filter_map(id => {
+    local = try @local(name, id)
+    "{id}: {local.text} / {local.source} / removed at {@last_revisions[id]}"
   })
 }
 
@@ -132,9 +143,9 @@ fn take_step(edit real: Story, edit model: Model, edit rng: Rng, now: Int) {
         written_at: now,
       })
     }
-    7 if model.local(name, id) is not none => {
-      real.drop_local_wording(name, id)
-      model.locals.retain(local => local.edition != name or local.id != id)
+    7 if not model.locals.is_empty() => {
+      dropped = model.locals.remove(rng.below(model.locals.size))
+      real.drop_local_wording(dropped.edition, dropped.id)
     }
     8 if model.master.any(one => one.id != id and one.needs.has(id)) => {
       expect real.remove(id, revision) fails :still_needed(_)
@@ -142,6 +153,7 @@ fn take_step(edit real: Story, edit model: Model, edit rng: Rng, now: Int) {
     8 => {
       real.remove(id, revision)
       _ = model.master.remove(at)
+      model.last_revisions[id] = revision
     }
     9 => {
       real.move(id, none)
@@ -172,7 +184,8 @@ test "editions and conflicts agree with the model after every step" (seed: u64) 
 
       expect printed == model.printed(name)
       expect model.conflicts(name) == conflicts.in_edition(real, name).map(notice => {
-        "{notice.sentence}: {notice.rewording} / {notice.source} / {notice.corrected}"
+        fate = notice.corrected else "removed at {notice.revision}"
+        "{notice.sentence}: {notice.rewording} / {notice.source} / {fate}"
       })
     }
   }

@@ -166,6 +166,18 @@ pub spec fn is_due_orphan(was: Sentence, edition: Str, orphan: Orphan?) -> Bool 
     }
 }
 
+// What an edition keeps if this sentence is removed.
+pub fn Sentence.orphan_in(self, edition: Str) -> Orphan? {
+  claim is_due_orphan(self, edition, result)
+
+  conflict = match @rewordings.get(edition) {
+    some(rewording) => Conflict { rewording, source: @text }
+    none => try @conflicts.get(edition)
+  }
+
+  Orphan { conflict, revision: @revision }
+}
+
 pub fn Sentence.has_local_wording(self, edition: Str) -> Bool {
   @rewordings.has(edition) or @conflicts.has(edition)
 }

@@ -18,7 +18,8 @@ pub data StoryIndexes { with_conflicts: store.Index<Text> }
 
 StoryIndexes is store.Indexes<Text, Story> {
   fn add_keys(edit self, id: Text, story: Story) {
-    if story.sentences.any(sentence => not sentence.conflicts.is_empty()) {
+    if not story.orphans.is_empty()
+        or story.sentences.any(sentence => not sentence.conflicts.is_empty()) {
       @with_conflicts.add(id)
     }
   }

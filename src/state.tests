@@ -157,3 +157,43 @@ test "nobody swaps a reworded sentence for a new one without raising a conflict"
     == "a removal raises conflicts that keep the desk's words"
   expect is_allowed(role, reworded, with_road_swapped(reworded))
 }
+
+// Sentence 1 is corrected to each of these texts in turn, and then removed.
+fn removed_after(take story: Story, corrections: [Wording]) -> Story {
+  for at, text in corrections { story.apply(1, Edit { revision: at + 1, text }) }
+  story.remove(1, revision: corrections.size + 1)
+  story
+}
+
+test "not even the desk makes a removal that loses, alters or invents a conflict" {
+  (role, rule) = (each(Role.all), "a removal raises conflicts that keep the desk's words")
+  corrections: List<Wording> = List.filled(each(0, 1), "Four died.")
+  var plain = with_brief("Three died.", none), reworded = with_brief("Three died.", "3 dead.")
+  orphaned = removed_after(reworded, corrections)
+  wrong = [
+    removed_after(plain, corrections),
+    removed_after(with_brief("Three died.", "3 die."), corrections),
+    removed_after(with_brief("Two died.", "3 dead."), corrections),
+    removed_after(reworded, corrections + ["Five died."]),
+  ]
+
+  for text in corrections {
+    plain.apply(1, Edit { revision: 1, text })
+    reworded.apply(1, Edit { revision: 1, text })
+  }
+
+  expect is_allowed(role, reworded, orphaned)
+  expect broken_rule(role, plain, orphaned) == rule
+  for now in wrong { expect broken_rule(role, reworded, now) == rule }
+
+  // Nor is one altered or invented later.
+  for was in wrong { expect broken_rule(role, was, orphaned) == rule }
+}
+
+test "only the desk settles a removed sentence's conflict" {
+  orphaned = removed_after(with_brief("Three died.", "3 dead."), [])
+  var settled = copy orphaned
+  settled.drop_local_wording("brief", 1)
+  expect is_allowed(:desk, orphaned, settled)
+  expect broken_rule(:reporter, orphaned, settled) == "only the desk writes or discards a rewording"
+}

@@ -92,6 +92,10 @@ spec fn same_title_and_editions(was: Story, now: Story) -> Bool {
   now.title == was.title and identical(now.editions, was.editions)
 }
 
+spec fn same_apart_from_sentences(was: Story, now: Story) -> Bool {
+  same_title_and_editions(was, now) and identical(now.orphans, was.orphans)
+}
+
 // The sentences get the ids 1, 2, 3 and so on, which is how the drafts name each other.
 pub fn Story.new(title: Title, drafts: [Draft]) -> Story {
   claim succeeds
@@ -128,6 +132,7 @@ fn check_needs(needs: [Int], sentences: [Sentence]) {
 pub fn Story.retitle(edit self, title: Title) {
   claim @title == title
   claim identical(@sentences, old @sentences) and identical(@editions, old @editions)
+  claim identical(@orphans, old @orphans)
 
   @title = title
 }
@@ -169,7 +174,7 @@ pub fn Story.add(edit self, draft: Draft, before: Int? = none) -> Int {
   claim if fails { identical(self, old self) }
 
   // The new sentence goes where it was asked to, and the others are as they were, in their order.
-  claim same_title_and_editions(old self, self)
+  claim same_apart_from_sentences(old self, self)
   claim if succeeds {
     @find(result) is some(at)
       and is_drafted(@sentences[at], draft)
@@ -231,7 +236,7 @@ pub fn Story.apply(edit self, id: Int, change: Edit, made_in: Str? = none) {
 
   // It reaches the sentence that it names, whose rewordings become conflicts if it's a correction.
   // Nothing else changes.
-  claim @sentences.size == (old @sentences).size and same_title_and_editions(old self, self)
+  claim @sentences.size == (old @sentences).size and same_apart_from_sentences(old self, self)
   claim every at, was in old @sentences {
     if succeeds and was.id == id {
       asked = if resends(change, was, made_in) { Edit { ..change, text: none } } else { change }
@@ -265,7 +270,7 @@ pub fn Story.move(edit self, id: Int, before: Int?) {
   claim succeeds == ((old self).has(id) and (old self).has_place(before))
 
   // Only this sentence's position changes. To put it in front of itself is to leave it alone.
-  claim same_title_and_editions(old self, self)
+  claim same_apart_from_sentences(old self, self)
   claim if fails or before == id {
     identical(self, old self)
   } else {
@@ -295,10 +300,26 @@ pub fn Story.remove(edit self, id: Int, revision: Int) {
     identical(self, old self)
   }
 
+  // Its own rewordings and conflicts become orphans, by the claim on every method, and the earlier
+  // orphans stay.
+  claim every key, orphan in old @orphans { @orphans.get(key) == orphan }
+
   at = @position(id)
   @sentences[at].check_revision(revision)
   for other in @sentences {
     if other.id != id and other.needs.has(id) { fail Refusal.still_needed(other.id) }
+  }
+
+  for name, _ in @editions {
+    invariant every key: (Text, Int) {
+      if key.1 == id and @editions.has(key.0) and not _rest.has(key.0) {
+        is_due_orphan(@sentences[at], key.0, @orphans.get(key))
+      } else {
+        @orphans.get(key) == (old @orphans).get(key)
+      }
+    }
+
+    if @sentences[at].orphan_in(name) is some(orphan) { @orphans[(name, id)] = orphan }
   }
 
   @sentences.retain(sentence => sentence.id != id)
@@ -320,7 +341,7 @@ pub fn Story.set_edition(edit self, name: EditionName, edition: Edition) {
 
   // A new limit leaves every sentence, rewording and conflict alone.
   claim @title == old @title and identical(@sentences, old @sentences)
-  claim same_other_editions(old self, self, name)
+  claim identical(@orphans, old @orphans) and same_other_editions(old self, self, name)
 
   if not @editions.has(name) and @editions.size >= max_editions { fail Refusal.too_many_editions }
   @editions[name] = edition
@@ -335,6 +356,10 @@ pub fn Story.remove_edition(edit self, name: Str) {
   claim @sentences.size == (old @sentences).size
   claim if succeeds {
     every at, was in old @sentences { is_settled(was, @sentences[at], name, none) }
+  }
+
+  claim every (other, id), orphan in old @orphans {
+    other == name or @orphans.get((other, id)) == orphan
   }
 
   _ = @edition(name)
@@ -352,6 +377,8 @@ spec fn Story.has_local_wording(self, name: Str, id: Int) -> Bool {
 // Whether all that has changed is one edition's wording of one sentence.
 spec fn settles_only(was: Story, now: Story, name: Str, id: Int, rewording: Wording?) -> Bool {
   same_title_and_editions(was, now)
+    and not now.orphans.has((name, id))
+    and (every key, orphan in was.orphans { key == (name, id) or now.orphans.get(key) == orphan })
     and now.sentences.size == was.sentences.size
     and every at, sentence in was.sentences {
       if sentence.id == id {
@@ -385,7 +412,8 @@ pub fn Story.reword(edit self, name: Str, id: Int, revision: Int, text: Wording)
 }
 
 pub fn Story.drop_local_wording(edit self, name: Str, id: Int) {
-  claim succeeds == ((old @editions).has(name) and (old self).has_local_wording(name, id))
+  spec has_words = (old self).has_local_wording(name, id) or (old @orphans).has((name, id))
+  claim succeeds == ((old @editions).has(name) and has_words)
   claim if succeeds {
     settles_only(old self, self, name, id, none)
   } else {
@@ -393,6 +421,7 @@ pub fn Story.drop_local_wording(edit self, name: Str, id: Int) {
   }
 
   _ = @edition(name)
+  if @orphans.swap_remove((name, id)) is not none { return }
   at = @position(id)
   if not @sentences[at].has_local_wording(name) { fail Refusal.no_such_rewording }
   @sentences[at].drop_local_wording(name)

@@ -49,7 +49,7 @@ test "the desk settles a conflict by rewording again, or by taking the shared se
   })
 }
 
-test "a sentence that's trimmed out still raises a conflict, until it's removed" {
+test "a sentence that's trimmed out still raises a conflict, which outlasts its removal" {
   with_server(() => {
     dee = hire("dee", "desk")
     path = file_story(dee)
@@ -60,6 +60,8 @@ test "a sentence that's trimmed out still raises a conflict, until it's removed"
     expect dee.get(brief).int_at("conflicts.0.sentence") == 4
 
     _ = dee.delete("{path}/sentences/4?revision=2")
-    expect dee.get("/conflicts").json_at("stories") == "[]"
+    listed = dee.get("/conflicts")
+    expect listed.int_at("stories.0.conflicts.size") == 1
+    expect listed.text_at("stories.0.conflicts.0.source") == "Roads stay shut."
   })
 }

@@ -81,11 +81,14 @@ fn send_change(desk: TestClient, path: Str, edit own: Story, edit rng: Rng) {
       204,
       () => own.reword(name, id, revision, text),
     )
-    11 => expect_outcome(
-      desk.delete("{edition_path}/rewordings/{id}"),
-      204,
-      () => own.drop_local_wording(name, id),
-    )
+    11 => {
+      any_id = 1 + rng.below(own.last_id + 1)  // This may be a removed sentence's.
+      expect_outcome(
+        desk.delete("{edition_path}/rewordings/{any_id}"),
+        204,
+        () => own.drop_local_wording(name, any_id),
+      )
+    }
     12 => expect_outcome(desk.delete(edition_path), 204, () => own.remove_edition(name))
     13 => expect_outcome(
       desk.patch(path, json.object().put("title", text).finish()),

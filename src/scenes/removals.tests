@@ -1,7 +1,8 @@
 // What becomes of the desk's words when the sentence beneath them is removed.
 import json
+import tasks
 import server/scenarios { kill, start }
-import ./newsroom { file_reworded_story, hire, with_server }
+import ./newsroom { correction, file_reworded_story, hire, lead, set_edition, with_server }
 
 with scenarios
 
@@ -34,5 +35,75 @@ test "a removed sentence's rewording becomes a conflict, which outlasts new sent
       expect ann.get("/conflicts").json_at("stories.0.conflicts") == "[{notice}]"
       expect ann.get(web).json_at("conflicts") == "[]"
     }
+  })
+}
+
+test "only the desk settles a removed sentence's conflict, by deleting the rewording" {
+  with_server(() => {
+    (ann, dee) = (hire("ann", "reporter"), hire("dee", "desk"))
+    (path, brief, web) = file_reworded_story(dee)
+    expect ann.delete("{path}/sentences/2?revision=1").status() == 204
+
+    expect ann.delete("{brief}/rewordings/2").status() == 403
+    expect dee.delete("{web}/rewordings/2").status() == 404
+    expect dee.put("{brief}/rewordings/2", correction(1, "Quay Road shut.")).status() == 404
+    expect dee.delete("{brief}/rewordings/2").status() == 204
+    expect dee.delete("{brief}/rewordings/2").status() == 404
+    expect dee.get("/conflicts").json_at("stories") == "[]"
+  })
+}
+
+test "a removed sentence keeps the conflict that it had, which is listed after the others" {
+  with_server(() => {
+    ann = hire("ann", "reporter")
+    (path, brief, _) = file_reworded_story(hire("dee", "desk"))
+    _ = ann.patch("{path}/sentences/1", correction(1, "A fire killed four people."))
+    expect ann.delete("{path}/sentences/1?revision=2").status() == 204
+    _ = ann.patch("{path}/sentences/2", correction(1, "Quay Road stays shut until Friday."))
+
+    shown = ann.get(brief)
+    expect shown.int_at("conflicts.size") == 2 and shown.int_at("conflicts.0.sentence") == 2
+    expect shown.int_at("conflicts.1.sentence") == 1 and shown.int_at("conflicts.1.revision") == 2
+    expect shown.text_at("conflicts.1.rewording") == "Fire kils three."
+    expect shown.text_at("conflicts.1.source") == lead
+    expect shown.json_at("conflicts.1.corrected") == "null"
+  })
+}
+
+test "removed sentences' conflicts are listed by id, and go with their edition or their story" {
+  with_server(() => {
+    dee = hire("dee", "desk")
+    (path, brief, web) = file_reworded_story(dee)
+    _ = dee.put("{web}/rewordings/2", correction(1, "Quay Road is shut."))
+    for id in [2, 1] { _ = dee.delete("{path}/sentences/{id}?revision=1") }
+    shown = dee.get(brief)
+    expect shown.int_at("conflicts.0.sentence") == 1 and shown.int_at("conflicts.1.sentence") == 2
+
+    expect dee.delete(brief).status() == 204
+    expect dee.get(set_edition(dee, path, "brief", 10)).json_at("conflicts") == "[]"
+    listed = dee.get("/conflicts")
+    expect listed.int_at("stories.0.conflicts.size") == 1
+    expect listed.text_at("stories.0.conflicts.0.rewording") == "Quay Road is shut."
+
+    expect dee.delete(path).status() == 204
+    expect dee.get("/conflicts").json_at("stories") == "[]"
+  })
+}
+
+test "when a rewording races a removal, the desk's words are kept or sent back" {
+  with_server(() => {
+    (ann, dee) = (hire("ann", "reporter"), hire("dee", "desk"))
+    (path, brief, _) = file_reworded_story(dee)
+    (reworded, removed) = simulate(
+      only: [],
+      () => tasks.all(
+        () => dee.put("{brief}/rewordings/2", correction(1, "Road shut.")).status(),
+        () => ann.delete("{path}/sentences/2?revision=1").status(),
+      ),
+    )
+
+    kept = dee.get(brief).text_at("conflicts.0.rewording")
+    expect removed == 204
+    expect (reworded, kept) == (204, "Road shut.") or (reworded, kept) == (404, "Quay Road shut.")
   })
 }
