@@ -103,8 +103,9 @@ for `/stories/:id`, and `E` for `S/editions/:name`.
   error is `{error, message}`. A write that repeats its `idempotency-key` header within a day isn't
   done twice.
 
-A story can have 1,000 sentences, 20 editions and 1,000 rewordings. A sentence can have 2,000 bytes
-and 20 needs. At all of those limits together, a read or an edit took under 0.2 s. Stories are held in
+A story can have 1,000 sentences, 20 editions and 1,000 rewordings. Conflicts count as rewordings, even
+those of removed sentences, so that limit never stops a correction or a removal. A sentence can have
+2,000 bytes and 20 needs. At all of those limits together, a read or an edit took under 0.2 s. Stories are held in
 memory, and each edit saves its whole story, so delete the ones that you no longer need.
 
 Leave room on the disk if stories are very large. Editing one of the largest 2,000 times in three

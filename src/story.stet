@@ -9,7 +9,9 @@ import ./sentence {
 
 const max_sentences = 1_000
 const max_editions = 20
-const max_local_wordings = 1_000  // Conflicts count too, so that a correction is never refused.
+
+// Conflicts and orphans count too, so that this never has to stop a correction or a removal.
+const max_local_wordings = 1_000
 
 pub type EditionName = Text
   where 1 <= it.size <= 40 and it.bytes.all(byte => byte is 'a'..='z' | '0'..='9' | '-')
@@ -392,7 +394,7 @@ spec fn settles_only(was: Story, now: Story, name: Str, id: Int, rewording: Word
 pub fn Story.reword(edit self, name: Str, id: Int, revision: Int, text: Wording) {
   // It has to name the latest revision. The limit never stops a conflict from being settled.
   spec in_all = (old @sentences).sum(sentence => sentence.rewordings.size + sentence.conflicts.size)
-  spec has_room = in_all < 1_000 or (old self).has_local_wording(name, id)
+  spec has_room = in_all + (old @orphans).size < 1_000 or (old self).has_local_wording(name, id)
   claim succeeds
     == ((old @editions).has(name) and (old self).has_revision(id, revision) and has_room)
   claim if succeeds {
@@ -403,7 +405,8 @@ pub fn Story.reword(edit self, name: Str, id: Int, revision: Int, text: Wording)
 
   _ = @edition(name)
   at = @position(id)
-  in_use = @sentences.sum(sentence => sentence.rewordings.size + sentence.conflicts.size)
+  in_use =
+    @orphans.size + @sentences.sum(sentence => sentence.rewordings.size + sentence.conflicts.size)
   if in_use >= max_local_wordings and not @sentences[at].has_local_wording(name) {
     fail Refusal.too_many_rewordings
   }

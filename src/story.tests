@@ -93,14 +93,28 @@ test "a story has at most 20 editions, whose limits can still change" {
   expect story.edition("e0").word_limit == 5
 }
 
-test "a story has at most 1,000 rewordings, which can still be corrected and settled" {
+fn full_of_rewordings() -> Story {
   var story = Story("Fire", List.filled(501, draft("More.")))
   for name in ["a", "b"] {
     story.set_edition(name, Edition { word_limit: none })
     for id in 1..=500 { story.reword(name, id, 1, "Less.") }
   }
 
+  story
+}
+
+test "a story has at most 1,000 rewordings, which can still be corrected and settled" {
+  var story = full_of_rewordings()
   story.apply(1, Edit { revision: 1, text: "Most." })
   expect story.reword("a", 501, 1, "Less.") fails :too_many_rewordings
   story.reword("a", 1, 2, "Least.")
+}
+
+test "a removed sentence's conflicts count toward that limit, which never stops a removal" {
+  var story = full_of_rewordings()
+  story.remove(1, revision: 1)
+  expect story.reword("a", 501, 1, "Less.") fails :too_many_rewordings
+  story.drop_local_wording("b", 1)
+  story.reword("a", 501, 1, "Less.")
+  expect story.reword("b", 501, 1, "Less.") fails :too_many_rewordings
 }
