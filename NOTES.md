@@ -1,16 +1,7 @@
 # Notes
 
 ## Open questions about the spec
-- **Does every change of a sentence's text count as a correction?** Yes, even a comma, since the
-  service can't tell a change of style from a change of fact.
-- **Who may do what?** The spec names reporters and desk editors, and gives only rewordings to the
-  desk. Here a server is one newsroom, whose members all read and edit every story. The desk also
-  sets the editions and deletes stories, and an admin adds the members. An admin can remove or demote
-  any other admin. The alternative is an owner who outranks them, and whom nobody could remove.
-- **How large do stories get, and are members trusted not to flood the server?** They have no quota,
-  so one can fill its memory, and nobody can then file a story until the desk deletes some. Each edit
-  also saves its whole story, which is costly at the largest size (README.md has figures). The
-  alternatives are a quota and a lower limit on a story's size, or saving each sentence by itself.
+None.
 
 ## Rules that must always hold
 1. No edition includes a sentence without those it depends on.
@@ -26,6 +17,12 @@
 7. Only the newsroom sees its stories, and only the desk changes editions and rewordings.
 
 ## Other rules that a user would notice
+- Every change of a sentence's text is a correction, even a comma.
+- A server is one newsroom, whose members all read and edit every story. The desk also sets the
+  editions and deletes stories, and an admin adds the members. An admin may remove or demote any other
+  admin.
+- Members are trusted, so there's no quota, only README.md's limits on a story's size. If they fill the
+  server's memory, nobody can file a story until the desk deletes some.
 - A word is whatever stands between spaces, so a dash on its own is one, and a language that's
   written without spaces isn't counted usefully. The title doesn't count toward a limit.
 - The client splits the text into sentences. Each is one line, and there are no paragraphs: an
