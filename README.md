@@ -43,6 +43,9 @@ call GET $BRIEF | field conflicts   # the rewording, its old source and the corr
 call PUT $BRIEF/rewordings/1 '{"revision": 2, "text": "Fire kills four."}'
 call PUT $BRIEF '{"word_limit": 2}'
 call GET $BRIEF | field status      # too_long
+
+call DELETE "$STORY/sentences/1?revision=2"
+call GET $BRIEF | field conflicts   # the rewording, and the removed sentence as its source
 ```
 
 ## Routes
@@ -105,8 +108,9 @@ for `/stories/:id`, and `E` for `S/editions/:name`.
 
 A story can have 1,000 sentences, 20 editions and 1,000 rewordings. Conflicts count as rewordings, even
 those of removed sentences, so that limit never stops a correction or a removal. A sentence can have
-2,000 bytes and 20 needs. At all of those limits together, a read or an edit took under 0.2 s. Stories are held in
-memory, and each edit saves its whole story, so delete the ones that you no longer need.
+2,000 bytes and 20 needs. At all of those limits together, a read or an edit took under 0.2 s.
+Stories are held in memory, and each edit saves its whole story, so delete the ones that you no longer
+need.
 
 Leave room on the disk if stories are very large. Editing one of the largest 2,000 times in three
 minutes grew the data to 5.5 GB, and a restart then took 45 s. It shrank again after about a minute of
@@ -171,8 +175,10 @@ the desk deletes one, changes its editions, writes or drops a rewording, or sett
 member can still correct or remove the sentence beneath a rewording.
 
 **Only tested:**
-- That the routes call the proved functions, with the revision that the client sent, and send their
-  answers. Random requests are compared with the same calls made directly.
+- That the routes call the proved functions, with the revision, the edition and the `replaces` that
+  the client sent, and send their answers. Random requests are compared with the same calls made
+  directly. Saving can't tell which edition an edit was made in, so a later route has to pass that on.
+- Which refusal an edit gets, if several apply.
 - Which stories `GET /conflicts` and `GET /stories` list.
 - Which role may call each route, and that a stranger or someone who has left gets the same replies
   whether or not a story was filed or corrected.
