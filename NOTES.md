@@ -14,7 +14,12 @@ None.
    acknowledged a crash doesn't lose it.
 6. Nobody overwrites a change to a shared sentence that they haven't seen. Text typed over a current
    rewording never replaces the shared sentence unless the request quotes that sentence.
-7. Only the newsroom sees its stories, and only the desk changes editions and rewordings.
+7. Only the newsroom sees its stories, and only the desk changes editions and rewordings, or records
+   runs and notes.
+8. A run keeps exactly the words that the desk approved, whatever is changed afterward.
+9. When a sentence that ran is corrected or removed, the desk is told, until it notes that very change
+   or the text is put right. Until then, the story can't be deleted.
+10. Once a run or a note is acknowledged, it outlasts a crash, and only goes when its story does.
 
 ## Other rules that a user would notice
 - Every change of a sentence's text is a correction, even a comma.
@@ -39,5 +44,9 @@ None.
 - Every accepted edit raises a sentence's revision. Moving or rewording it doesn't.
 - A conflict stays until the desk settles it, even if a later correction restores the old text. To
   keep the old rewording, the desk sends it again with the new revision.
+- Runs belong to an edition's name. If an edition is deleted and another takes its name, one note
+  answers the runs of both.
+- A run or a note keeps its author's name, even after that member is removed.
+- Sending the same text again records another run, unless the request repeats its idempotency key.
 - If two people set the same rewording, limit, title or position, the later one wins.
 - An edition's name has 1 to 40 of a-z, 0-9 and -, and a title has at most 500 bytes.
