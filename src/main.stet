@@ -13,6 +13,7 @@ import ./accounts
 import ./conflicts
 import ./edition_routes
 import ./roles { Role }
+import ./run_routes
 import ./sentence_routes
 import ./state { database }
 import ./story_routes
@@ -29,6 +30,7 @@ fn add_routes(edit router: http.Router<Text>) {
   story_routes.add_routes(edit router)
   sentence_routes.add_routes(edit router)
   edition_routes.add_routes(edit router)
+  run_routes.add_routes(edit router)
   conflicts.add_routes(edit router)
   router.health("/healthz", () => true)
 }

@@ -5,25 +5,32 @@ pub type Refusal =
   | no_such_sentence(Int)
   | no_such_edition
   | no_such_rewording
+  | no_such_run
   | too_many_sentences
   | too_many_editions
   | too_many_rewordings
+  | too_many_runs
   | unknown_need(Int)
   | still_needed(by: Int)
   | stale_revision(current: Int)
   | wrong_source
   | source_not_quoted
   | stays_hidden
+  | too_long
+  | edition_changed
+  | empty_edition
 
 pub fn Refusal.to_error(self) -> error.Error {
   match self {
     :no_such_sentence(id) => not_found("the story has no sentence {id}")
     :no_such_edition => not_found("the story has no such edition")
     :no_such_rewording => not_found("the edition has no rewording of that sentence")
+    :no_such_run => not_found("the story has no such run")
     :too_many_sentences => conflict("the story has too many sentences", code: "too_many_sentences")
     :too_many_editions => conflict("the story has too many editions", code: "too_many_editions")
     :too_many_rewordings =>
       conflict("the story has too many rewordings", code: "too_many_rewordings")
+    :too_many_runs => conflict("the story's runs would have too many lines", code: "too_many_runs")
     :unknown_need(id) => conflict("there's no sentence {id} to depend on", code: "unknown_need")
     :still_needed(by) => conflict("sentence {by} depends on this one", code: "still_needed")
     :stale_revision(now) => conflict("the sentence is at revision {now}", code: "stale_revision")
@@ -36,5 +43,8 @@ pub fn Refusal.to_error(self) -> error.Error {
       "the master already has that text, and only the desk can drop this edition's rewording",
       code: "reworded",
     )
+    :too_long => conflict("the edition's required sentences are too long", code: "too_long")
+    :edition_changed => conflict("`text` isn't the edition's text now", code: "edition_changed")
+    :empty_edition => conflict("the edition has no sentences", code: "empty_edition")
   }
 }

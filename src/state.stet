@@ -3,6 +3,7 @@
 import error
 import server/saved_state { Tx }
 import server/store
+import ./archive { Archive }
 import ./refusal { Refusal }
 import ./roles { Role }
 import ./sentence { Conflict, Orphan, Sentence }
@@ -10,6 +11,7 @@ import ./story { Story, has_due_orphans, is_fair_change }
 
 pub type State {
   pub stories: store.Table<Text, Story, store.InMemory, StoryIndexes> = store.Table(),
+  pub archive: Archive = Archive(),
 }
 
 pub State is store.Tables
@@ -50,7 +52,7 @@ pub State is saved_state.Stored {
   // Those that use `keeps_rule` are also proved of every route. The rest are about who is calling,
   // which a proof can't tie to the route's own check.
   fn rules(before: State, after: State, edit tx: Tx) {
-    State { stories } = after  // A new table won't compile until it's listed here.
+    State { stories, archive } = after  // A new table won't compile until it's listed here.
 
     by_member = stories.all_changes(before.stories, (_, _, _) => tx.user_id != "")
     tx.guard_rule("only a member changes a story", by_member)
@@ -69,6 +71,9 @@ pub State is saved_state.Stored {
 
     same_words = all_edits(before, after, leaves_desk_words)
     tx.guard_rule("only the desk writes or discards a rewording", is_desk or same_words)
+
+    same_runs = archive.runs.all_changes(before.archive.runs, (_, _, _) => false)
+    tx.guard_rule("only the desk records a run", is_desk or same_runs)
 
     none_stale = all_edits(before, after, ends_stale_rewordings)
     kept_none_stale = tx.keeps_rule("no rewording outlasts a correction", none_stale)

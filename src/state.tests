@@ -1,6 +1,7 @@
 // These tests break each rule in `State.rules` on purpose. The routes never do, so nothing else
 // would notice if a rule were weakened or removed.
 import ./prose { Wording }
+import ./run { Run, Signature }
 import ./sentence { Draft, Edit }
 
 fn fire() -> Story { Story("Fire", [Draft { text: "Three died." }]) }
@@ -10,6 +11,10 @@ fn broken_rule(role: Role, was: Story?, now: Story?, user_id: Str = "ann") -> Te
   var before = State {}, after = State {}
   if was is some(story) { before.stories.put("fire", story) }
   if now is some(story) { after.stories.put("fire", story) }
+  rule_against(role, before, after, user_id)
+}
+
+fn rule_against(role: Role, before: State, after: State, user_id: Str = "ann") -> Text? {
   var tx = saved_state.fake_tx(user_id, Moment.epoch(), role.rank)
   saved_state.run_rules(before, after, edit tx)
   "{try tx.broken_rule?.text()}"
@@ -196,4 +201,25 @@ test "only the desk settles a removed sentence's conflict" {
   settled.drop_local_wording("brief", 1)
   expect is_allowed(:desk, orphaned, settled)
   expect broken_rule(:reporter, orphaned, settled) == "only the desk writes or discards a rewording"
+}
+
+const by_dee = Signature { by: "dee", at: Moment.epoch() }
+
+fn holding(story: Story) -> State {
+  var state = State {}
+  state.stories.put("fire", story)
+  state
+}
+
+fn with_run(before: State, lead: Wording) -> State {
+  var state = copy before
+  _ = state.archive.add_run("fire", Run(with_brief(lead, none), "brief", lead, by_dee))
+  state
+}
+
+test "only the desk records a run" {
+  unrun = holding(with_brief("Three died.", none))
+  ran = with_run(unrun, "Three died.")
+  expect rule_against(:desk, unrun, ran) is none
+  expect rule_against(:reporter, unrun, ran) == "only the desk records a run"
 }

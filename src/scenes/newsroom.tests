@@ -1,6 +1,6 @@
 // Helpers for the scenes, which run the real server on a simulated network, disk and clock.
 import json
-import server/scenarios { TestClient, anonymous, as_user }
+import server/scenarios { Reply, TestClient, anonymous, as_user }
 import /src/main
 
 pub fn with_server(scene: fn()) {
@@ -55,9 +55,7 @@ pub fn set_edition(desk: TestClient, story: Str, name: Str, word_limit: Int?) ->
 
 pub const lead = "A fire at a dockside warehouse killed three people."
 
-// Files a story whose brief has reworded the first two of its three sentences, with a typo in the
-// lead. Returns the paths of the story, the brief and the full edition.
-pub fn file_reworded_story(desk: TestClient) -> (Text, Text, Text) {
+fn file_dockside_story(desk: TestClient) -> Text {
   story = `
     {"title": "Dock fire", "sentences": [
       {"text": "A fire at a dockside warehouse killed three people.", "required": true},
@@ -65,9 +63,39 @@ pub fn file_reworded_story(desk: TestClient) -> (Text, Text, Text) {
       {"text": "Police are investigating."}
     ]}
     `
-  path = "/stories/{desk.post("/stories", story).text_at("id")}"
+  "/stories/{desk.post("/stories", story).text_at("id")}"
+}
+
+// Files a story whose brief has reworded the first two of its three sentences, with a typo in the
+// lead. Returns the paths of the story, the brief and the full edition.
+pub fn file_reworded_story(desk: TestClient) -> (Text, Text, Text) {
+  path = file_dockside_story(desk)
   (web, brief) = (set_edition(desk, path, "web", none), set_edition(desk, path, "brief", 10))
   expect desk.put("{brief}/rewordings/1", correction(1, "Fire kils three.")).status() == 204
   expect desk.put("{brief}/rewordings/2", correction(1, "Quay Road shut.")).status() == 204
   (path, brief, web)
+}
+
+pub const brief_text = "Fire kills three. Quay Road stays shut until Monday."
+pub const web_text = "{lead} Quay Road stays shut until Monday. Police are investigating."
+
+pub fn record_run(desk: TestClient, edition: Str, text: Str) -> Reply {
+  desk.post("{edition}/runs", json.object().put("text", text).finish())
+}
+
+// Files a story whose brief has reworded the lead, and has no room for the third sentence. The
+// brief is run 1, and the full edition is run 2. Returns the same paths as `file_reworded_story`.
+pub fn file_run_story(desk: TestClient) -> (Text, Text, Text) {
+  path = file_dockside_story(desk)
+  (web, brief) = (set_edition(desk, path, "web", none), set_edition(desk, path, "brief", 9))
+  expect desk.put("{brief}/rewordings/1", correction(1, "Fire kills three.")).status() == 204
+  expect record_run(desk, brief, brief_text).int_at("number") == 1
+  expect record_run(desk, web, web_text).int_at("number") == 2
+  (path, brief, web)
+}
+
+// The code of a 409.
+pub fn refusal_of(reply: Reply) -> Text {
+  expect reply.status() == 409
+  reply.text_at("error")
 }

@@ -1,0 +1,79 @@
+// The routes that record what ran, and read it back.
+import json { Json }
+import server/http { Created, Reply, Request, Response }
+import server/saved_state { Tx }
+import server/verbs { Verbs }
+import ./edition { Line }
+import ./refusal { Refusal }
+import ./roles { AnyMember, Desk }
+import ./run { Run, Signature }
+import ./state { database }
+
+pub fn add_routes(edit router: http.Router<Text>) {
+  router.read("GET /stories/:id/runs", list)
+  router.read("GET /stories/:id/runs/:number", show)
+
+  // There's room for the longest edition, even if each of its bytes is sent as a six-byte escape.
+  router.with(
+    http.Options { max_body: 12 << 20, cpu: 2s },
+    group => group.write("POST /stories/:id/editions/:name/runs", record),
+  )
+}
+
+fn signature(tx: Tx) -> Signature {
+  member = tx.members.get(tx.user_id) else panic("the store refuses a caller who has been removed")
+  Signature { by: member.name, at: tx.now }
+}
+
+data Approval is Json { text: Text }
+data Recorded is Json { number: Int }
+
+fn record(desk: Desk, request: Request, id: Str, name: Str, approval: Approval) -> Response {
+  database.write(request, desk.caller, (state, tx) => {
+    run = state.read_story(id, story => Run(story, name, approval.text, signature(tx)))
+    number = state.archive.add_run(id, run) catch refusal { fail refusal.to_error() }
+    Created(Recorded { number }).respond()
+  })
+}
+
+data RunHeading is Json { number: Int, edition: Text, by: Text, at: Moment, words: Int }
+data RunsReply is Json { runs: List<RunHeading> }
+
+fn list(_: AnyMember, request: Request, id: Str) -> RunsReply {
+  database.read(request, state => state.read_story(id, _ => RunsReply {
+    runs: state.archive.runs.all().under(id).map(row => row.read(run => RunHeading {
+      number: row.key().1,
+      edition: run.edition,
+      by: run.signature.by,
+      at: run.signature.at,
+      words: run.words,
+    })),
+  }))
+}
+
+data RunReply is Json {
+  number: Int,
+  edition: Text,
+  by: Text,
+  at: Moment,
+  title: Text,
+  words: Int,
+  text: Text,
+  sentences: List<Line>,
+}
+
+fn show(_: AnyMember, request: Request, id: Str, number: Int) -> RunReply {
+  database.read(request, state => state.read_story(id, _ => {
+    run = state.archive.runs.get((id, number)) else fail Refusal.no_such_run
+    RunReply {
+      number,
+      edition: run.edition,
+      by: run.signature.by,
+      at: run.signature.at,
+      title: run.title,
+      words: run.words,
+      text: run.text,
+      sentences: run.lines,
+    }
+  }))
+}

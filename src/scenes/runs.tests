@@ -1,0 +1,113 @@
+// What the desk records when an edition goes out.
+import json
+import tasks
+import time
+import server/scenarios { kill, start }
+import ./newsroom {
+  add_member, brief_text, correction, file_run_story, hire, lead, log_in, record_run, refusal_of,
+  with_server,
+}
+
+with scenarios
+
+test "a run has what its edition gave, and any member can read it after a restart" {
+  with_server(() => {
+    (ann, dee_id) = (hire("ann", "reporter"), add_member("dee", "desk"))
+    (dee, began) = (log_in("dee"), Clock.now())
+    (path, brief, _) = file_run_story(dee)
+    expect log_in("chief").delete("/members/{dee_id}").status() == 204
+    kill()
+    start([])
+
+    run = ann.get("{path}/runs/1")
+    expect run.int_at("number") == 1 and run.text_at("edition") == "brief"
+    expect run.text_at("title") == "Dock fire" and run.int_at("words") == 9
+    expect run.text_at("text") == brief_text and run.text_at("by") == "dee"
+    expect run.text_at("at").ends_with("Z")
+    expect time.parse(run.text_at("at")) is some(at) and began - 1ms <= at <= Clock.now()
+    expect run.json_at("sentences") == ann.get(brief).json_at("sentences")
+    expect run.int_at("sentences.size") == 2 and run.text_at("sentences.0.source") == lead
+    expect not run.json_at("sentences.1").contains("source")
+
+    headings = [(1, "brief", 9), (2, "web", 18)].map(((number, edition, words)) => {
+      json.object()
+        .put("number", number)
+        .put("edition", edition)
+        .put("by", "dee")
+        .put("at", ann.get("{path}/runs/{number}").text_at("at"))
+        .put("words", words)
+        .finish()
+    })
+
+    expect ann.get("{path}/runs").json_at("runs") == "[{headings.join(",")}]"
+    for number in ["3", "0", "-1", "one"] { expect ann.get("{path}/runs/{number}").status() == 404 }
+    expect record_run(ann, brief, brief_text).status() == 403
+  })
+}
+
+test "runs read as they did, whatever else changes" {
+  with_server(() => {
+    dee = hire("dee", "desk")
+    (path, brief, _) = file_run_story(dee)
+    before = [1, 2].map(number => dee.get("{path}/runs/{number}").body)
+    expect dee.patch("{path}/sentences/2", `{"revision":1,"priority":1}`).status() == 200
+    expect dee.put("{path}/sentences/3/position", `{"before":1}`).status() == 204
+    expect dee.patch(path, `{"title":"Blaze"}`).status() == 204
+    expect dee.post("{path}/sentences", `{"text":"Two are missing."}`).status() == 201
+    expect dee.put("{brief}/rewordings/1", correction(1, "Three die in fire.")).status() == 204
+    expect [1, 2].map(number => dee.get("{path}/runs/{number}").body) == before
+  })
+}
+
+test "a run is refused if its edition is too long, has changed or is empty, in that order" {
+  with_server(() => {
+    dee = hire("dee", "desk")
+    (path, brief, web) = file_run_story(dee)
+    expect refusal_of(record_run(dee, brief, "{brief_text} ")) == "edition_changed"
+    expect dee.put(brief, `{"word_limit":2}`).status() == 204
+    for text in [brief_text, ""] {
+      expect refusal_of(record_run(dee, brief, text)) == "too_long"
+    }
+
+    expect dee.patch("{path}/sentences/1", `{"revision":1,"required":false}`).status() == 200
+    expect refusal_of(record_run(dee, brief, brief_text)) == "edition_changed"
+    expect refusal_of(record_run(dee, brief, "")) == "empty_edition"
+    expect record_run(dee, "{path}/editions/print", "").status() == 404
+    expect dee.post("{web}/runs", `{}`).status() == 400
+    expect record_run(dee, web, dee.get(web).text_at("text")).body == `{"number":3}`
+  })
+}
+
+test "a conflict doesn't stop a run, and a run changes nothing in its story" {
+  with_server(() => {
+    dee = hire("dee", "desk")
+    (path, brief, _) = file_run_story(dee)
+    _ = dee.patch("{path}/sentences/1", correction(1, "Four died."))
+    before = [path, brief, "/conflicts"].map(place => dee.get(place).body)
+    expect record_run(dee, brief, "Four died. Quay Road stays shut until Monday.").status() == 201
+    expect [path, brief, "/conflicts"].map(place => dee.get(place).body) == before
+  })
+}
+
+test "each story numbers its own runs, which go when it does" {
+  with_server(() => {
+    dee = hire("dee", "desk")
+    (deleted, kept) = (file_run_story(dee).0, file_run_story(dee).0)
+    expect dee.delete(deleted).status() == 204
+    expect dee.get("{deleted}/runs").status() == 404 and dee.get("{deleted}/runs/1").status() == 404
+    expect dee.get("{kept}/runs").int_at("runs.size") == 2
+  })
+}
+
+test "runs that race each get a number of their own" {
+  with_server(() => {
+    dee = hire("dee", "desk")
+    (_, brief, _) = file_run_story(dee)
+    numbers = simulate(
+      only: [],
+      () => tasks.map_index(3, _ => record_run(dee, brief, brief_text).int_at("number")),
+    )
+
+    expect numbers.sorted() == [3, 4, 5]
+  })
+}
