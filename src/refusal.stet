@@ -19,6 +19,7 @@ pub type Refusal =
   | too_long
   | edition_changed
   | empty_edition
+  | corrections_due
 
 pub fn Refusal.to_error(self) -> error.Error {
   match self {
@@ -46,5 +47,6 @@ pub fn Refusal.to_error(self) -> error.Error {
     :too_long => conflict("the edition's required sentences are too long", code: "too_long")
     :edition_changed => conflict("`text` isn't the edition's text now", code: "edition_changed")
     :empty_edition => conflict("the edition has no sentences", code: "empty_edition")
+    :corrections_due => conflict("corrections are due on the story's runs", code: "corrections_due")
   }
 }

@@ -3,6 +3,7 @@ import json { Json }
 import server/http { Created, Reply, Request, Response }
 import server/saved_state { Tx }
 import server/verbs { Verbs }
+import ./archive { Due }
 import ./edition { Line }
 import ./refusal { Refusal }
 import ./roles { AnyMember, Desk }
@@ -36,17 +37,26 @@ fn record(desk: Desk, request: Request, id: Str, name: Str, approval: Approval) 
   })
 }
 
-data RunHeading is Json { number: Int, edition: Text, by: Text, at: Moment, words: Int }
+data RunHeading is Json {
+  number: Int,
+  edition: Text,
+  by: Text,
+  at: Moment,
+  words: Int,
+  due_count: Int,
+}
+
 data RunsReply is Json { runs: List<RunHeading> }
 
 fn list(_: AnyMember, request: Request, id: Str) -> RunsReply {
-  database.read(request, state => state.read_story(id, _ => RunsReply {
+  database.read(request, state => state.read_story(id, story => RunsReply {
     runs: state.archive.runs.all().under(id).map(row => row.read(run => RunHeading {
       number: row.key().1,
       edition: run.edition,
       by: run.signature.by,
       at: run.signature.at,
       words: run.words,
+      due_count: archive.due_on(story, row.key().1, run).size,
     })),
   }))
 }
@@ -60,10 +70,11 @@ data RunReply is Json {
   words: Int,
   text: Text,
   sentences: List<Line>,
+  due: List<Due>,
 }
 
 fn show(_: AnyMember, request: Request, id: Str, number: Int) -> RunReply {
-  database.read(request, state => state.read_story(id, _ => {
+  database.read(request, state => state.read_story(id, story => {
     run = state.archive.runs.get((id, number)) else fail Refusal.no_such_run
     RunReply {
       number,
@@ -74,6 +85,7 @@ fn show(_: AnyMember, request: Request, id: Str, number: Int) -> RunReply {
       words: run.words,
       text: run.text,
       sentences: run.lines,
+      due: archive.due_on(story, number, run),
     }
   }))
 }

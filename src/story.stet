@@ -154,6 +154,9 @@ pub fn Story.find_near(self, id: Int, at: Size) -> Size? {
 
 pub fn Story.position(self, id: Int) -> Size { @find(id) else fail Refusal.no_such_sentence(id) }
 
+// The master's text for a sentence, or none if it has been removed.
+pub fn Story.text_of(self, id: Int) -> Wording? { @sentences[try @find(id)].text }
+
 // The position in front of a sentence, or the story's end.
 fn Story.position_before(self, id: Int?) -> Size { @position(id else return @sentences.size) }
 

@@ -65,8 +65,8 @@ fn retitle(caller: AnyMember, request: Request, id: Str, new: NewTitle) -> Respo
 
 fn delete(desk: Desk, request: Request, id: Str) -> Response {
   database.write(request, desk.caller, (state, _) => {
-    if not state.stories.has(id) { fail error.not_found() }
-    state.archive.remove_story(id)
+    story = error.found(state.stories.get(id))
+    state.archive.remove_story(id, story) catch refusal { fail refusal.to_error() }
     state.stories.remove(id)
     http.empty(204)
   })

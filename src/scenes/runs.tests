@@ -28,6 +28,7 @@ test "a run has what its edition gave, and any member can read it after a restar
     expect run.json_at("sentences") == ann.get(brief).json_at("sentences")
     expect run.int_at("sentences.size") == 2 and run.text_at("sentences.0.source") == lead
     expect not run.json_at("sentences.1").contains("source")
+    expect run.json_at("due") == "[]"
 
     headings = [(1, "brief", 9), (2, "web", 18)].map(((number, edition, words)) => {
       json.object()
@@ -36,6 +37,7 @@ test "a run has what its edition gave, and any member can read it after a restar
         .put("by", "dee")
         .put("at", ann.get("{path}/runs/{number}").text_at("at"))
         .put("words", words)
+        .put("due_count", 0)
         .finish()
     })
 

@@ -1,0 +1,114 @@
+// The corrections that the desk owes on what has run.
+import json
+import tasks
+import server/scenarios { TestClient }
+import ./newsroom {
+  brief_text, correction, file_run_story, hire, lead, record_run, refusal_of, web_text, with_server,
+}
+
+with scenarios
+
+const monday = "Quay Road stays shut until Monday."
+const friday = "Quay Road stays shut until Friday."
+const four_died = "A fire at a dockside warehouse killed four people."
+
+fn correct(desk: TestClient, path: Str, sentence: Int, revision: Int, text: Str) {
+  expect desk.patch("{path}/sentences/{sentence}", correction(revision, text)).status() == 200
+}
+
+fn due(run: Int, edition: Str, sentence: Int, ran: Str, corrected: Str?) -> Text {
+  fields = json.object().put("run", run).put("edition", edition).put("sentence", sentence)
+  fields.put("ran", ran).finish().replace("}", `,"corrected":` + json.encode(corrected) + `}`)
+}
+
+// `by_run` is what's due on each of the story's runs.
+fn expect_due(member: TestClient, path: Str, by_run: [List<Text>]) {
+  headings = member.get("{path}/runs")
+  expect headings.int_at("runs.size") == by_run.size
+  for at, owed in by_run {
+    expect headings.int_at("runs.{at}.due_count") == owed.size
+    expect member.get("{path}/runs/{at + 1}").json_at("due") == "[{owed.join(",")}]"
+  }
+}
+
+test "a correction is due on the runs that had the sentence, and a later run doesn't clear it" {
+  with_server(() => {
+    (ann, dee) = (hire("ann", "reporter"), hire("dee", "desk"))
+    (path, _, web) = file_run_story(dee)
+    expect_due(ann, path, [[], []])
+    correct(dee, path, 3, 1, "Police suspect arson.")
+    owed = due(2, "web", 3, "Police are investigating.", "Police suspect arson.")
+    expect_due(ann, path, [[], [owed]])
+
+    expect refusal_of(record_run(dee, web, web_text)) == "edition_changed"
+    expect record_run(dee, web, "{lead} {monday} Police suspect arson.").body == `{"number":3}`
+    expect_due(ann, path, [[], [owed], []])
+  })
+}
+
+test "a correction outlasts its conflict and its edition, and keeps the story from being deleted" {
+  with_server(() => {
+    dee = hire("dee", "desk")
+    (path, brief, _) = file_run_story(dee)
+    correct(dee, path, 1, 1, four_died)
+    on_brief = due(1, "brief", 1, "Fire kills three.", four_died)
+    on_web = due(2, "web", 1, lead, four_died)
+    expect_due(dee, path, [[on_brief], [on_web]])
+
+    for place in ["{brief}/rewordings/1", brief] {
+      expect dee.delete(place).status() == 204
+      expect_due(dee, path, [[on_brief], [on_web]])
+    }
+
+    expect dee.get("{path}/runs/1").text_at("text") == brief_text
+    expect refusal_of(dee.delete(path)) == "corrections_due"
+  })
+}
+
+test "a line isn't due while the master has its text or its source" {
+  with_server(() => {
+    dee = hire("dee", "desk")
+    (path, _, _) = file_run_story(dee)
+    correct(dee, path, 1, 1, "Fire kills three.")
+    expect_due(dee, path, [[], [due(2, "web", 1, lead, "Fire kills three.")]])
+    correct(dee, path, 1, 2, lead)
+    expect_due(dee, path, [[], []])
+    expect dee.delete(path).status() == 204
+  })
+}
+
+test "a reporter's changes in an edition are due too, in the order that each run had" {
+  with_server(() => {
+    ann = hire("ann", "reporter")
+    (path, brief, web) = file_run_story(hire("dee", "desk"))
+    expect ann.put("{path}/sentences/3/position", `{"before":1}`).status() == 204
+    correct(ann, brief, 3, 1, "Police suspect arson.")
+    expect ann.delete("{web}/sentences/2?revision=1").status() == 204
+    expect ann.post("{path}/sentences", json.object().put("text", monday).finish()).status() == 201
+    arson = due(2, "web", 3, "Police are investigating.", "Police suspect arson.")
+    expect_due(ann, path, [
+      [due(1, "brief", 2, monday, none)],
+      [due(2, "web", 2, monday, none), arson],
+    ])
+  })
+}
+
+test "a run that races a correction is refused, or has that correction due" {
+  with_server(() => {
+    (ann, dee) = (hire("ann", "reporter"), hire("dee", "desk"))
+    (path, _, web) = file_run_story(dee)
+    (recorded, _) = simulate(
+      only: [],
+      () => tasks.all(() => record_run(dee, web, web_text), () => correct(ann, path, 2, 1, friday)),
+    )
+
+    owed =
+      [(1, "brief"), (2, "web"), (3, "web")].map(((run, name)) => due(run, name, 2, monday, friday))
+    if recorded.status() == 201 {
+      expect_due(dee, path, [[owed[0]], [owed[1]], [owed[2]]])
+    } else {
+      expect refusal_of(recorded) == "edition_changed"
+      expect_due(dee, path, [[owed[0]], [owed[1]]])
+    }
+  })
+}
