@@ -44,6 +44,13 @@ pub fn due_on(story: Story, number: Int, run: Run) -> List<Due> {
   })
 }
 
+// Oldest run first.
+pub fn Archive.due_in(self, id: Str, story: Story) -> List<Due> {
+  var due = List<Due>()
+  for row in @runs.all().under(id) { due.append(row.read(run => due_on(story, row.key().1, run))) }
+  due
+}
+
 pub fn Archive.has_due(self, id: Str, story: Story) -> Bool {
   @runs.all().under(id).any(row => row.read(run => run.lines.any(line => is_due(story, line))))
 }

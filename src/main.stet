@@ -11,6 +11,7 @@ import server/members
 import server/saved_state
 import ./accounts
 import ./conflicts
+import ./correction_routes
 import ./edition_routes
 import ./roles { Role }
 import ./run_routes
@@ -31,6 +32,7 @@ fn add_routes(edit router: http.Router<Text>) {
   sentence_routes.add_routes(edit router)
   edition_routes.add_routes(edit router)
   run_routes.add_routes(edit router)
+  correction_routes.add_routes(edit router)
   conflicts.add_routes(edit router)
   router.health("/healthz", () => true)
 }

@@ -12,6 +12,9 @@ import ./story { Story, has_due_orphans, is_fair_change }
 pub type State {
   pub stories: store.Table<Text, Story, store.InMemory, StoryIndexes> = store.Table(),
   pub archive: Archive = Archive(),
+
+  // The stories that have corrections due. An index can't list them, since it only sees one row.
+  pub readonly owing: store.Table<Text, ()> = store.Table(),
 }
 
 pub State is store.Tables
@@ -45,14 +48,34 @@ pub fn State.change_story<T: Owned>(
   outcome
 }
 
+fn State.update_owing(edit self, id: Str) {
+  if @stories.read(id, story => @archive.has_due(id, story)) == true {
+    @owing.put(id, ())
+  } else {
+    @owing.remove(id)
+  }
+}
+
 pub State is saved_state.Stored {
   keeps_members = true
+
+  // This keeps `owing` up to date, whichever route made the change.
+  fn add_to_change(before: State, edit after: State, edit _tx: Tx) {
+    var changed = Set<Text>()
+    _ = after.stories.all_changes(before.stories, (id, _, _) => {
+      changed.add(id)
+      true
+    })
+
+    for id in changed { after.update_owing(id) }
+  }
 
   // This runs after every change, whichever route made it. If a rule is broken, nothing is saved.
   // Those that use `keeps_rule` are also proved of every route. The rest are about who is calling,
   // which a proof can't tie to the route's own check.
   fn rules(before: State, after: State, edit tx: Tx) {
-    State { stories, archive } = after  // A new table won't compile until it's listed here.
+    // A new table won't compile until it's listed here.
+    State { stories, archive, owing: _ } = after
 
     by_member = stories.all_changes(before.stories, (_, _, _) => tx.user_id != "")
     tx.guard_rule("only a member changes a story", by_member)

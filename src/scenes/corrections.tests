@@ -21,13 +21,20 @@ fn due(run: Int, edition: Str, sentence: Int, ran: Str, corrected: Str?) -> Text
   fields.put("ran", ran).finish().replace("}", `,"corrected":` + json.encode(corrected) + `}`)
 }
 
-// `by_run` is what's due on each of the story's runs.
+// `by_run` is what's due on each run of the newsroom's only story.
 fn expect_due(member: TestClient, path: Str, by_run: [List<Text>]) {
   headings = member.get("{path}/runs")
   expect headings.int_at("runs.size") == by_run.size
   for at, owed in by_run {
     expect headings.int_at("runs.{at}.due_count") == owed.size
     expect member.get("{path}/runs/{at + 1}").json_at("due") == "[{owed.join(",")}]"
+  }
+
+  (listed, in_all) = (member.get("/corrections"), by_run.flat_map(owed => owed))
+  expect listed.int_at("stories.size") == min(in_all.size, 1) and listed.json_at("next") == "null"
+  if not in_all.is_empty() {
+    expect path == "/stories/{listed.text_at("stories.0.id")}"
+    expect listed.json_at("stories.0.corrections") == "[{in_all.join(",")}]"
   }
 }
 
@@ -110,5 +117,21 @@ test "a run that races a correction is refused, or has that correction due" {
       expect refusal_of(recorded) == "edition_changed"
       expect_due(dee, path, [[owed[0]], [owed[1]]])
     }
+  })
+}
+
+test "the stories that have corrections due are listed newest first, a page at a time" {
+  with_server(() => {
+    dee = hire("dee", "desk")
+    paths = List.filled_by(5, _ => file_run_story(dee).0)
+    for at in [3, 1] { correct(dee, paths[at], 2, 1, friday) }
+    expect dee.patch(paths[1], `{"title":"Blaze"}`).status() == 204
+
+    first = dee.get("/corrections?limit=1")
+    second = dee.get("/corrections?limit=1&from={first.text_at("next")}")
+    expect first.int_at("stories.size") == 1 and paths[3].ends_with(first.text_at("stories.0.id"))
+    expect paths[1].ends_with(second.text_at("stories.0.id")) and second.json_at("next") == "null"
+    expect second.text_at("stories.0.title") == "Blaze"
+    expect dee.get("/corrections?limit=0").status() == 400
   })
 }
