@@ -20,6 +20,8 @@ pub type Refusal =
   | edition_changed
   | empty_edition
   | corrections_due
+  | nothing_due
+  | wrong_correction
 
 pub fn Refusal.to_error(self) -> error.Error {
   match self {
@@ -48,5 +50,7 @@ pub fn Refusal.to_error(self) -> error.Error {
     :edition_changed => conflict("`text` isn't the edition's text now", code: "edition_changed")
     :empty_edition => conflict("the edition has no sentences", code: "empty_edition")
     :corrections_due => conflict("corrections are due on the story's runs", code: "corrections_due")
+    :nothing_due => conflict("that sentence isn't due in that edition's runs", code: "nothing_due")
+    :wrong_correction => conflict("`corrected` isn't what's due", code: "wrong_source")
   }
 }

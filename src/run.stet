@@ -1,4 +1,5 @@
 // The record of what an edition said when it went out.
+import server/saved_state { Tx }
 import server/store
 import ./edition { Line }
 import ./refusal { Refusal }
@@ -6,6 +7,11 @@ import ./story { Story }
 
 // Who made a record, and when. It has their name, since it may outlast their account.
 pub data Signature { by: Text, at: Moment }
+
+pub fn Signature.of_caller(tx: Tx) -> Signature {
+  member = tx.members.get(tx.user_id) else panic("the store refuses a caller who has been removed")
+  Signature { by: member.name, at: tx.now }
+}
 
 // Nothing changes a run once it's made.
 pub type Run {

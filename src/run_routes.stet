@@ -1,9 +1,8 @@
 // The routes that record what ran, and read it back.
 import json { Json }
 import server/http { Created, Reply, Request, Response }
-import server/saved_state { Tx }
 import server/verbs { Verbs }
-import ./archive { Due }
+import ./archive { Archive, Due }
 import ./edition { Line }
 import ./refusal { Refusal }
 import ./roles { AnyMember, Desk }
@@ -21,17 +20,12 @@ pub fn add_routes(edit router: http.Router<Text>) {
   )
 }
 
-fn signature(tx: Tx) -> Signature {
-  member = tx.members.get(tx.user_id) else panic("the store refuses a caller who has been removed")
-  Signature { by: member.name, at: tx.now }
-}
-
 data Approval is Json { text: Text }
 data Recorded is Json { number: Int }
 
 fn record(desk: Desk, request: Request, id: Str, name: Str, approval: Approval) -> Response {
   database.write(request, desk.caller, (state, tx) => {
-    run = state.read_story(id, story => Run(story, name, approval.text, signature(tx)))
+    run = state.read_story(id, story => Run(story, name, approval.text, Signature.of_caller(tx)))
     number = state.archive.add_run(id, run) catch refusal { fail refusal.to_error() }
     Created(Recorded { number }).respond()
   })
@@ -56,8 +50,19 @@ fn list(_: AnyMember, request: Request, id: Str) -> RunsReply {
       by: run.signature.by,
       at: run.signature.at,
       words: run.words,
-      due_count: archive.due_on(story, row.key().1, run).size,
+      due_count: state.archive.due_on(id, story, row.key().1, run).size,
     })),
+  }))
+}
+
+data NoteReply { sentence: Int, corrected: Text?, note: Text, by: Text, at: Moment }
+NoteReply is Json { writes_null = true }
+
+fn notes_on(archive: Archive, id: Str, number: Int) -> List<NoteReply> {
+  archive.notes.all().under(id).filter_map(row => row.read(note => {
+    if not note.runs.has(number) { return none }
+    Signature { by, at } = note.signature
+    some(NoteReply { sentence: note.sentence, corrected: note.corrected, note: note.text, by, at })
   }))
 }
 
@@ -71,6 +76,7 @@ data RunReply is Json {
   text: Text,
   sentences: List<Line>,
   due: List<Due>,
+  notes: List<NoteReply>,
 }
 
 fn show(_: AnyMember, request: Request, id: Str, number: Int) -> RunReply {
@@ -85,7 +91,8 @@ fn show(_: AnyMember, request: Request, id: Str, number: Int) -> RunReply {
       words: run.words,
       text: run.text,
       sentences: run.lines,
-      due: archive.due_on(story, number, run),
+      due: state.archive.due_on(id, story, number, run),
+      notes: notes_on(state.archive, id, number),
     }
   }))
 }

@@ -67,6 +67,11 @@ pub State is saved_state.Stored {
       true
     })
 
+    _ = after.archive.noted.all_changes(before.archive.noted, ((id, _, _), _, _) => {
+      changed.add(id)
+      true
+    })
+
     for id in changed { after.update_owing(id) }
   }
 
@@ -97,6 +102,9 @@ pub State is saved_state.Stored {
 
     same_runs = archive.runs.all_changes(before.archive.runs, (_, _, _) => false)
     tx.guard_rule("only the desk records a run", is_desk or same_runs)
+
+    same_notes = archive.notes.all_changes(before.archive.notes, (_, _, _) => false)
+    tx.guard_rule("only the desk notes a correction", is_desk or same_notes)
 
     none_stale = all_edits(before, after, ends_stale_rewordings)
     kept_none_stale = tx.keeps_rule("no rewording outlasts a correction", none_stale)

@@ -1,5 +1,6 @@
 // These tests break each rule in `State.rules` on purpose. The routes never do, so nothing else
 // would notice if a rule were weakened or removed.
+import ./archive { Answer }
 import ./prose { Wording }
 import ./run { Run, Signature }
 import ./sentence { Draft, Edit }
@@ -222,4 +223,22 @@ test "only the desk records a run" {
   ran = with_run(unrun, "Three died.")
   expect rule_against(:desk, unrun, ran) is none
   expect rule_against(:reporter, unrun, ran) == "only the desk records a run"
+}
+
+// The brief has run with three dead, and the master now says four.
+fn owing_correction() -> State {
+  with_run(holding(corrected_to_four(with_brief("Three died.", none))), "Three died.")
+}
+
+fn with_note(before: State, master: Wording, note: prose.Title = "Page 2") -> State {
+  var state = copy before
+  answer = Answer { edition: "brief", sentence: 1, corrected: master, note }
+  state.archive.add_note("fire", with_brief(master, none), answer, by_dee)
+  state
+}
+
+test "only the desk notes a correction" {
+  noted = with_note(owing_correction(), "Four died.")
+  expect rule_against(:desk, owing_correction(), noted) is none
+  expect rule_against(:reporter, owing_correction(), noted) == "only the desk notes a correction"
 }

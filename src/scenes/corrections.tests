@@ -1,15 +1,18 @@
 // The corrections that the desk owes on what has run.
 import json
 import tasks
-import server/scenarios { TestClient }
+import time
+import server/scenarios { TestClient, anonymous, kill, start, wait }
 import ./newsroom {
-  brief_text, correction, file_run_story, hire, lead, record_run, refusal_of, web_text, with_server,
+  brief_text, correction, file_run_story, hire, lead, record_run, refusal_of, send_note, web_text,
+  with_corrected, with_server,
 }
 
 with scenarios
 
 const monday = "Quay Road stays shut until Monday."
 const friday = "Quay Road stays shut until Friday."
+const saturday = "Quay Road stays shut until Saturday."
 const four_died = "A fire at a dockside warehouse killed four people."
 
 fn correct(desk: TestClient, path: Str, sentence: Int, revision: Int, text: Str) {
@@ -18,7 +21,7 @@ fn correct(desk: TestClient, path: Str, sentence: Int, revision: Int, text: Str)
 
 fn due(run: Int, edition: Str, sentence: Int, ran: Str, corrected: Str?) -> Text {
   fields = json.object().put("run", run).put("edition", edition).put("sentence", sentence)
-  fields.put("ran", ran).finish().replace("}", `,"corrected":` + json.encode(corrected) + `}`)
+  with_corrected(fields.put("ran", ran).finish(), corrected)
 }
 
 // `by_run` is what's due on each run of the newsroom's only story.
@@ -69,6 +72,10 @@ test "a correction outlasts its conflict and its edition, and keeps the story fr
 
     expect dee.get("{path}/runs/1").text_at("text") == brief_text
     expect refusal_of(dee.delete(path)) == "corrections_due"
+    expect send_note(dee, path, "brief", 1, four_died).status() == 204
+    expect refusal_of(dee.delete(path)) == "corrections_due"
+    expect send_note(dee, path, "web", 1, four_died).status() == 204
+    expect dee.delete(path).status() == 204 and dee.get("{path}/runs/1").status() == 404
   })
 }
 
@@ -133,5 +140,138 @@ test "the stories that have corrections due are listed newest first, a page at a
     expect paths[1].ends_with(second.text_at("stories.0.id")) and second.json_at("next") == "null"
     expect second.text_at("stories.0.title") == "Blaze"
     expect dee.get("/corrections?limit=0").status() == 400
+  })
+}
+
+// The `corrected` of each of a run's notes.
+fn noted(member: TestClient, path: Str, number: Int) -> List<Text> {
+  run = member.get("{path}/runs/{number}")
+  List.filled_by(run.int_at("notes.size"), at => run.text_at("notes.{at}.corrected"))
+}
+
+test "one note answers its edition's runs, until the master changes again" {
+  with_server(() => {
+    dee = hire("dee", "desk")
+    (path, _, web) = file_run_story(dee)
+    expect record_run(dee, web, web_text).int_at("number") == 3
+    correct(dee, path, 2, 1, friday)
+    correct(dee, path, 2, 2, saturday)
+    expect refusal_of(send_note(dee, path, "web", 2, friday)) == "wrong_source"
+    expect send_note(dee, path, "web", 2, saturday).status() == 204
+    expect refusal_of(send_note(dee, path, "web", 2, saturday)) == "nothing_due"
+    for number in [2, 3] { expect noted(dee, path, number) == [saturday] }
+    expect_due(dee, path, [[due(1, "brief", 2, monday, saturday)], [], []])
+
+    correct(dee, path, 2, 3, monday)
+    expect_due(dee, path, [
+      [],
+      [due(2, "web", 2, monday, monday)],
+      [due(3, "web", 2, monday, monday)],
+    ])
+    expect send_note(dee, path, "web", 2, monday).status() == 204
+    for number in [2, 3] { expect noted(dee, path, number) == [saturday, monday] }
+    expect noted(dee, path, 1).is_empty()
+    expect_due(dee, path, [[], [], []])
+  })
+}
+
+test "a note leaves out a run that had it right, and answers an earlier edition of its name" {
+  with_server(() => {
+    dee = hire("dee", "desk")
+    (path, _, web) = file_run_story(dee)
+    correct(dee, path, 2, 1, friday)
+    expect dee.delete(web).status() == 204 and dee.put(web, `{"word_limit":99}`).status() == 204
+    expect record_run(dee, web, web_text.replace(monday, friday)).status() == 201
+    expect send_note(dee, path, "web", 2, friday).status() == 204
+    expect noted(dee, path, 2) == [friday] and noted(dee, path, 3).is_empty()
+  })
+}
+
+test "a removal is noted with null, and the note outlasts a restart" {
+  with_server(() => {
+    dee = hire("dee", "desk")
+    (path, _, _) = file_run_story(dee)
+    correct(dee, path, 2, 1, friday)
+    expect dee.delete("{path}/sentences/2?revision=2").status() == 204
+    expect_due(dee, path, [[due(1, "brief", 2, monday, none)], [due(2, "web", 2, monday, none)]])
+
+    expect refusal_of(send_note(dee, path, "brief", 2, friday)) == "wrong_source"
+    unquoted = `{"edition":"brief","sentence":2,"note":"Page 2"}`
+    expect dee.post("{path}/corrections", unquoted).status() == 400
+    wait(1m)
+    began = Clock.now()
+    expect send_note(dee, path, "brief", 2, none).status() == 204
+    kill()
+    start([])
+
+    run = dee.get("{path}/runs/1")
+    at = run.text_at("notes.0.at")
+    expect time.parse(at) is some(moment) and began - 1ms <= moment <= Clock.now()
+    expect run.json_at("notes")
+      == `[{"sentence":2,"corrected":null,"note":"Page 2","by":"dee","at":"` + at + `"}]`
+    expect_due(dee, path, [[], [due(2, "web", 2, monday, none)]])
+  })
+}
+
+test "a note that's refused changes nothing, and one that's accepted changes only its runs" {
+  with_server(() => {
+    (ann, dee) = (hire("ann", "reporter"), hire("dee", "desk"))
+    (path, brief, _) = file_run_story(dee)
+    correct(dee, path, 1, 1, four_died)
+    places = [path, brief, "/conflicts", "{path}/runs/2", "{path}/runs/1"]
+    before = places.map(place => dee.get(place).body)
+
+    expect send_note(ann, path, "brief", 1, four_died).status() == 403
+    expect send_note(dee, "/stories/none", "brief", 1, four_died).status() == 404
+    for (name, sentence) in [("print", 1), ("", 1), ("brief", 2), ("brief", 9)] {
+      expect refusal_of(send_note(dee, path, name, sentence, "Wrong too.")) == "nothing_due"
+    }
+
+    for quoted in [none, some(""), some(lead)] {
+      expect refusal_of(send_note(dee, path, "brief", 1, quoted)) == "wrong_source"
+    }
+
+    for note in ["", " ", "Two\nlines", "a".repeat(501)] {
+      fields = json.object().put("edition", "brief").put("sentence", 1).put("note", note)
+      expect dee.post("{path}/corrections", with_corrected(fields.finish(), four_died)).status()
+        == 400
+    }
+
+    expect places.map(place => dee.get(place).body) == before
+    expect send_note(dee, path, "brief", 1, four_died).status() == 204
+    expect places[..4].map(place => dee.get(place).body) == before[..4]
+  })
+}
+
+test "someone who isn't signed in can't read or record any of it" {
+  with_server(() => {
+    (path, brief, _) = file_run_story(hire("dee", "desk"))
+    for place in ["{path}/runs", "{path}/runs/1", "/corrections"] {
+      expect anonymous().get(place).status() == 401
+    }
+
+    expect record_run(anonymous(), brief, brief_text).status() == 401
+    expect send_note(anonymous(), path, "brief", 1, lead).status() == 401
+  })
+}
+
+test "notes that race a further correction never hide it, and aren't kept twice" {
+  with_server(() => {
+    (ann, dee) = (hire("ann", "reporter"), hire("dee", "desk"))
+    (path, _, _) = file_run_story(dee)
+    correct(ann, path, 2, 1, friday)
+    (statuses, _) = simulate(
+      only: [],
+      () => tasks.all(
+        () => tasks.map_index(2, _ => send_note(dee, path, "web", 2, friday).status()),
+        () => correct(ann, path, 2, 2, saturday),
+      ),
+    )
+
+    expect (statuses.sorted(), noted(dee, path, 2).size) is ([204, 409], 1) | ([409, 409], 0)
+    expect_due(dee, path, [
+      [due(1, "brief", 2, monday, saturday)],
+      [due(2, "web", 2, monday, saturday)],
+    ])
   })
 }

@@ -99,3 +99,19 @@ pub fn refusal_of(reply: Reply) -> Text {
   expect reply.status() == 409
   reply.text_at("error")
 }
+
+pub fn send_note(
+  desk: TestClient,
+  story: Str,
+  edition: Str,
+  sentence: Int,
+  corrected: Str?,
+) -> Reply {
+  fields = json.object().put("edition", edition).put("sentence", sentence).put("note", "Page 2")
+  desk.post("{story}/corrections", with_corrected(fields.finish(), corrected))
+}
+
+// Adds `corrected` to the end of a JSON object, even if it's null.
+pub fn with_corrected(object: Str, corrected: Str?) -> Text {
+  object.trim_suffix("}") + `,"corrected":` + json.encode(corrected) + `}`
+}

@@ -28,7 +28,7 @@ test "a run has what its edition gave, and any member can read it after a restar
     expect run.json_at("sentences") == ann.get(brief).json_at("sentences")
     expect run.int_at("sentences.size") == 2 and run.text_at("sentences.0.source") == lead
     expect not run.json_at("sentences.1").contains("source")
-    expect run.json_at("due") == "[]"
+    expect run.json_at("due") == "[]" and run.json_at("notes") == "[]"
 
     headings = [(1, "brief", 9), (2, "web", 18)].map(((number, edition, words)) => {
       json.object()

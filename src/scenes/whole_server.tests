@@ -6,7 +6,7 @@ import server/request_search
 import server/scenarios { Reply, TestClient, anonymous }
 import server/two_worlds
 import ./newsroom {
-  add_member, correction, file_story, hire, log_in, record_run, replacement, set_edition,
+  add_member, correction, file_story, hire, log_in, record_run, replacement, send_note, set_edition,
   with_server,
 }
 
@@ -14,8 +14,8 @@ with scenarios
 
 const lead = "A fire killed three people."
 
-// The set-up passes through a rewording, a run and a conflict, so that generated requests can reach
-// them.
+// The set-up passes through a rewording, a run, a conflict and a note, so that generated requests
+// can reach them.
 fn set_up_newsroom(name: Str) -> Customer {
   (chief, desk, reporter) = (log_in("chief"), hire("{name}-desk", "desk"), hire(name, "reporter"))
   leaver_id = add_member("{name}-leaver", "desk")
@@ -34,6 +34,8 @@ fn set_up_newsroom(name: Str) -> Customer {
   expect record_run(desk, brief, desk.get(brief).text_at("text")).status() == 201
   _ = reporter.patch("{brief}/sentences/1", replacement(1, lead, "Four died, {name} says."))
   _ = reporter.patch("{path}/sentences/2", replacement(1, "Chief Ada Okoro spoke.", "Okoro spoke."))
+  expect send_note(desk, path, "brief", 1, "Four died, {name} says.").status() == 204
+  _ = reporter.patch("{path}/sentences/4", correction(1, "Roads have reopened."))
   Customer {
     people: [chief, desk, reporter],
     refused: [
@@ -44,6 +46,7 @@ fn set_up_newsroom(name: Str) -> Customer {
       (reporter, "PUT DELETE /stories/:id/editions/:name"),
       (reporter, "/stories/:id/editions/:name/rewordings/*"),
       (reporter, "POST /stories/:id/editions/:name/runs"),
+      (reporter, "POST /stories/:id/corrections"),
     ],
   }
 }
@@ -59,7 +62,9 @@ test "neither a stranger nor someone who has left can tell that a story was file
     (dee, leaver_id) = (hire("dee", "desk"), add_member("lee", "desk"))
     outsiders = [log_in("lee"), anonymous()]
     expect log_in("chief").delete("/members/{leaver_id}").status() == 204
+    path = file_story(dee)
     _ = worlds.secretly(owner: dee, outsiders, () => dee.post("/stories", `{"title":"Scoop"}`))
+    for outsider in outsiders { _ = send_note(outsider, path, "brief", 1, "Scoop") }
   })
 }
 
@@ -68,12 +73,18 @@ test "someone who has left can't tell that a story they knew was corrected" {
   two_worlds.run(with_server, worlds => {
     (dee, leaver_id) = (hire("dee", "desk"), add_member("lee", "desk"))
     lee = log_in("lee")
-    brief = set_edition(lee, file_story(lee), "brief", 9)
+    path = file_story(lee)
+    brief = set_edition(lee, path, "brief", 9)
     expect lee.put("{brief}/rewordings/1", correction(1, "Fire kills three.")).status() == 204
+    expect record_run(lee, brief, lee.get(brief).text_at("text")).status() == 201
     expect log_in("chief").delete("/members/{leaver_id}").status() == 204
     _ = worlds.secretly(owner: dee, outsiders: [lee, anonymous()], () => {
       dee.patch("{brief}/sentences/1", replacement(1, lead, "It was arson."))
     })
+
+    for outsider in [lee, anonymous()] {
+      _ = send_note(outsider, path, "brief", 1, "It was arson.")
+    }
   })
 }
 
