@@ -1,5 +1,6 @@
 // Runs the built server with the largest story that it allows, whose dependencies are the slowest
-// to trim, and kills it. Tests of behavior, races and failures are in src/scenes/.
+// to trim, records as many runs of it as it allows, and kills it. Tests of behavior, races and
+// failures are in src/scenes/.
 import exec
 import json { Json }
 import settings
@@ -12,6 +13,11 @@ data NewStory is Json { title: Text, sentences: List<Draft> }
 data Filed is Json { id: Text }
 data Notice is Json { sentence: Int }
 data Edition is Json { status: Text, words: Int, text: Text, conflicts: List<Notice> }
+data Due is Json { run: Int }
+data Owing is Json { corrections: List<Due> }
+data Corrections is Json { stories: List<Owing> }
+data Note is Json { note: Text }
+data Run is Json { text: Text, notes: List<Note> }
 
 const login = Login { name: "chief", password: "a long password" }
 
@@ -54,6 +60,45 @@ fn new_words(letter: Str) -> Text {
   json.object().put("revision", 1).put("text", longest_sentence(letter)).finish()
 }
 
+// Returns the text that ran.
+fn record_most_runs(api: web.Client, id: Str) -> Text {
+  send(api, "PUT", "/stories/{id}/editions/full", `{"word_limit":null}`)
+  text = api.get_json<Edition>("/stories/{id}/editions/full").text
+
+  // This is the longest way to write it.
+  escaped = text.replace("a", `\u0061`).replace(" ", `\u0020`).replace(".", `\u002e`)
+  body = `{"text":"` + escaped + `"}`
+  for _ in 0..5 { send(api, "POST", "/stories/{id}/editions/full/runs", body) }
+  sixth = web.Request { method: "POST", body: :bytes("application/json", body) }
+  refused = api.send("/stories/{id}/editions/full/runs", sixth)
+  if not (refused is :response(reply)
+      and reply.status == 409
+      and reply.body.contains("too_many_runs")) {
+    panic("a sixth run should be too many")
+  }
+
+  text
+}
+
+fn answer_all_runs(api: web.Client, id: Str, ran: Str) {
+  owing = api.get_json<Corrections>("/corrections").stories
+  if owing != [Owing { corrections: List.filled_by(5, at => Due { run: at + 1 }) }] {
+    panic("the correction should be due on all five runs")
+  }
+
+  note = json.object()
+    .put("edition", "full")
+    .put("sentence", 1)
+    .put("corrected", longest_sentence("c"))
+    .put("note", "Page 2")
+  send(api, "POST", "/stories/{id}/corrections", note.finish())
+  if not api.get_json<Corrections>("/corrections").stories.is_empty() { panic("it's still due") }
+  for number in 1..=5 {
+    run = api.get_json<Run>("/stories/{id}/runs/{number}")
+    if run != Run { text: ran, notes: [Note { note: "Page 2" }] } { panic("run {number} is wrong") }
+  }
+}
+
 fn main() {
   url = settings.url("URL") else panic("URL isn't set")
   var api = web.Client { site: web.site(url) }, server = start()
@@ -64,6 +109,7 @@ fn main() {
   send(api, "PUT", "/stories/{id}/editions/exact", `{"word_limit":1000000}`)
   send(api, "PUT", "/stories/{id}/editions/short", `{"word_limit":999999}`)
   send(api, "PUT", "/stories/{id}/editions/exact/rewordings/1", new_words("b"))
+  ran = record_most_runs(api, id)
   send(api, "PATCH", "/stories/{id}/editions/short/sentences/1", new_words("c"))
 
   _ = exec.stop(server, :kill, 0s)
@@ -77,5 +123,6 @@ fn main() {
     panic("a sentence is shown without those that it needs")
   }
 
+  answer_all_runs(api, id, ran)
   if exec.stop(server, :term, 10s) is not :exited(0) { panic("the server didn't stop cleanly") }
 }
