@@ -105,3 +105,7 @@ pub fn Archive.remove_story(edit self, id: Str, story: Story) {
   _ = @notes.remove_range(:under(id))
   _ = @noted.remove_range(:under(id))
 }
+
+pub fn Archive.has_records(self, id: Str) -> Bool {
+  @runs.count_under(id) > 0 or @notes.count_under(id) > 0 or @noted.count_under(id) > 0
+}

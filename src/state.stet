@@ -128,6 +128,32 @@ pub State is saved_state.Stored {
     ids_are_new = all_edits(before, after, reuses_no_id)
     kept_ids_are_new = tx.keeps_rule("a sentence's id is never used again", ids_are_new)
     proved require kept_ids_are_new
+
+    runs_stay = archive.runs.all_changes(before.archive.runs, ((id, _), was, now) => {
+      was is none or (now is none and not stories.has(id))
+    })
+
+    kept_runs = tx.keeps_rule("a run stays as it is until its story is deleted", runs_stay)
+    proved require kept_runs
+
+    notes_stay = archive.notes.all_changes(before.archive.notes, ((id, _), was, now) => {
+      was is none or (now is none and not stories.has(id))
+    })
+
+    kept_notes = tx.keeps_rule("a note stays as it is until its story is deleted", notes_stay)
+    proved require kept_notes
+
+    none_owed = stories.all_changes(before.stories, (id, was, now) => {
+      now is not none or not before.archive.has_due(id, was else return true)
+    })
+
+    tx.guard_rule("a story isn't deleted while a correction is due", none_owed)
+
+    none_left = stories.all_changes(before.stories, (id, _, now) => {
+      now is not none or not archive.has_records(id)
+    })
+
+    tx.guard_rule("a story's runs and notes go with it", none_left)
   }
 }
 

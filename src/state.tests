@@ -242,3 +242,35 @@ test "only the desk notes a correction" {
   expect rule_against(:desk, owing_correction(), noted) is none
   expect rule_against(:reporter, owing_correction(), noted) == "only the desk notes a correction"
 }
+
+test "not even the desk alters or drops a run" {
+  (role, rule) = (each(Role.desk, Role.admin), "a run stays as it is until its story is deleted")
+  ran = with_run(holding(with_brief("Three died.", none)), "Three died.")
+  var dropped = copy ran
+  dropped.archive.remove_story("fire", with_brief("Three died.", none))
+  expect rule_against(role, ran, dropped) == rule
+  expect rule_against(role, ran, with_run(dropped, "Four died.")) == rule
+}
+
+test "not even the desk alters or drops a note" {
+  (role, rule) = (each(Role.desk, Role.admin), "a note stays as it is until its story is deleted")
+  noted = with_note(owing_correction(), "Four died.")
+  var cleared = copy noted
+  cleared.archive.remove_story("fire", with_brief("Four died.", none))
+  dropped = with_run(cleared, "Three died.")
+  expect rule_against(role, noted, dropped) == rule
+  expect rule_against(role, noted, with_note(dropped, "Four died.", "Page 3")) == rule
+}
+
+test "a story is only deleted once nothing is due, and along with its runs and notes" {
+  (owing, noted) = (owing_correction(), with_note(owing_correction(), "Four died."))
+  var early = copy owing, untidy = copy noted
+  early.stories.remove("fire")
+  early.archive.remove_story("fire", with_brief("Three died.", none))
+  expect rule_against(:desk, owing, early) == "a story isn't deleted while a correction is due"
+
+  untidy.stories.remove("fire")
+  expect rule_against(:desk, noted, untidy) == "a story's runs and notes go with it"
+  untidy.archive.remove_story("fire", with_brief("Four died.", none))
+  expect rule_against(:desk, noted, untidy) is none
+}
