@@ -1,8 +1,10 @@
 // Compares a story and its editions with a plain model of SPEC.md, over long random histories. The
 // model has no conflicts of its own: it notes when each thing happened, and compares the times.
 import random { Rng }
+import ./archive { Archive }
 import ./conflicts
 import ./edition
+import ./run { Run, Signature }
 import ./sentence { Draft, Edit }
 import ./story { Edition, Story }
 
@@ -17,11 +19,16 @@ data Shared {
 
 data Local { edition: Text, id: Int, text: Text, source: Text, written_at: Int }
 
+// A run has the master's text and the edition's for each of its sentences, and all of its notes.
+data Printed { id: Int, text: Text, master: Text }
+data Pressing { edition: Text, lines: List<Printed>, notes: List<(Int, Text?)> = [] }
+
 data Model {
   master: List<Shared> = [],
   locals: List<Local> = [],
   limits: Map<Text, Int> = Map(),
   last_revisions: Map<Int, Int> = Map(),  // Of the sentences that have been removed.
+  runs: List<Pressing> = [],
 }
 
 fn Model.local(self, name: Str, id: Int) -> Local? {
@@ -49,15 +56,19 @@ fn Model.with_needs(self, take ids: Set<Int>) -> Set<Int> {
 
 // Returns the edition's text, or the length of its required sentences.
 fn Model.printed(self, name: Str) -> Text {
+  text = @text(name, @kept(name))
+  if text.words().count() > @limits[name] { "too long at {text.words().count()}" } else { text }
+}
+
+// These are just the required sentences if they're too long.
+fn Model.kept(self, name: Str) -> Set<Int> {
   var ids = @with_needs(Set.of(@master.filter(one => one.required).map(one => one.id)))
-  required_words = @text(name, ids).words().count()
-  if required_words > @limits[name] { return "too long at {required_words}" }
   for one in @master.sorted_by(each_one => each_one.priority) {
     more = @with_needs(ids.union(Set.of([one.id])))
     if @text(name, more).words().count() <= @limits[name] { ids = more }
   }
 
-  @text(name, ids)
+  ids
 }
 
 fn Model.conflicts(self, name: Str) -> List<Text> {
@@ -188,5 +199,86 @@ test "editions and conflicts agree with the model after every step" (seed: u64) 
         "{notice.sentence}: {notice.rewording} / {notice.source} / {fate}"
       })
     }
+  }
+}
+
+fn Model.text_now(self, id: Int) -> Text? { @master.first_where(one => one.id == id)?.text }
+
+fn Model.is_due(self, run: Pressing, line: Printed) -> Bool {
+  match run.notes.last_where(((id, _)) => id == line.id) {
+    some((_, corrected)) => @text_now(line.id) != corrected
+    none => not [line.text, line.master].has(@text_now(line.id) else return true)
+  }
+}
+
+const by_dee = Signature { by: "dee", at: Moment.epoch() }
+
+fn record_run(real: Story, edit records: Archive, edit model: Model, name: Str) {
+  if not model.limits.has(name) { return }
+  ids = model.kept(name)
+  text = model.text(name, ids)
+  if text.words().count() > model.limits[name] {
+    expect Run(real, name, text, by_dee) fails :too_long
+  } else if ids.is_empty() {
+    expect Run(real, name, text, by_dee) fails :empty_edition
+  } else {
+    lines = model.master
+      .filter(one => ids.has(one.id))
+      .map(one => Printed { id: one.id, text: model.wording(name, one), master: one.text })
+    model.runs.push(Pressing { edition: name, lines })
+    expect records.add_run("fire", Run(real, name, text, by_dee)) == model.runs.size
+  }
+}
+
+fn send_note(real: Story, edit records: Archive, edit model: Model, edit rng: Rng) {
+  (name, id) = (names[rng.below(2)], 1 + rng.below(real.last_id))
+  corrected = if rng.below(4) == 0 { texts.get(rng.below(5)) } else { model.text_now(id) }
+  answer = archive.Answer { edition: name, sentence: id, corrected, note: "Page 2" }
+  owed = model.runs.map(run => {
+    run.edition == name and run.lines.any(line => line.id == id and model.is_due(run, line))
+  })
+
+  if not owed.has(true) {
+    expect records.add_note("fire", real, answer, by_dee) fails :nothing_due
+  } else if corrected != model.text_now(id) {
+    expect records.add_note("fire", real, answer, by_dee) fails :wrong_correction
+  } else {
+    records.add_note("fire", real, answer, by_dee)
+    for at, is_owed in owed {
+      if is_owed { model.runs[at].notes.push((id, answer.corrected)) }
+    }
+  }
+}
+
+test "what's due and what's noted agree with the model after every step" (seed: u64) {
+  var rng = random.new(seed), real = Story("Fire", []), records = Archive(), model = Model {}
+  for now in 0..80 {
+    take_step(edit real, edit model, edit rng, now)
+    if rng.below(5) == 0 {
+      record_run(real, edit records, edit model, names[rng.below(2)])
+    }
+
+    send_note(real, edit records, edit model, edit rng)
+
+    var due = List<archive.Due>()
+    for at, run in model.runs {
+      for line in run.lines.filter(each_line => model.is_due(run, each_line)) {
+        corrected = model.text_now(line.id)
+        due.push(archive.Due {
+          run: at + 1,
+          edition: run.edition,
+          sentence: line.id,
+          ran: line.text,
+          corrected,
+        })
+      }
+
+      notes = records.notes.all().values().filter(note => note.runs.has(at + 1))
+      expect notes.map(note => note.sentence) == run.notes.map(note => note.0)
+      for i, note in notes { expect note.corrected == run.notes[i].1 }
+    }
+
+    expect records.due_in("fire", real) == due
+    expect records.has_due("fire", real) == not due.is_empty()
   }
 }

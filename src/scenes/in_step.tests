@@ -3,12 +3,14 @@
 import json
 import random { Rng }
 import server/scenarios { Reply, TestClient, kill, start }
+import /src/archive { Answer, Archive }
 import /src/conflicts
 import /src/edition
 import /src/refusal { Refusal }
+import /src/run { Run, Signature }
 import /src/sentence { Draft, Edit }
 import /src/story { Edition, Story }
-import ./newsroom { correction, log_in, replacement, with_server }
+import ./newsroom { correction, log_in, record_run, replacement, send_note, with_server }
 
 with scenarios
 
@@ -106,6 +108,27 @@ fn send_change(desk: TestClient, path: Str, edit own: Story, edit rng: Rng) {
   }
 }
 
+// Sends a run or a note, which is sometimes for the wrong text.
+fn send_record(desk: TestClient, path: Str, own: Story, edit records: Archive, edit rng: Rng) {
+  (name, is_right) = (names[rng.below(2)], rng.below(5) > 0)
+  signature = Signature { by: "chief", at: Moment.epoch() }
+  due = records.due_in("own", own)
+  if due.get(rng.below(2 * due.size + 1)) is some(owed) {
+    corrected = if is_right { owed.corrected } else { texts.get(rng.below(4)) }
+    answer = Answer { edition: name, sentence: owed.sentence, corrected, note: "Page 2" }
+    expect_outcome(
+      send_note(desk, path, name, owed.sentence, corrected),
+      204,
+      () => records.add_note("own", own, answer, signature),
+    )
+  } else if own.editions.has(name) {
+    text = if is_right and edition.view(own, name) is :fits(shown) { shown.text } else { "Fire." }
+    expect_outcome(record_run(desk, "{path}/editions/{name}", text), 201, () => {
+      _ = records.add_run("own", Run(own, name, text, signature))
+    })
+  }
+}
+
 fn expect_same_master(shown: Reply, own: Story) {
   expect shown.text_at("title") == own.title
   expect shown.int_at("sentences.size") == own.sentences.size
@@ -138,6 +161,26 @@ fn expect_same_conflicts(listed: Reply, own: Story) {
   }
 }
 
+fn expect_same_corrections(listed: Reply, own: Story, records: Archive) {
+  due = records.due_in("own", own)
+  expect listed.int_at("stories.size") == min(due.size, 1)
+  if not due.is_empty() {
+    expect listed.json_at("stories.0.corrections") == json.encode(due)
+  }
+}
+
+fn expect_same_runs(desk: TestClient, path: Str, own: Story, records: Archive) {
+  for ((_, number), run) in records.runs.all().to_list() {
+    shown = desk.get("{path}/runs/{number}")
+    expect shown.text_at("title") == run.title and shown.text_at("text") == run.text
+    expect shown.json_at("sentences") == json.encode(run.lines)
+    expect shown.json_at("due") == json.encode(records.due_on("own", own, number, run))
+    notes = records.notes.all().values().filter(note => note.runs.has(number))
+    expect shown.int_at("notes.size") == notes.size
+    for at, note in notes { expect shown.int_at("notes.{at}.sentence") == note.sentence }
+  }
+}
+
 test "the server stays in step with a story, through refusals and restarts" (seed: u64) {
   set_time_limit(5m)
   with_server(() => {
@@ -146,16 +189,19 @@ test "the server stays in step with a story, through refusals and restarts" (see
     filed =
       desk.post("/stories", json.object().put("title", "Fire").put("sentences", drafts).finish())
     path = "/stories/{filed.text_at("id")}"
-    var own = Story("Fire", drafts), rng = random.new(seed)
+    var own = Story("Fire", drafts), records = Archive(), rng = random.new(seed)
     for step in 1..=40 {
       send_change(desk, path, edit own, edit rng)
+      send_record(desk, path, own, edit records, edit rng)
       if step % 20 == 0 {
         kill()
         start([])
+        expect_same_runs(desk, path, own, records)
       }
 
       expect_same_master(desk.get(path), own)
       expect_same_conflicts(desk.get("/conflicts"), own)
+      expect_same_corrections(desk.get("/corrections"), own, records)
       for name, _ in own.editions {
         expect_same_edition(desk.get("{path}/editions/{name}"), own, name)
       }

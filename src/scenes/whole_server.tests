@@ -6,8 +6,8 @@ import server/request_search
 import server/scenarios { Reply, TestClient, anonymous }
 import server/two_worlds
 import ./newsroom {
-  add_member, correction, file_story, hire, log_in, record_run, replacement, send_note, set_edition,
-  with_server,
+  add_member, correction, file_run_story, file_story, hire, log_in, record_run, replacement,
+  send_note, set_edition, web_text, with_server,
 }
 
 with scenarios
@@ -121,5 +121,30 @@ test "whatever fails, a correction is saved with its conflict or not at all, and
     expect send_edit(dee, brief, 0).status() == 200 and send_edit(dee, brief, 1).status() == 201
     expect dee.get(path).int_at("sentences.size") == 5
     expect dee.get(brief).int_at("conflicts.0.revision") == 2
+  })
+}
+
+test "whatever fails, a run and a note are each saved whole or not at all, and only once" {
+  with_server(() => {
+    dee = hire("dee", "desk")
+    (path, _, web) = file_run_story(dee)
+    expect dee.delete("{path}/sentences/3?revision=1").status() == 204
+    text = web_text.trim_suffix(" Police are investigating.")
+    (runner, noter) =
+      (dee.with_header("idempotency-key", "run"), dee.with_header("idempotency-key", "note"))
+    (ran, noted) = simulate(() => {
+      tasks.all(() => record_run(runner, web, text), () => send_note(noter, path, "web", 3, none))
+    })
+
+    if ran.end is :status(201) { expect dee.get("{path}/runs/3").text_at("text") == text }
+    notes = dee.get("{path}/runs/2").int_at("notes.size")
+    if noted.end is :status(204) { expect notes == 1 }
+    expect dee.get("{path}/runs/2").int_at("due.size") == 1 - notes
+    expect dee.get("/corrections").int_at("stories.size") == 1 - notes
+
+    expect record_run(runner, web, text).int_at("number") == 3
+    expect send_note(noter, path, "web", 3, none).status() == 204
+    expect dee.get("{path}/runs").int_at("runs.size") == 3
+    expect dee.get("{path}/runs/2").int_at("notes.size") == 1
   })
 }
