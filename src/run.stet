@@ -26,6 +26,35 @@ pub type Run {
 pub Run is store.Row
 
 pub fn Run.new(story: Story, name: Str, approved: Str, signature: Signature) -> Run {
+  // It's accepted just if the edition fits, has a sentence, and reads as the desk approved it.
+  claim succeeds
+    == (story.editions.has(name)
+      and edition.view(story, name) is :fits(now)
+      and now.text == approved
+      and not now.sentences.is_empty())
+
+  claim if succeeds {
+    edition.view(story, name) is :fits(now)
+      and result.lines == now.sentences
+      and result.words == now.words
+      and result.title == story.title
+      and result.edition == name
+      and result.signature == signature
+  }
+
+  // It has the approved words and no others, and no line is already behind the master.
+  claim if succeeds {
+    result.text == approved and result.lines.map(line => line.text).join(" ") == approved
+  }
+
+  claim if succeeds {
+    every line in result.lines {
+      any sentence in story.sentences {
+        sentence.id == line.id and sentence.text == (line.source else line.text)
+      }
+    }
+  }
+
   :fits(shown) = edition.view(story, name) else fail Refusal.too_long
   if approved != shown.text { fail Refusal.edition_changed }
   if shown.sentences.is_empty() { fail Refusal.empty_edition }

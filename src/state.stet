@@ -56,22 +56,27 @@ fn State.update_owing(edit self, id: Str) {
   }
 }
 
+// Returns true, so that `all_changes` goes on to the next row.
+fn gather(edit ids: Set<Text>, id: Str) -> Bool {
+  ids.add(id)
+  true
+}
+
 pub State is saved_state.Stored {
   keeps_members = true
 
   // This keeps `owing` up to date, whichever route made the change.
   fn add_to_change(before: State, edit after: State, edit _tx: Tx) {
     var changed = Set<Text>()
-    _ = after.stories.all_changes(before.stories, (id, _, _) => {
-      changed.add(id)
-      true
-    })
-
-    _ = after.archive.noted.all_changes(before.archive.noted, ((id, _, _), _, _) => {
-      changed.add(id)
-      true
-    })
-
+    _ = after.stories.all_changes(before.stories, (id, _, _) => gather(edit changed, id))
+    _ = after.archive.runs.all_changes(
+      before.archive.runs,
+      (key, _, _) => gather(edit changed, key.0),
+    )
+    _ = after.archive.noted.all_changes(
+      before.archive.noted,
+      (key, _, _) => gather(edit changed, key.0),
+    )
     for id in changed { after.update_owing(id) }
   }
 
@@ -147,13 +152,15 @@ pub State is saved_state.Stored {
       now is not none or not before.archive.has_due(id, was else return true)
     })
 
-    tx.guard_rule("a story isn't deleted while a correction is due", none_owed)
+    kept_none_owed = tx.keeps_rule("a story isn't deleted while a correction is due", none_owed)
+    proved require kept_none_owed
 
     none_left = stories.all_changes(before.stories, (id, _, now) => {
       now is not none or not archive.has_records(id)
     })
 
-    tx.guard_rule("a story's runs and notes go with it", none_left)
+    kept_none_left = tx.keeps_rule("a story's runs and notes go with it", none_left)
+    proved require kept_none_left
   }
 }
 
