@@ -8,6 +8,9 @@ word limit, and is trimmed from the master each time it's read. The desk can rew
 one edition. When the shared sentence is corrected, the edition shows the correction at once, and the
 rewording waits as a conflict until the desk settles it. It does the same if the sentence is removed.
 
+A correction can't reach an edition that has already gone out. So the desk records each run, and is
+told which corrections it owes on them until it notes what it did.
+
 ## Running it
 
     stet build
@@ -35,10 +38,16 @@ call GET $BRIEF | field text        # A fire killed three people. Roads stay shu
 
 call PUT $BRIEF/rewordings/1 '{"revision": 1, "text": "Fire kills three."}'
 call GET $BRIEF | field text        # Fire kills three. Roads stay shut.
+call POST $BRIEF/runs '{"text": "Fire kills three. Roads stay shut."}' | field number
 
 call PATCH $STORY/sentences/1 '{"revision": 1, "text": "A fire killed four people."}' | field conflicts
 call GET $BRIEF | field text        # A fire killed four people. Roads stay shut.
 call GET $BRIEF | field conflicts   # the rewording, its old source and the corrected sentence
+
+call GET /corrections | field stories   # run 1 said "Fire kills three."
+call POST $STORY/corrections '{"edition": "brief", "sentence": 1,
+  "corrected": "A fire killed four people.", "note": "Corrected on page 2"}'
+call GET /corrections | field stories   # []
 
 call PUT $BRIEF/rewordings/1 '{"revision": 2, "text": "Fire kills four."}'
 call PUT $BRIEF '{"word_limit": 2}'
@@ -59,7 +68,7 @@ for `/stories/:id`, and `E` for `S/editions/:name`.
 | `GET /stories` | reporter | Lists stories, newest first |
 | `GET S` | reporter | The master text, and the editions' names and limits |
 | `PATCH S` | reporter | `{title}` |
-| `DELETE S` | desk | |
+| `DELETE S` | desk | Refused with `corrections_due` while any is due. Its runs and notes go too |
 | `POST S/sentences` | reporter | A sentence, which goes at the end, or in front of the id in `before` |
 | `PATCH S/sentences/:n` | reporter | `{revision}`, any of a sentence's fields, and perhaps `replaces` |
 | `PUT S/sentences/:n/position` | reporter | `{before}`, or `{}` for the end |
@@ -67,10 +76,15 @@ for `/stories/:id`, and `E` for `S/editions/:name`.
 | Those four under `E/sentences` | reporter | The same edits, made in an edition. They change the master |
 | `PUT E` | desk | `{word_limit}`, which is null for a full edition. Adds or changes it |
 | `GET E` | reporter | The trimmed edition, and its conflicts |
-| `DELETE E` | desk | Its rewordings and conflicts go too |
+| `DELETE E` | desk | Its rewordings and conflicts go too. Its runs, and what's due on them, stay |
 | `PUT E/rewordings/:n` | desk | `{revision, text}`. Rewords a sentence here only, and settles its conflict |
 | `DELETE E/rewordings/:n` | desk | Goes back to the shared sentence, and settles its conflict |
 | `GET /conflicts` | reporter | Lists the stories that have conflicts, with those conflicts |
+| `POST E/runs` | desk | `{text}`, the edition's text as approved. Records a run, and returns its `number` |
+| `GET S/runs` | reporter | Lists `runs`, oldest first, with `number`, `edition`, `by`, `at`, `words` and `due_count` |
+| `GET S/runs/:number` | reporter | A run, with what's due on it and its notes |
+| `GET /corrections` | reporter | Lists the stories that have corrections due, with those `corrections`, oldest run first |
+| `POST S/corrections` | desk | `{edition, sentence, corrected, note}`. Says what was done about a correction |
 | `POST /login` | anyone | `{name, password}`. Returns a bearer `token` |
 | `POST /logout` | reporter | |
 | `PUT /me/password` | reporter | `{old_password, new_password}`. Returns a new `token` |
@@ -102,15 +116,33 @@ for `/stories/:id`, and `E` for `S/editions/:name`.
   `too_long`, with `required_words` and `required_sentences` and no text. Both come with 200.
 - **Trimming** starts with the required sentences and what they need. It then takes each other
   sentence, by priority and then from the top, if it fits along with what it needs.
-- The lists of stories and conflicts take `?limit=` and `?from=`, which is the last page's `next`. An
-  error is `{error, message}`. A write that repeats its `idempotency-key` header within a day isn't
-  done twice.
+- **A run** has its `number`, `edition`, `by` (a name), `at`, `due` and `notes`, and the `title`,
+  `words`, `text` and `sentences` that the edition gave then. It's a record of the past, so it goes on
+  showing the rewordings that ran. A story's runs are numbered from 1, across its editions.
+- **A run is refused** with 409 `too_long`, `edition_changed` if `text` isn't exactly the edition's
+  text now, `empty_edition` or `too_many_runs`, in that order. Conflicts don't stop one.
+- **A correction is due** on a run's line if its sentence has been removed, or the master's text is
+  neither the line's `text` nor its `source`. Once the line has a note, it's due just when the master
+  differs from the latest note's `corrected`, even by going back to what ran. Each has `run`,
+  `edition`, `sentence`, the text that `ran`, and the master's `corrected` text, or null if it's gone.
+- **A note** answers every run under that edition's name in which the sentence is due, and adds
+  `{sentence, corrected, note, by, at}` to their `notes`. If there's none, you get 409 `nothing_due`.
+  `corrected` has to be sent, if only as null, and gets 409 `wrong_source` if it isn't what's due.
+  `note` follows a title's rules.
+- The lists of stories, conflicts and corrections are newest story first. They take `?limit=` and
+  `?from=`, which is the last page's `next`. An error is `{error, message}`. A write that repeats its
+  `idempotency-key` header within a day isn't done twice.
 
 A story can have 1,000 sentences, 20 editions and 1,000 rewordings. Conflicts count as rewordings, even
 those of removed sentences, so that limit never stops a correction or a removal. A sentence can have
 2,000 bytes and 20 needs. At all of those limits together, a read or an edit took under 0.2 s.
 Stories are held in memory, and each edit saves its whole story, so delete the ones that you no longer
 need.
+
+A story's runs can hold 5,000 lines in all, and notes have no limit. They're held in memory too, but
+an edit doesn't save them again. With 5,000 of the longest lines, as five runs or as 5,000, an edit, a
+run, a note or a read took at most about 0.2 s. A run's notes aren't paged: 40,000 of the longest made
+a reply of 100 MB, in 0.3 s.
 
 Leave room on the disk if stories are very large. Editing one of the largest 2,000 times in three
 minutes grew the data to 5.5 GB, and a restart then took 45 s. It shrank again after about a minute of
@@ -153,16 +185,30 @@ quiet. After 20,000 edits to a story of 3,000 words, the data took 4 MB.
 - A story never has a sentence that needs a missing one, two sentences with one id, or a rewording or
   a conflict for an edition that it doesn't have.
 
+**Proved of runs and notes:**
+- A run has exactly the approved text, and the lines, word count and title that its edition has then.
+  It's only made if the edition fits, isn't empty and has that text. It takes its story's next number,
+  and changes no other run or note.
+- A run's list of what's due has each line that the rule above makes due, in order, with the words that
+  ran and the master as it is now. A story's list has those of all its runs, and no others.
+- A note is accepted just if its sentence is due under its edition's name, and it quotes the master as
+  it is now. It's kept as it was sent, for just the runs in which that was due, and one that's refused
+  changes nothing.
+- Whatever the master says later, a note silences no change but the one that it quotes, in its own
+  edition's runs.
+
 Those proofs stop at the functions that the routes call. They don't cover reading a request or
 writing its reply.
 
-**Proved of every route,** including any that's added later. The first four are also checked on each
-change to a saved story, and their proofs assume that Stet's store works as it says.
+**Proved of every route,** including any that's added later. All but the last are also checked on
+each change that's saved, and their proofs assume that Stet's store works as it says.
 - No rewording outlasts a correction. Each becomes a conflict, whoever made the correction.
 - A sentence that's removed, or swapped for a new one, leaves each of its rewordings and conflicts as
   a conflict with the desk's words. A conflict arises in no way but these two.
 - A sentence that changes gets a later revision, so an older one can't be put back.
 - A story never uses a sentence's id again.
+- A run or a note is never altered, and is only removed along with its story.
+- A story isn't deleted while a correction is due on it, and leaves no runs or notes behind.
 - Only `POST /login` and `GET /healthz` can be called without signing in. That signing in finds the
   right member is only tested.
 
@@ -171,18 +217,20 @@ later route from restoring a deleted story from an old copy. What's proved is th
 src/state.stet never fail. That they refuse a bad change is only tested.
 
 **Checked on every change before it's saved,** but not proved: only members change stories, and only
-the desk deletes one, changes its editions, writes or drops a rewording, or settles a conflict. Any
-member can still correct or remove the sentence beneath a rewording.
+the desk deletes one, changes its editions, writes or drops a rewording, settles a conflict, or records
+a run or a note. Any member can still correct or remove the sentence beneath a rewording.
 
 **Only tested:**
 - That the routes call the proved functions, with the revision, the edition and the `replaces` that
   the client sent, and send their answers. Random requests are compared with the same calls made
   directly. Saving can't tell which edition an edit was made in, so a later route has to pass that on.
-- Which refusal an edit gets, if several apply.
-- Which stories `GET /conflicts` and `GET /stories` list.
+- Which refusal an edit, a run or a note gets, if several apply, and the limit of 5,000 lines.
+- Which stories `GET /conflicts`, `GET /corrections` and `GET /stories` list, and that a story's
+  corrections come oldest run first.
+- Which notes a run shows, and that `by` and `at` are the caller and the time.
 - Which role may call each route, and that a stranger or someone who has left gets the same replies
   whether or not a story was filed or corrected.
 - That an admin can end any other member's access, and that one admin is always left.
-- Requests that race, and crashes and disk faults during a correction.
+- Requests that race, and crashes and disk faults during a correction, a run or a note.
 
 Trimming is also compared with a search of every subset, and long random histories with a plain model.
