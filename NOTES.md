@@ -1,7 +1,13 @@
 # Notes
 
 ## Open questions about the spec
-None.
+- **Should a cut ever beat `required`?** The ticket says that an edition leaves a cut sentence out, but
+  rules 1 and 2 keep a required sentence, and all that it needs, in every edition. The ticket doesn't
+  name those rules, so for now they win:
+  - A new cut of such a sentence is refused with 409 `required`, and not answered with 204.
+  - If a later edit makes a cut sentence one of those, the edit is accepted and the edition shows the
+    sentence again. The cut stays in `cuts`, and applies again once the edition can do without the
+    sentence. Nothing else alerts the desk, and any member can make such an edit.
 
 ## Rules that must always hold
 1. No edition includes a sentence without those it depends on.
@@ -14,12 +20,17 @@ None.
    acknowledged a crash doesn't lose it.
 6. Nobody overwrites a change to a shared sentence that they haven't seen. Text typed over a current
    rewording never replaces the shared sentence unless the request quotes that sentence.
-7. Only the newsroom sees its stories, and only the desk changes editions and rewordings, or records
-   runs and notes.
+7. Only the newsroom sees its stories, and only the desk changes editions and rewordings, makes or
+   lifts cuts, or records runs and notes.
 8. A run keeps exactly the words that the desk approved, whatever is changed afterward.
 9. When a sentence that ran is corrected or removed, the desk is told, until it notes that very change
    or the text is put right. Until then, the story can't be deleted.
 10. Once a run or a note is acknowledged, it outlasts a crash, and only goes when its story does.
+11. An edition leaves out a sentence that the desk has cut from it, unless rules 1 and 2 need it there.
+    Once a cut is acknowledged, it outlasts a crash, and stays until the desk lifts it, its sentence is
+    removed or its edition is deleted.
+12. Making or lifting a cut changes nothing in the master, not even a revision, or in any other edition.
+13. Correcting only a sentence's text never brings it back into an edition that I cut it from.
 
 ## Other rules that a user would notice
 - Every change of a sentence's text is a correction, even a comma.
@@ -35,10 +46,13 @@ None.
 - A sentence may need a later one. Sentences that need each other stay or go together, which is how
   to keep a speaker's introduction from appearing without the quotation.
 - A short, less important sentence may fill room that a more important one couldn't use.
-- An edition with no required sentences is empty, and not too long, if nothing fits.
+- A sentence that needs a cut one, however indirectly, is left out with it. It's in `omitted`, but not
+  in `cuts`. What the cut sentence itself needed is trimmed like any other sentence.
+- An edition with no required sentences is empty, and not too long, if nothing fits or all is cut.
 - A correction is accepted even if it makes an edition too long.
-- An edit made in an edition may name a sentence that the edition has trimmed out. A sentence that's
-  added in an edition is trimmed like any other, and one that's removed there leaves every edition.
+- An edit made in an edition may name a sentence that the edition has trimmed out or cut. A sentence
+  that's added in an edition is trimmed like any other, and one that's removed there leaves every
+  edition.
 - `replaces` is checked whenever it's sent, even with no `text`. With the right one, text that's
   exactly the rewording isn't left out: it becomes the shared sentence, like any other correction.
 - Every accepted edit raises a sentence's revision. Moving or rewording it doesn't.
@@ -48,5 +62,6 @@ None.
   answers the runs of both.
 - A run or a note keeps its author's name, even after that member is removed.
 - Sending the same text again records another run, unless the request repeats its idempotency key.
-- If two people set the same rewording, limit, title or position, the later one wins.
+- If two people set the same rewording, limit, title or position, or one makes a cut that the other
+  lifts, the later one wins.
 - An edition's name has 1 to 40 of a-z, 0-9 and -, and a title has at most 500 bytes.
