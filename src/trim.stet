@@ -2,7 +2,13 @@
 import ./sentence { Priority }
 
 // What trimming knows of a sentence. `needs` has positions, and they may form cycles.
-pub data Piece { words: Size, priority: Priority, required: Bool, needs: List<Size> }
+pub data Piece {
+  words: Size,
+  priority: Priority,
+  required: Bool,
+  needs: List<Size>,
+  is_cut: Bool = false,
+}
 
 pub spec fn needs_exist(pieces: [Piece]) -> Bool {
   every piece in pieces {
@@ -55,19 +61,27 @@ pub spec fn keeps_those_ahead(
   }
 }
 
+// Whether `other` has a cut sentence that `kept` leaves out.
+fn undoes_cut(pieces: [Piece], other: [Bool], kept: [Bool]) -> Bool {
+  require other.size == pieces.size, kept.size == pieces.size
+
+  any at, piece in pieces { piece.is_cut and other[at] and not kept[at] }
+}
+
 // Whether a sentence could only fit by pushing out a required one, or a kept one that's ahead of
-// it.
+// it, or by bringing back one that's cut.
 spec fn has_no_room(pieces: [Piece], kept: [Bool], at: Int, limit: Int) -> Bool {
   pieces.get(at) is some(piece) and every other: List<Bool> {
     if keeps_those_ahead(pieces, other, kept, piece.priority, at) and other[at] {
-      length(pieces, other) > limit
+      length(pieces, other) > limit or undoes_cut(pieces, other, kept)
     }
   }
 }
 
-// Starts with the required sentences and what they need. Then it takes each other sentence, by
-// priority and then from the top, if it fits along with what it needs. So the choice is only over
-// the limit if the required sentences are, and then it has nothing else.
+// Starts with the required sentences and what they need, even if they're cut. Then it takes each
+// other sentence, by priority and then from the top, if it fits along with what it needs, and that
+// adds nothing that's cut. So the choice is only over the limit if the required sentences are, and
+// then it has nothing else.
 pub fn trim(pieces: [Piece], limit: Int) -> List<Bool> {
   require every piece in pieces {
     every need in piece.needs { need < pieces.size }
@@ -89,6 +103,15 @@ pub fn trim(pieces: [Piece], limit: Int) -> List<Bool> {
     }
   }
 
+  // It only has a cut sentence if every choice does.
+  claim every at, piece in pieces {
+    if piece.is_cut and result[at] {
+      every other: List<Bool> {
+        if is_printable(pieces, other) { other[at] }
+      }
+    }
+  }
+
   // Nothing is left out that could have been kept.
   claim every at, is_kept in result { is_kept or has_no_room(pieces, result, at, limit) }
 
@@ -98,6 +121,7 @@ pub fn trim(pieces: [Piece], limit: Int) -> List<Bool> {
   for priority in 1..10 {
     for at, piece in pieces {
       invariant is_printable(pieces, kept) and (kept == least or length(pieces, kept) <= limit)
+      invariant not undoes_cut(pieces, kept, least)
 
       // Each kept sentence is required, has had its turn, or is needed by one of those.
       invariant every other: List<Bool> {
@@ -118,7 +142,9 @@ pub fn trim(pieces: [Piece], limit: Int) -> List<Bool> {
         if includes(other, longer) { length(pieces, other) >= length(pieces, longer) }
       }
 
-      if count_words(pieces, longer) <= limit { kept = longer }
+      if count_words(pieces, longer) <= limit and not undoes_cut(pieces, longer, kept) {
+        kept = longer
+      }
     }
   }
 

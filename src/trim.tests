@@ -31,19 +31,41 @@ test "required sentences and their needs stay, and nothing joins them over the l
   expect trim([piece(4), required(4, [0]), piece(1, 1)], each(0, 7, 8)) == [true, true, false]
 }
 
-// Tries every subset. Of those that may be printed and fit, the best is the one that has the most
-// important sentence on which any two differ.
+fn cut(one: Piece) -> Piece { Piece { ..one, is_cut: true } }
+
+test "a cut sentence gives its room to others, and takes out all that depend on it" {
+  expect trim([cut(piece(3, 1)), piece(3, 9)], each(3, 6)) == [false, true]
+  expect trim([cut(piece(1)), piece(1, 1, [0]), piece(1, 1, [1]), piece(1)], 9)
+    == [false, false, false, true]
+  expect trim([piece(1), cut(piece(1, 1, [0]))], 9) == [true, false]
+}
+
+test "a cut sentence stays if it's required, or a required one depends on it" {
+  expect trim([cut(required(2)), piece(1, 1, [0])], 9) == [true, true]
+  expect trim([cut(piece(2)), piece(2, 5, [0]), required(2, [1])], each(1, 9)) == [true, true, true]
+}
+
+// Tries every subset. Of those that may be printed, fit, and have no cut sentence that another does
+// without, the best is the one that has the most important sentence on which any two differ.
 fn best_subset(pieces: [Piece], limit: Int) -> List<Bool>? {
   ranking = List.filled_by(pieces.size, at => at).sorted_by(at => (pieces[at].priority, at))
   subsets = List.filled_by(1 << pieces.size, bits => {
     List.filled_by(pieces.size, at => ((bits >> at) & 1) == 1)
   })
 
-  allowed = subsets.filter(kept => {
-    var words = 0
+  printable = subsets.filter(kept => {
     for at, one in pieces {
       if one.required and not kept[at] { return false }
       if kept[at] and one.needs.any(need => not kept[need]) { return false }
+    }
+
+    true
+  })
+
+  allowed = printable.filter(kept => {
+    var words = 0
+    for at, one in pieces {
+      if kept[at] and one.is_cut and printable.any(other => not other[at]) { return false }
       if kept[at] { words += one.words }
     }
 
@@ -55,12 +77,13 @@ fn best_subset(pieces: [Piece], limit: Int) -> List<Bool>? {
 
 test "trimming picks the best of all subsets" (seed: u64) {
   var rng = random.new(seed)
-  size = rng.below(9)
+  (size, has_cuts) = (rng.below(9), each(false, true))
   pieces = List.filled_by(size, _ => Piece {
     words: 1 + rng.below(6),
     priority: 1 + 4 * rng.below(3),
     required: rng.below(6) == 0,
     needs: List.filled_by(rng.below(3), _ => rng.below(size)),
+    is_cut: has_cuts and rng.below(4) == 0,
   })
 
   limit = rng.below(30)
