@@ -138,7 +138,7 @@ pub fn view(story: Story, name: Str) -> View {
   word_limit = story.edition(name).word_limit
   lines = all_lines(story, name)
   limit = word_limit else lines.sum(line => line.words)
-  pieces = pieces_of(story, lines)
+  pieces = pieces_of(story, name, lines)
   kept = trim.trim(pieces, limit)
   sentences = kept_lines(lines, kept)
 
@@ -222,19 +222,21 @@ fn all_lines(story: Story, name: Str) -> List<Line> {
   })
 }
 
-fn pieces_of(story: Story, lines: [Line]) -> List<Piece> {
+fn pieces_of(story: Story, name: Str, lines: [Line]) -> List<Piece> {
   require lines.size == story.sentences.size
   claim result.size == lines.size
   claim every at, sentence in story.sentences {
     result[at].words == lines[at].words
       and result[at].required == sentence.required
       and result[at].priority == sentence.priority
+      and result[at].is_cut == sentence.cut_from.has(name)
       and are_positions(story, result[at].needs, sentence.needs)
   }
 
   List.filled_by(lines.size, at => {
     Sentence { priority, required, needs, .. } = story.sentences[at]
-    Piece { words: lines[at].words, priority, required, needs: positions(story, needs) }
+    is_cut = story.sentences[at].cut_from.has(name)
+    Piece { words: lines[at].words, priority, required, needs: positions(story, needs), is_cut }
   })
 }
 

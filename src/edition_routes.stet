@@ -19,6 +19,8 @@ pub fn add_routes(edit router: http.Router<Text>) {
   router.write("DELETE /stories/:id/editions/:name", delete)
   router.write("PUT /stories/:id/editions/:name/rewordings/:sentence", reword)
   router.write("DELETE /stories/:id/editions/:name/rewordings/:sentence", drop_rewording)
+  router.write("PUT /stories/:id/editions/:name/cuts/:sentence", cut)
+  router.write("DELETE /stories/:id/editions/:name/cuts/:sentence", lift_cut)
 }
 
 data EditionReply {
@@ -27,6 +29,7 @@ data EditionReply {
   word_limit: Int?,
   view: format.Flat<View>,
   conflicts: List<Notice>,
+  cuts: List<Int>,
 }
 
 EditionReply is Json { writes_null = true }
@@ -38,6 +41,7 @@ fn show(_: AnyMember, request: Request, id: Str, name: Str) -> EditionReply {
     word_limit: story.edition(name).word_limit,
     view: format.Flat { value: edition.view(story, name) },
     conflicts: conflicts.in_edition(story, name),
+    cuts: story.cuts(name),
   }))
 }
 
@@ -80,6 +84,20 @@ fn reword(
 fn drop_rewording(desk: Desk, request: Request, id: Str, name: Str, sentence: Int) -> Response {
   database.write(request, desk.caller, (state, _) => {
     state.change_story(id, story => story.drop_local_wording(name, sentence))
+    http.empty(204)
+  })
+}
+
+fn cut(desk: Desk, request: Request, id: Str, name: Str, sentence: Int) -> Response {
+  database.write(request, desk.caller, (state, _) => {
+    state.change_story(id, story => story.cut(name, sentence))
+    http.empty(204)
+  })
+}
+
+fn lift_cut(desk: Desk, request: Request, id: Str, name: Str, sentence: Int) -> Response {
+  database.write(request, desk.caller, (state, _) => {
+    state.change_story(id, story => story.lift_cut(name, sentence))
     http.empty(204)
   })
 }

@@ -5,6 +5,7 @@ pub type Refusal =
   | no_such_sentence(Int)
   | no_such_edition
   | no_such_rewording
+  | no_such_cut
   | no_such_run
   | too_many_sentences
   | too_many_editions
@@ -28,6 +29,7 @@ pub fn Refusal.to_error(self) -> error.Error {
     :no_such_sentence(id) => not_found("the story has no sentence {id}")
     :no_such_edition => not_found("the story has no such edition")
     :no_such_rewording => not_found("the edition has no rewording of that sentence")
+    :no_such_cut => not_found("the edition has no cut of that sentence")
     :no_such_run => not_found("the story has no such run")
     :too_many_sentences => conflict("the story has too many sentences", code: "too_many_sentences")
     :too_many_editions => conflict("the story has too many editions", code: "too_many_editions")

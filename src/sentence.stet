@@ -1,4 +1,4 @@
-// One sentence of a story's master text, with the editions' local wordings of it.
+// One sentence of a story's master text, with the editions' local wordings and cuts of it.
 import json { Json }
 import server/store
 import ./prose { Wording }
@@ -33,6 +33,7 @@ pub type Sentence {
   pub readonly needs: Needs,
   pub readonly rewordings: Map<Text, Wording> = Map(),
   pub readonly conflicts: Map<Text, Conflict> = Map(),
+  pub readonly cut_from: Set<Text> = Set(),  // The names of the editions that the desk cut it from.
 }
   claim every edition, _ in @rewordings { not @conflicts.has(edition) }
 
@@ -46,7 +47,7 @@ pub type Sentence {
 
 pub Sentence is store.Row
 
-// Whether a sentence is just what was drafted, and no edition has words of its own for it.
+// Whether a sentence is just what was drafted, and no edition has reworded it or cut it.
 pub spec fn is_drafted(sentence: Sentence, draft: Draft) -> Bool {
   sentence.revision == 1
     and sentence.text == draft.text
@@ -55,6 +56,7 @@ pub spec fn is_drafted(sentence: Sentence, draft: Draft) -> Bool {
     and sentence.needs == draft.needs
     and sentence.rewordings.is_empty()
     and sentence.conflicts.is_empty()
+    and sentence.cut_from.is_empty()
 }
 
 pub fn Sentence.new(id: Int, draft: Draft) -> Sentence {
@@ -104,6 +106,7 @@ pub spec fn is_edited(was: Sentence, now: Sentence, change: Edit) -> Bool {
     and now.priority == (change.priority else was.priority)
     and now.required == (change.required else was.required)
     and now.needs == (change.needs else was.needs)
+    and identical(now.cut_from, was.cut_from)
 }
 
 // Whether a correction has turned each rewording into a conflict that has the desk's words, and
@@ -214,6 +217,7 @@ pub fn Sentence.reword(edit self, edition: Str, revision: Int, text: Wording) {
   // A rewording that was written before a correction can't arrive after it.
   claim succeeds == (revision == old @revision)
   claim if succeeds { is_settled(old self, self, edition, text) } else { identical(self, old self) }
+  claim identical(@cut_from, old @cut_from)
 
   @check_revision(revision)
   _ = @conflicts.swap_remove(edition)
@@ -222,8 +226,35 @@ pub fn Sentence.reword(edit self, edition: Str, revision: Int, text: Wording) {
 
 // The edition goes back to the shared text, which also settles its conflict.
 pub fn Sentence.drop_local_wording(edit self, edition: Str) {
-  claim is_settled(old self, self, edition, none)
+  claim is_settled(old self, self, edition, none) and identical(@cut_from, old @cut_from)
 
   _ = @rewordings.swap_remove(edition)
   _ = @conflicts.swap_remove(edition)
+}
+
+pub spec fn same_other_cuts(was: Sentence, now: Sentence, edition: Str) -> Bool {
+  every other: Text {
+    other == edition or now.cut_from.has(other) == was.cut_from.has(other)
+  }
+}
+
+// Whether one edition has now cut the sentence, or hasn't, and nothing else about it has changed.
+pub spec fn is_cut_set(was: Sentence, now: Sentence, edition: Str, is_cut: Bool) -> Bool {
+  now.cut_from.has(edition) == is_cut
+    and same_other_cuts(was, now, edition)
+    and same_shared(was, now)
+    and identical(now.rewordings, was.rewordings)
+    and identical(now.conflicts, was.conflicts)
+}
+
+pub fn Sentence.cut(edit self, edition: Str) {
+  claim is_cut_set(old self, self, edition, true)
+
+  @cut_from.add(edition)
+}
+
+pub fn Sentence.lift_cut(edit self, edition: Str) {
+  claim is_cut_set(old self, self, edition, false)
+
+  @cut_from.swap_remove(edition)
 }

@@ -3,8 +3,8 @@ import server/store
 import ./prose { Title, Wording }
 import ./refusal { Refusal }
 import ./sentence {
-  Draft, Edit, Orphan, Sentence, has_due_conflicts, is_drafted, is_due_orphan, is_edited,
-  is_settled,
+  Draft, Edit, Orphan, Sentence, has_due_conflicts, is_cut_set, is_drafted, is_due_orphan,
+  is_edited, is_settled, same_other_cuts,
 }
 
 const max_sentences = 1_000
@@ -45,6 +45,12 @@ pub type Story {
   claim every sentence in @sentences {
     (every name, _ in sentence.rewordings { @editions.has(name) })
       and every name, _ in sentence.conflicts { @editions.has(name) }
+  }
+
+  // So does each cut, so an edition that's made again starts with none.
+  // allow(slow-guard): as above.
+  claim every sentence in @sentences {
+    every name in sentence.cut_from { @editions.has(name) }
   }
 
   // So does each orphan, and its sentence is gone for good.
@@ -344,7 +350,7 @@ pub fn Story.set_edition(edit self, name: EditionName, edition: Edition) {
   claim succeeds == ((old @editions).has(name) or (old @editions).size < 20)
   claim if succeeds { @editions.get(name) == edition } else { identical(self, old self) }
 
-  // A new limit leaves every sentence, rewording and conflict alone.
+  // A new limit leaves every sentence, rewording, conflict and cut alone.
   claim @title == old @title and identical(@sentences, old @sentences)
   claim identical(@orphans, old @orphans) and same_other_editions(old self, self, name)
 
@@ -356,11 +362,13 @@ pub fn Story.remove_edition(edit self, name: Str) {
   claim succeeds == (old @editions).has(name)
   claim if succeeds { not @editions.has(name) } else { identical(self, old self) }
 
-  // Its own rewordings and conflicts go with it, and nothing else does.
+  // Its own rewordings, conflicts and cuts go with it, and nothing else does.
   claim @title == old @title and same_other_editions(old self, self, name)
   claim @sentences.size == (old @sentences).size
   claim if succeeds {
-    every at, was in old @sentences { is_settled(was, @sentences[at], name, none) }
+    every at, was in old @sentences {
+      is_settled(was, @sentences[at], name, none) and same_other_cuts(was, @sentences[at], name)
+    }
   }
 
   claim every (other, id), orphan in old @orphans {
@@ -370,7 +378,10 @@ pub fn Story.remove_edition(edit self, name: Str) {
   _ = @edition(name)
   @editions.retain((other, _) => other != name)
   @orphans.retain(((other, _), _) => other != name)
-  for edit sentence in @sentences { sentence.drop_local_wording(name) }
+  for edit sentence in @sentences {
+    sentence.drop_local_wording(name)
+    sentence.lift_cut(name)
+  }
 }
 
 spec fn Story.has_local_wording(self, name: Str, id: Int) -> Bool {
@@ -388,6 +399,7 @@ spec fn settles_only(was: Story, now: Story, name: Str, id: Int, rewording: Word
     and every at, sentence in was.sentences {
       if sentence.id == id {
         is_settled(sentence, now.sentences[at], name, rewording)
+          and identical(now.sentences[at].cut_from, sentence.cut_from)
       } else {
         identical(now.sentences[at], sentence)
       }
@@ -431,4 +443,54 @@ pub fn Story.drop_local_wording(edit self, name: Str, id: Int) {
   at = @position(id)
   if not @sentences[at].has_local_wording(name) { fail Refusal.no_such_rewording }
   @sentences[at].drop_local_wording(name)
+}
+
+pub spec fn Story.has_cut(self, name: Str, id: Int) -> Bool {
+  any sentence in @sentences { sentence.id == id and sentence.cut_from.has(name) }
+}
+
+// Whether all that has changed is one edition's cut of one sentence.
+spec fn cuts_only(was: Story, now: Story, name: Str, id: Int, is_cut: Bool) -> Bool {
+  same_apart_from_sentences(was, now)
+    and now.last_id == was.last_id
+    and now.sentences.size == was.sentences.size
+    and every at, sentence in was.sentences {
+      if sentence.id == id {
+        is_cut_set(sentence, now.sentences[at], name, is_cut)
+      } else {
+        identical(now.sentences[at], sentence)
+      }
+    }
+}
+
+pub fn Story.cut(edit self, name: Str, id: Int) {
+  claim succeeds == ((old @editions).has(name) and (old self).has(id))
+  claim if succeeds { cuts_only(old self, self, name, id, true) } else { identical(self, old self) }
+
+  _ = @edition(name)
+  at = @position(id)
+  @sentences[at].cut(name)
+}
+
+pub fn Story.lift_cut(edit self, name: Str, id: Int) {
+  claim succeeds == (old self).has_cut(name, id)
+  claim if succeeds {
+    cuts_only(old self, self, name, id, false)
+  } else {
+    identical(self, old self)
+  }
+
+  _ = @edition(name)
+  at = @position(id)
+  if not @sentences[at].cut_from.has(name) { fail Refusal.no_such_cut }
+  @sentences[at].lift_cut(name)
+}
+
+// In the master's order.
+pub fn Story.cuts(self, name: Str) -> List<Int> {
+  @sentences.filter_map(sentence => if sentence.cut_from.has(name) {
+    some(sentence.id)
+  } else {
+    none
+  })
 }

@@ -14,8 +14,8 @@ with scenarios
 
 const lead = "A fire killed three people."
 
-// The set-up passes through a rewording, a run, a conflict and a note, so that generated requests
-// can reach them.
+// The set-up passes through a rewording, a cut, a run, a conflict and a note, so that generated
+// requests can reach them.
 fn set_up_newsroom(name: Str) -> Customer {
   (chief, desk, reporter) = (log_in("chief"), hire("{name}-desk", "desk"), hire(name, "reporter"))
   leaver_id = add_member("{name}-leaver", "desk")
@@ -31,6 +31,7 @@ fn set_up_newsroom(name: Str) -> Customer {
   brief = set_edition(desk, path, "brief", 9)
   _ = desk.put("{brief}/rewordings/1", correction(1, "{name} saw a fire."))
   _ = desk.put("{brief}/rewordings/4", correction(1, "Roads shut."))
+  expect desk.put("{brief}/cuts/3", "").status() == 204
   expect record_run(desk, brief, desk.get(brief).text_at("text")).status() == 201
   _ = reporter.patch("{brief}/sentences/1", replacement(1, lead, "Four died, {name} says."))
   _ = reporter.patch("{path}/sentences/2", replacement(1, "Chief Ada Okoro spoke.", "Okoro spoke."))
@@ -45,6 +46,7 @@ fn set_up_newsroom(name: Str) -> Customer {
       (reporter, "DELETE /stories/:id"),
       (reporter, "PUT DELETE /stories/:id/editions/:name"),
       (reporter, "/stories/:id/editions/:name/rewordings/*"),
+      (reporter, "/stories/:id/editions/:name/cuts/*"),
       (reporter, "POST /stories/:id/editions/:name/runs"),
       (reporter, "POST /stories/:id/corrections"),
     ],

@@ -1,0 +1,188 @@
+// The desk cuts a sentence from one edition.
+import server/scenarios { TestClient, anonymous, kill, start }
+import ./newsroom { correction, hire, record_run, refusal_of, set_edition, with_server }
+
+with scenarios
+
+const with_updates =
+  "A fire killed three people. Follow our live updates below. Police are investigating."
+
+const with_road = "A fire killed three people. Quay Road stays shut until Monday."
+
+// Returns the paths of the story, its print edition, which has no room for sentence 3, and its web
+// edition.
+fn file_live_story(desk: TestClient) -> (Text, Text, Text) {
+  story = `
+    {"title": "Dock fire", "sentences": [
+      {"text": "A fire killed three people.", "required": true},
+      {"text": "Follow our live updates below.", "priority": 2},
+      {"text": "Quay Road stays shut until Monday.", "priority": 5},
+      {"text": "Police are investigating.", "priority": 7}
+    ]}
+    `
+  path = "/stories/{desk.post("/stories", story).text_at("id")}"
+  (path, set_edition(desk, path, "print", 13), set_edition(desk, path, "web", none))
+}
+
+fn cut(desk: TestClient, edition: Str, id: Int) {
+  expect desk.put("{edition}/cuts/{id}", "").status() == 204
+}
+
+fn lift(desk: TestClient, edition: Str, id: Int) {
+  expect desk.delete("{edition}/cuts/{id}").status() == 204
+}
+
+// An edition's `omitted` and `cuts`.
+fn left_out(reader: TestClient, edition: Str) -> (Text, Text) {
+  shown = reader.get(edition)
+  (shown.json_at("omitted"), shown.json_at("cuts"))
+}
+
+test "a cut gives its room to other sentences, in that edition alone, until it's lifted" {
+  with_server(() => {
+    dee = hire("dee", "desk")
+    (path, print, web) = file_live_story(dee)
+    (master, full, uncut) = (dee.get(path), dee.get(web), dee.get(print))
+    expect uncut.text_at("text") == with_updates and uncut.int_at("words") == 13
+    expect full.int_at("words") == 19 and full.json_at("cuts") == "[]"
+    for _ in 0..2 {
+      cut(dee, print, 2)
+      expect dee.get(print).text_at("text") == with_road and dee.get(print).int_at("words") == 11
+      expect left_out(dee, print) == ("[2,4]", "[2]")
+      expect dee.get(web).body == full.body and dee.get(path).body == master.body
+    }
+
+    lift(dee, print, 2)
+    expect dee.get(print).body == uncut.body
+    expect dee.get(web).body == full.body and dee.get(path).body == master.body
+    expect dee.delete("{print}/cuts/2").status() == 404
+  })
+}
+
+test "an edition with no limit leaves its cuts out, and lists them in the master's order" {
+  with_server(() => {
+    dee = hire("dee", "desk")
+    (path, print, web) = file_live_story(dee)
+    for id in [4, 2] { cut(dee, web, id) }
+    expect dee.get(web).int_at("words") == 11 and left_out(dee, web) == ("[2,4]", "[2,4]")
+
+    expect dee.put("{path}/sentences/4/position", `{"before":1}`).status() == 204
+    expect left_out(dee, web) == ("[4,2]", "[4,2]") and dee.get(print).int_at("words") == 13
+  })
+}
+
+test "a sentence that's trimmed out can be cut, and stays cut whatever the limit becomes" {
+  with_server(() => {
+    dee = hire("dee", "desk")
+    (path, print, _) = file_live_story(dee)
+    cut(dee, print, 3)
+    expect dee.get(print).text_at("text") == with_updates and left_out(dee, print) == ("[3]", "[3]")
+    expect dee.get(set_edition(dee, path, "print", 19)).text_at("text") == with_updates
+
+    report = dee.get(set_edition(dee, path, "print", 4))
+    expect report.text_at("status") == "too_long" and report.int_at("required_words") == 5
+    expect report.json_at("cuts") == "[3]"
+  })
+}
+
+test "a cut keeps the rewording, which becomes a conflict as usual, and goes with its sentence" {
+  with_server(() => {
+    dee = hire("dee", "desk")
+    (path, print, _) = file_live_story(dee)
+    expect dee.put("{print}/rewordings/2", correction(1, "More online.")).status() == 204
+    cut(dee, print, 2)
+    expect dee.get(print).text_at("text") == with_road
+    lift(dee, print, 2)
+    expect dee.get(print).text_at("text")
+      == "A fire killed three people. More online. Quay Road stays shut until Monday."
+
+    cut(dee, print, 2)
+    expect dee.patch("{path}/sentences/2", correction(1, "Follow our live blog.")).status() == 200
+    corrected = dee.get(print)
+    expect corrected.text_at("text") == with_road and corrected.json_at("cuts") == "[2]"
+    expect corrected.text_at("conflicts.0.rewording") == "More online."
+
+    expect dee.delete("{path}/sentences/2?revision=2").status() == 204
+    removed = dee.get(print)
+    expect removed.json_at("cuts") == "[]" and removed.json_at("conflicts.0.corrected") == "null"
+    expect dee.delete("{print}/cuts/2").status() == 404
+  })
+}
+
+test "a cut settles no conflict, and settling one lifts no cut" {
+  with_server(() => {
+    dee = hire("dee", "desk")
+    (path, print, _) = file_live_story(dee)
+    _ = dee.put("{print}/rewordings/2", correction(1, "More online."))
+    _ = dee.patch("{path}/sentences/2", correction(1, "Follow our live blog."))
+    cut(dee, print, 2)
+    lift(dee, print, 2)
+    cut(dee, print, 2)
+    expect dee.get(print).text_at("conflicts.0.rewording") == "More online."
+
+    expect dee.put("{print}/rewordings/2", correction(2, "See the blog.")).status() == 204
+    expect left_out(dee, print) == ("[2,4]", "[2]")
+    expect dee.delete("{print}/rewordings/2").status() == 204
+    expect left_out(dee, print) == ("[2,4]", "[2]")
+  })
+}
+
+test "a cut leaves earlier runs alone, and neither makes a correction due nor clears one" {
+  with_server(() => {
+    dee = hire("dee", "desk")
+    (path, print, web) = file_live_story(dee)
+    expect record_run(dee, print, with_updates).int_at("number") == 1
+    cut(dee, print, 2)
+    expect dee.get("{path}/runs/1").int_at("words") == 13
+    expect dee.get("/corrections").json_at("stories") == "[]"
+    expect refusal_of(record_run(dee, print, with_updates)) == "edition_changed"
+    expect record_run(dee, print, with_road).int_at("number") == 2
+
+    expect dee.patch("{path}/sentences/2", correction(1, "Follow our live blog.")).status() == 200
+    owed = dee.get("/corrections")
+    expect owed.int_at("stories.0.corrections.size") == 1
+    expect owed.int_at("stories.0.corrections.0.run") == 1
+
+    lift(dee, print, 2)
+    for edition in [print, web] { cut(dee, edition, 2) }
+    expect dee.get("/corrections").body == owed.body
+  })
+}
+
+test "only the desk makes or lifts a cut, and only of something that exists" {
+  with_server(() => {
+    (ann, dee) = (hire("ann", "reporter"), hire("dee", "desk"))
+    (path, print, _) = file_live_story(dee)
+    cut(dee, print, 2)
+    for unknown in [
+      "{print}/cuts/9",
+      "{path}/editions/late/cuts/2",
+      "/stories/x/editions/print/cuts/2",
+    ] {
+      expect dee.put(unknown, "").status() == 404 and dee.delete(unknown).status() == 404
+    }
+
+    for (caller, status) in [(ann, 403), (anonymous(), 401)] {
+      expect caller.put("{print}/cuts/3", "").status() == status
+      expect caller.delete("{print}/cuts/2").status() == status
+    }
+
+    expect ann.get(print).json_at("cuts") == "[2]"
+  })
+}
+
+test "a cut outlasts a restart, but not its edition" {
+  with_server(() => {
+    dee = hire("dee", "desk")
+    (path, print, web) = file_live_story(dee)
+    uncut = dee.get(print)
+    for edition in [print, web] { cut(dee, edition, 2) }
+    kill()
+    start([])
+    expect dee.get(print).json_at("cuts") == "[2]"
+
+    expect dee.delete(print).status() == 204
+    expect dee.get(set_edition(dee, path, "print", 13)).body == uncut.body
+    expect dee.get(web).json_at("cuts") == "[2]"
+  })
+}
