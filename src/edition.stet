@@ -190,6 +190,21 @@ pub fn view(story: Story, name: Str) -> View {
   :fits(Fitted { words, text: sentences.map(line => line.text).join(" "), sentences, omitted })
 }
 
+// Whether no edition can do without this sentence.
+pub spec fn is_essential(story: Story, id: Int) -> Bool {
+  every ids: Set<Int> {
+    if is_complete(story, ids) { ids.has(id) }
+  }
+}
+
+// Whether the sentence at this position is required, or a required one depends on it.
+pub fn must_show(story: Story, name: Str, at: Size) -> Bool {
+  require at < story.sentences.size
+  claim result == is_essential(story, story.sentences[at].id)
+
+  trim.required_choice(pieces_of(story, name, all_lines(story, name)))[at]
+}
+
 // Every sentence of the story, in this edition's words.
 fn all_lines(story: Story, name: Str) -> List<Line> {
   claim result.size == story.sentences.size

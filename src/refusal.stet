@@ -13,6 +13,7 @@ pub type Refusal =
   | too_many_runs
   | unknown_need(Int)
   | still_needed(by: Int)
+  | required
   | stale_revision(current: Int)
   | wrong_source
   | source_not_quoted
@@ -38,6 +39,10 @@ pub fn Refusal.to_error(self) -> error.Error {
     :too_many_runs => conflict("the story's runs would have too many lines", code: "too_many_runs")
     :unknown_need(id) => conflict("there's no sentence {id} to depend on", code: "unknown_need")
     :still_needed(by) => conflict("sentence {by} depends on this one", code: "still_needed")
+    :required => conflict(
+      "that sentence is required, or a required one depends on it, so no edition can leave it out",
+      code: "required",
+    )
     :stale_revision(now) => conflict("the sentence is at revision {now}", code: "stale_revision")
     :wrong_source => conflict("`replaces` isn't the master's text", code: "wrong_source")
     :source_not_quoted => conflict(

@@ -1,5 +1,6 @@
 // A story, and the changes that can be made to it.
 import server/store
+import ./edition { is_essential, must_show }
 import ./prose { Title, Wording }
 import ./refusal { Refusal }
 import ./sentence {
@@ -464,11 +465,15 @@ spec fn cuts_only(was: Story, now: Story, name: Str, id: Int, is_cut: Bool) -> B
 }
 
 pub fn Story.cut(edit self, name: Str, id: Int) {
-  claim succeeds == ((old @editions).has(name) and (old self).has(id))
+  // A new cut is refused if the edition would have to go on showing the sentence.
+  spec is_possible = (old self).has_cut(name, id) or not is_essential(old self, id)
+  claim succeeds == ((old @editions).has(name) and (old self).has(id) and is_possible)
   claim if succeeds { cuts_only(old self, self, name, id, true) } else { identical(self, old self) }
 
   _ = @edition(name)
   at = @position(id)
+  if @sentences[at].cut_from.has(name) { return }
+  if must_show(self, name, at) { fail Refusal.required }
   @sentences[at].cut(name)
 }
 

@@ -151,7 +151,7 @@ pub fn trim(pieces: [Piece], limit: Int) -> List<Bool> {
   kept
 }
 
-fn required_choice(pieces: [Piece]) -> List<Bool> {
+pub fn required_choice(pieces: [Piece]) -> List<Bool> {
   proved require needs_exist(pieces)
   claim is_printable(pieces, result)
   claim every other: List<Bool> {

@@ -1,6 +1,6 @@
 // The desk cuts a sentence from one edition.
 import server/scenarios { TestClient, anonymous, kill, start }
-import ./newsroom { correction, hire, record_run, refusal_of, set_edition, with_server }
+import ./newsroom { correction, file_story, hire, record_run, refusal_of, set_edition, with_server }
 
 with scenarios
 
@@ -184,5 +184,68 @@ test "a cut outlasts a restart, but not its edition" {
     expect dee.delete(print).status() == 204
     expect dee.get(set_edition(dee, path, "print", 13)).body == uncut.body
     expect dee.get(web).json_at("cuts") == "[2]"
+  })
+}
+
+test "a quotation goes when its speaker is cut, but the speaker stays when it's cut" {
+  with_server(() => {
+    dee = hire("dee", "desk")
+    web = set_edition(dee, file_story(dee), "web", none)
+    cut(dee, web, 2)
+    expect left_out(dee, web) == ("[2,3]", "[2]")
+    expect dee.delete("{web}/cuts/3").status() == 404
+
+    cut(dee, web, 3)
+    lift(dee, web, 2)
+    expect left_out(dee, web) == ("[3]", "[3]")
+  })
+}
+
+test "a required sentence can't be cut, and nor can one that it depends on, however indirectly" {
+  with_server(() => {
+    dee = hire("dee", "desk")
+    path = file_story(dee)
+    expect dee.patch("{path}/sentences/1", `{"revision":1,"needs":[3]}`).status() == 200
+    for edition in [set_edition(dee, path, "web", none), set_edition(dee, path, "alert", 1)] {
+      uncut = dee.get(edition)
+      for id in 1..=3 {
+        expect refusal_of(dee.put("{edition}/cuts/{id}", "")) == "required"
+      }
+
+      expect dee.get(edition).body == uncut.body
+      cut(dee, edition, 4)
+    }
+  })
+}
+
+test "a cut gives way while its sentence is required or needed by one that is, and then applies again" {
+  with_server(() => {
+    (ann, dee) = (hire("ann", "reporter"), hire("dee", "desk"))
+    (path, print, _) = file_live_story(dee)
+    cut(dee, print, 2)
+    (id, change, undo) = each(
+      (2, `{"revision":1,"required":true}`, `{"revision":2,"required":false}`),
+      (1, `{"revision":1,"needs":[2]}`, `{"revision":2,"needs":[]}`),
+    )
+    expect ann.patch("{path}/sentences/{id}", change).status() == 200
+    cut(dee, print, 2)
+    expect dee.get(print).text_at("text") == with_updates and left_out(dee, print) == ("[3]", "[2]")
+    expect dee.get(set_edition(dee, path, "print", 9)).int_at("required_words") == 10
+
+    expect ann.patch("{path}/sentences/{id}", undo).status() == 200
+    expect left_out(dee, set_edition(dee, path, "print", 13)) == ("[2,4]", "[2]")
+  })
+}
+
+test "correcting a sentence's text, wherever it's done, doesn't bring it back" {
+  with_server(() => {
+    (ann, dee) = (hire("ann", "reporter"), hire("dee", "desk"))
+    (path, print, web) = file_live_story(dee)
+    cut(dee, print, 2)
+    for at, place in [path, print, web] {
+      expect ann.patch("{place}/sentences/2", correction(at + 1, "Live {at}.")).status() == 200
+      expect dee.get(print).text_at("text") == with_road
+      expect dee.get(web).text_at("sentences.1.text") == "Live {at}."
+    }
   })
 }
