@@ -204,9 +204,13 @@ pub spec fn is_settled(was: Sentence, now: Sentence, edition: Str, rewording: Wo
     }
 }
 
-// Whether a sentence has been edited, or has kept its revision and gained no conflict.
+// Whether a sentence has been edited and kept its cuts, or has kept its revision and gained no
+// conflict.
 pub spec fn may_become(was: Sentence, now: Sentence) -> Bool {
-  if now.revision > was.revision { return has_due_conflicts(was, now) }
+  if now.revision > was.revision {
+    return has_due_conflicts(was, now) and now.cut_from == was.cut_from
+  }
+
   same_shared(was, now)
     and every edition, conflict in now.conflicts { was.conflicts.get(edition) == conflict }
 }

@@ -105,6 +105,9 @@ pub State is saved_state.Stored {
     same_words = all_edits(before, after, leaves_desk_words)
     tx.guard_rule("only the desk writes or discards a rewording", is_desk or same_words)
 
+    same_cuts = all_edits(before, after, leaves_cuts)
+    tx.guard_rule("only the desk makes or lifts a cut", is_desk or same_cuts)
+
     same_runs = archive.runs.all_changes(before.archive.runs, (_, _, _) => false)
     tx.guard_rule("only the desk records a run", is_desk or same_runs)
 
@@ -129,6 +132,10 @@ pub State is saved_state.Stored {
     kept_revisions_rise =
       tx.keeps_rule("a sentence that changes gets a later revision", revisions_rise)
     proved require kept_revisions_rise
+
+    cuts_stay = all_edits(before, after, keeps_cuts_through_edits)
+    kept_cuts = tx.keeps_rule("a sentence that's edited keeps its cuts", cuts_stay)
+    proved require kept_cuts
 
     ids_are_new = all_edits(before, after, reuses_no_id)
     kept_ids_are_new = tx.keeps_rule("a sentence's id is never used again", ids_are_new)
@@ -192,6 +199,22 @@ fn leaves_desk_words(before: Story, after: Story) -> Bool {
   none_on_new_sentences and orphans_stay and all_sentences(before, after, (was, now) => {
     now.text != was.text or (now.rewordings == was.rewordings and now.conflicts == was.conflicts)
   })
+}
+
+// A cut may go with its sentence, whoever removes that.
+fn leaves_cuts(before: Story, after: Story) -> Bool {
+  after.sentences.all(now => now.id <= before.last_id or now.cut_from.is_empty())
+    and all_sentences(before, after, (was, now) => now.cut_from == was.cut_from)
+}
+
+fn keeps_cuts_through_edits(before: Story, after: Story) -> Bool {
+  claim if is_fair_change(before, after) { result }
+
+  all_sentences(
+    before,
+    after,
+    (was, now) => now.revision == was.revision or now.cut_from == was.cut_from,
+  )
 }
 
 fn ends_stale_rewordings(before: Story, after: Story) -> Bool {

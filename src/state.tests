@@ -204,6 +204,33 @@ test "only the desk settles a removed sentence's conflict" {
   expect broken_rule(:reporter, orphaned, settled) == "only the desk writes or discards a rewording"
 }
 
+fn with_cut(take story: Story, id: Int = 1) -> Story {
+  story.cut("brief", id)
+  story
+}
+
+test "only the desk makes or lifts a cut, though anyone may remove its sentence" {
+  (plain, rule) = (with_brief("Three died.", none), "only the desk makes or lifts a cut")
+  var longer = copy plain
+  added = longer.add(Draft { text: "Roads are shut." })
+  for (was, now) in [
+    (plain, with_cut(plain)),
+    (with_cut(plain), plain),
+    (plain, with_cut(longer, added)),
+  ] {
+    expect is_allowed(:desk, was, now) and broken_rule(:reporter, was, now) == rule
+  }
+
+  expect is_allowed(:reporter, with_cut(plain), removed_after(with_cut(plain), []))
+}
+
+test "not even the desk makes a correction that loses or invents a cut" {
+  (plain, rule) = (with_brief("Three died.", none), "a sentence that's edited keeps its cuts")
+  expect is_allowed(each(Role.all), with_cut(plain), corrected_to_four(with_cut(plain)))
+  expect broken_rule(:desk, with_cut(plain), corrected_to_four(plain)) == rule
+  expect broken_rule(:desk, plain, corrected_to_four(with_cut(plain))) == rule
+}
+
 const by_dee = Signature { by: "dee", at: Moment.epoch() }
 
 fn holding(story: Story) -> State {
