@@ -27,6 +27,7 @@ data Model {
   master: List<Shared> = [],
   locals: List<Local> = [],
   limits: Map<Text, Int> = Map(),
+  cuts: List<(Text, Int)> = [],           // By edition and sentence.
   last_revisions: Map<Int, Int> = Map(),  // Of the sentences that have been removed.
   runs: List<Pressing> = [],
 }
@@ -60,12 +61,23 @@ fn Model.printed(self, name: Str) -> Text {
   if text.words().count() > @limits[name] { "too long at {text.words().count()}" } else { text }
 }
 
+fn Model.required(self) -> Set<Int> {
+  @with_needs(Set.of(@master.filter(one => one.required).map(one => one.id)))
+}
+
+fn Model.cuts_in(self, name: Str) -> List<Int> {
+  @master.map(one => one.id).filter(id => @cuts.any(cut => cut.0 == name and cut.1 == id))
+}
+
 // These are just the required sentences if they're too long.
 fn Model.kept(self, name: Str) -> Set<Int> {
-  var ids = @with_needs(Set.of(@master.filter(one => one.required).map(one => one.id)))
+  barred = Set.of(@cuts_in(name)).difference(@required())
+  var ids = @required()
   for one in @master.sorted_by(each_one => each_one.priority) {
     more = @with_needs(ids.union(Set.of([one.id])))
-    if @text(name, more).words().count() <= @limits[name] { ids = more }
+    if not more.has_any(barred) and @text(name, more).words().count() <= @limits[name] {
+      ids = more
+    }
   }
 
   ids
@@ -122,7 +134,7 @@ fn take_step(edit real: Story, edit model: Model, edit rng: Rng, now: Int) {
 
   at = rng.below(model.master.size)
   (id, revision) = (model.master[at].id, real.sentences[at].revision)
-  match rng.below(12) {
+  match rng.below(15) {
     0..=2 => {
       shared = model.master[at]
       made_in = if model.limits.has(name) and rng.below(2) == 0 { some(name) } else { none }
@@ -165,6 +177,7 @@ fn take_step(edit real: Story, edit model: Model, edit rng: Rng, now: Int) {
       real.remove(id, revision)
       _ = model.master.remove(at)
       model.last_revisions[id] = revision
+      model.cuts.retain(cut => cut.1 != id)
     }
     9 => {
       real.move(id, none)
@@ -175,6 +188,19 @@ fn take_step(edit real: Story, edit model: Model, edit rng: Rng, now: Int) {
       real.remove_edition(name)
       _ = model.limits.swap_remove(name)
       model.locals.retain(local => local.edition != name)
+      model.cuts.retain(cut => cut.0 != name)
+    }
+    11 | 12 if model.limits.has(name) => {
+      if model.required().has(id) and not model.cuts_in(name).has(id) {
+        expect real.cut(name, id) fails :required
+      } else {
+        real.cut(name, id)
+        model.cuts.push_unique((name, id))
+      }
+    }
+    13 if not model.cuts.is_empty() => {
+      lifted = model.cuts.remove(rng.below(model.cuts.size))
+      real.lift_cut(lifted.0, lifted.1)
     }
     else => {
       model.limits[name] = 1 + rng.below(16)
@@ -185,7 +211,7 @@ fn take_step(edit real: Story, edit model: Model, edit rng: Rng, now: Int) {
 
 test "editions and conflicts agree with the model after every step" (seed: u64) {
   var rng = random.new(seed), real = Story("Fire", []), model = Model {}
-  for now in 0..80 {
+  for now in 0..100 {
     take_step(edit real, edit model, edit rng, now)
     for name, _ in model.limits {
       printed = match edition.view(real, name) {
@@ -193,7 +219,7 @@ test "editions and conflicts agree with the model after every step" (seed: u64) 
         :too_long(report) => "too long at {report.required_words}"
       }
 
-      expect printed == model.printed(name)
+      expect printed == model.printed(name) and real.cuts(name) == model.cuts_in(name)
       expect model.conflicts(name) == conflicts.in_edition(real, name).map(notice => {
         fate = notice.corrected else "removed at {notice.revision}"
         "{notice.sentence}: {notice.rewording} / {notice.source} / {fate}"
@@ -252,7 +278,7 @@ fn send_note(real: Story, edit records: Archive, edit model: Model, edit rng: Rn
 
 test "what's due and what's noted agree with the model after every step" (seed: u64) {
   var rng = random.new(seed), real = Story("Fire", []), records = Archive(), model = Model {}
-  for now in 0..80 {
+  for now in 0..100 {
     take_step(edit real, edit model, edit rng, now)
     if rng.below(5) == 0 {
       record_run(real, edit records, edit model, names[rng.below(2)])

@@ -1,4 +1,5 @@
 // The desk cuts a sentence from one edition.
+import tasks
 import server/scenarios { TestClient, anonymous, kill, start }
 import ./newsroom { correction, file_story, hire, record_run, refusal_of, set_edition, with_server }
 
@@ -247,5 +248,25 @@ test "correcting a sentence's text, wherever it's done, doesn't bring it back" {
       expect dee.get(print).text_at("text") == with_road
       expect dee.get(web).text_at("sentences.1.text") == "Live {at}."
     }
+  })
+}
+
+test "when a cut races an edit that requires its sentence, the edit is kept and the sentence shows" {
+  with_server(() => {
+    (ann, dee) = (hire("ann", "reporter"), hire("dee", "desk"))
+    (path, print, web) = file_live_story(dee)
+    (in_print, edited, in_web) = simulate(
+      only: [],
+      () => tasks.all(
+        () => dee.put("{print}/cuts/2", "").status(),
+        () => ann.patch("{path}/sentences/2", `{"revision":1,"required":true}`).status(),
+        () => dee.put("{web}/cuts/4", "").status(),
+      ),
+    )
+
+    expect edited == 200 and dee.get(print).text_at("text") == with_updates
+    cuts = dee.get(print).json_at("cuts")
+    expect (in_print, cuts) == (204, "[2]") or (in_print, cuts) == (409, "[]")
+    expect in_web == 204 and left_out(dee, web) == ("[4]", "[4]")
   })
 }

@@ -42,7 +42,7 @@ fn send_change(desk: TestClient, path: Str, edit own: Story, edit rng: Rng) {
   made_in = if own.editions.has(name) and rng.below(2) == 0 { some(name) } else { none }
   place = if made_in is none { copy path } else { edition_path }
   fields = json.object().put("priority", priority).put("required", required).put("needs", needs)
-  match rng.below(17) {
+  match rng.below(21) {
     0 => expect_outcome(
       desk.post("{place}/sentences", fields.put("text", text).put("before", before).finish()),
       201,
@@ -97,6 +97,9 @@ fn send_change(desk: TestClient, path: Str, edit own: Story, edit rng: Rng) {
       204,
       () => own.retitle(text),
     )
+    14..=16 =>
+      expect_outcome(desk.put("{edition_path}/cuts/{id}", ""), 204, () => own.cut(name, id))
+    17 => expect_outcome(desk.delete("{edition_path}/cuts/{id}"), 204, () => own.lift_cut(name, id))
     else => {
       word_limit = story.WordLimit.of(rng.below(8))
       expect_outcome(
@@ -150,6 +153,7 @@ fn expect_same_master(shown: Reply, own: Story) {
 fn expect_same_edition(shown: Reply, own: Story, name: Str) {
   expect shown.json_at("word_limit") == json.encode(own.edition(name).word_limit)
   expect shown.json_at("conflicts") == json.encode(conflicts.in_edition(own, name))
+  expect shown.json_at("cuts") == json.encode(own.cuts(name))
   expect json.decode<edition.View>(shown.body) == edition.view(own, name)
 }
 
@@ -190,10 +194,10 @@ test "the server stays in step with a story, through refusals and restarts" (see
       desk.post("/stories", json.object().put("title", "Fire").put("sentences", drafts).finish())
     path = "/stories/{filed.text_at("id")}"
     var own = Story("Fire", drafts), records = Archive(), rng = random.new(seed)
-    for step in 1..=40 {
+    for step in 1..=50 {
       send_change(desk, path, edit own, edit rng)
       send_record(desk, path, own, edit records, edit rng)
-      if step % 20 == 0 {
+      if step % 25 == 0 {
         kill()
         start([])
         expect_same_runs(desk, path, own, records)

@@ -150,3 +150,21 @@ test "whatever fails, a run and a note are each saved whole or not at all, and o
     expect dee.get("{path}/runs/2").int_at("notes.size") == 1
   })
 }
+
+test "whatever fails, a cut that's acknowledged stays made, and one that's lifted stays lifted" {
+  with_server(() => {
+    dee = hire("dee", "desk")
+    path = file_story(dee)
+    (print, web) = (set_edition(dee, path, "print", 16), set_edition(dee, path, "web", none))
+    expect dee.put("{web}/cuts/4", "").status() == 204
+    (made, lifted) = simulate(
+      () => tasks.all(() => dee.put("{print}/cuts/4", ""), () => dee.delete("{web}/cuts/4"))
+    )
+
+    if made.end is :status(204) { expect dee.get(print).json_at("cuts") == "[4]" }
+    if lifted.end is :status(204) { expect dee.get(web).json_at("cuts") == "[]" }
+    for shown in [dee.get(print), dee.get(web)] {
+      expect shown.json_at("omitted") == shown.json_at("cuts")
+    }
+  })
+}
