@@ -1,6 +1,6 @@
 // Runs the built server with the largest story that it allows, whose dependencies are the slowest
-// to trim, records as many runs of it as it allows, and kills it. Tests of behavior, races and
-// failures are in src/scenes/.
+// to trim, cuts from it, records as many runs of it as it allows, and kills it. Tests of behavior,
+// races and failures are in src/scenes/.
 import exec
 import json { Json }
 import settings
@@ -12,7 +12,15 @@ data Draft is Json { text: Text, needs: List<Int> }
 data NewStory is Json { title: Text, sentences: List<Draft> }
 data Filed is Json { id: Text }
 data Notice is Json { sentence: Int }
-data Edition is Json { status: Text, words: Int, text: Text, conflicts: List<Notice> }
+
+data Edition is Json {
+  status: Text,
+  words: Int,
+  text: Text,
+  conflicts: List<Notice>,
+  cuts: List<Int>,
+}
+
 data Due is Json { run: Int }
 data Owing is Json { corrections: List<Due> }
 data Corrections is Json { stories: List<Owing> }
@@ -109,6 +117,8 @@ fn main() {
   send(api, "PUT", "/stories/{id}/editions/exact", `{"word_limit":1000000}`)
   send(api, "PUT", "/stories/{id}/editions/short", `{"word_limit":999999}`)
   send(api, "PUT", "/stories/{id}/editions/exact/rewordings/1", new_words("b"))
+  send(api, "PUT", "/stories/{id}/editions/cut", `{"word_limit":null}`)
+  _ = api.request("/stories/{id}/editions/cut/cuts/1", web.Request { method: "PUT" })
   ran = record_most_runs(api, id)
   send(api, "PATCH", "/stories/{id}/editions/short/sentences/1", new_words("c"))
 
@@ -121,6 +131,13 @@ fn main() {
   if exact.conflicts != [Notice { sentence: 1 }] { panic("the conflict is lost") }
   if api.get_json<Edition>("/stories/{id}/editions/short").text != "" {
     panic("a sentence is shown without those that it needs")
+  }
+
+  cut = api.get_json<Edition>("/stories/{id}/editions/cut")
+  if cut.cuts != [1] or cut.text != "" { panic("the cut should take the whole ring with it") }
+  _ = api.request("/stories/{id}/editions/cut/cuts/1", web.Request { method: "DELETE" })
+  if api.get_json<Edition>("/stories/{id}/editions/cut").text != exact.text {
+    panic("lifting the cut should bring the whole story back")
   }
 
   answer_all_runs(api, id, ran)
