@@ -1,7 +1,7 @@
 // Works out what an edition shows. That's never stored, so it can't fall behind the master.
 import json { Json }
 import ./prose { word_count, words_in_text }
-import ./sentence { Sentence }
+import ./sentence { Edit, Sentence }
 import ./story { Story }
 import ./trim { Piece }
 
@@ -38,6 +38,24 @@ spec fn is_complete(story: Story, ids: Set<Int>) -> Bool {
   }
 }
 
+// The same, for the lines that an edition might show.
+spec fn has_all_it_needs(story: Story, lines: [Line]) -> Bool {
+  every sentence in story.sentences {
+    if shows(lines, sentence.id) {
+      every need in sentence.needs { shows(lines, need) }
+    } else {
+      not sentence.required
+    }
+  }
+}
+
+// Whether no edition can do without this sentence.
+pub spec fn is_essential(story: Story, id: Int) -> Bool {
+  every lines: List<Line> {
+    if has_all_it_needs(story, lines) { shows(lines, id) }
+  }
+}
+
 spec fn words_in(lines: [Line], ids: Set<Int>) -> Int {
   lines.sum(line => if ids.has(line.id) { line.words } else { 0 })
 }
@@ -61,16 +79,24 @@ spec fn adds_to_those_ahead(story: Story, ids: Set<Int>, shown: [Line], at: Int)
     }
 }
 
+// Whether these ids include a sentence that the desk has cut, and that the edition leaves out.
+spec fn undoes_cut(story: Story, name: Str, ids: Set<Int>, shown: [Line]) -> Bool {
+  any sentence in story.sentences {
+    sentence.cut_from.has(name) and ids.has(sentence.id) and not shows(shown, sentence.id)
+  }
+}
+
 pub fn view(story: Story, name: Str) -> View {
   claim succeeds == story.editions.has(name)
 
   // It has the required sentences, and no sentence without those that it depends on.
+  claim if succeeds { has_all_it_needs(story, lines_in(result)) }
+
+  // It leaves out what the desk has cut, unless no choice can do without it.
   claim if succeeds {
     every sentence in story.sentences {
-      if shows(lines_in(result), sentence.id) {
-        every need in sentence.needs { shows(lines_in(result), need) }
-      } else {
-        not sentence.required
+      if sentence.cut_from.has(name) and shows(lines_in(result), sentence.id) {
+        is_essential(story, sentence.id)
       }
     }
   }
@@ -101,23 +127,33 @@ pub fn view(story: Story, name: Str) -> View {
       }
   }
 
-  // A sentence is only left out if there's no room for it beside those that rank ahead of it.
+  // A sentence is only left out if there's no room for it beside those that rank ahead of it, or
+  // keeping it would undo a cut.
   claim if succeeds and result is :fits(fitted) and story.editions[name].word_limit is some(most) {
     every at, sentence in story.sentences {
       shows(fitted.sentences, sentence.id) or every ids: Set<Int> {
         if is_complete(story, ids) and adds_to_those_ahead(story, ids, fitted.sentences, at) {
           words_in(all_lines(story, name), ids) > most
+            or undoes_cut(story, name, ids, fitted.sentences)
         }
       }
     }
   }
 
-  // Nothing is cut from an edition that has no limit, or has room for the whole story.
+  // An edition that has no limit, or has room for the whole story, lacks only what its cuts take
+  // out. With no cuts, it has everything.
   claim if succeeds {
     all = all_lines(story, name)
     if story.editions[name].word_limit is none
         or all.sum(line => line.words) <= (story.editions[name].word_limit else 0) {
-      result is :fits(fitted) and fitted.sentences == all
+      result is :fits(fitted)
+        and (fitted.sentences == all
+          or story.sentences.any(sentence => sentence.cut_from.has(name)))
+        and every ids: Set<Int> {
+          if is_complete(story, ids) and not undoes_cut(story, name, ids, fitted.sentences) {
+            every line in all { shows(fitted.sentences, line.id) or not ids.has(line.id) }
+          }
+        }
     }
   }
 
@@ -146,12 +182,15 @@ pub fn view(story: Story, name: Str) -> View {
   prove every at, line in lines { kept[at] == shows(sentences, line.id) }
   proof picked_by_id(lines, kept, id => shows(sentences, id))
 
-  // Keeping every sentence is one of the choices, so if that fits, none can lack room.
-  prove if lines.sum(line => line.words) <= limit {
+  // Keeping every sentence is one of the choices, so if that fits and none is cut, all are kept.
+  prove if lines.sum(line => line.words) <= limit and not pieces.any(piece => piece.is_cut) {
     every is_kept in kept { is_kept }
   } by {
     whole_is_a_choice(lines, pieces)
   }
+
+  prove has_all_it_needs(story, sentences)
+  proof kept_by_every_choice(story, pieces)
 
   words = sentences.sum(line => line.words)
   if words > limit {
@@ -172,12 +211,27 @@ pub fn view(story: Story, name: Str) -> View {
       if not is_kept
           and is_complete(story, ids)
           and adds_to_those_ahead(story, ids, sentences, at) {
-        words_in(lines, ids) > limit
+        words_in(lines, ids) > limit or undoes_cut(story, name, ids, sentences)
       }
     }
   } by {
     ids_are_a_choice(story, lines, pieces, ids)
+    cuts_by_id(story, name, lines, pieces, kept, sentences, ids)
     prove trim.keeps_those_ahead(pieces, choice_of(lines, ids), kept, pieces[at].priority, at)
+  }
+
+  // If there's room for everything, it kept every choice that undoes no cut.
+  prove every ids: Set<Int> {
+    if lines.sum(line => line.words) <= limit
+        and is_complete(story, ids)
+        and not undoes_cut(story, name, ids, sentences) {
+      every at, line in lines { kept[at] or not ids.has(line.id) }
+    }
+  } by {
+    ids_are_a_choice(story, lines, pieces, ids)
+    whole_is_a_choice(lines, pieces)
+    cuts_by_id(story, name, lines, pieces, kept, sentences, ids)
+    trim.room_for_all(pieces, kept, choice_of(lines, ids), limit)
   }
 
   // The first two steps are for `omitted`, and the other two for the words in `text`.
@@ -190,19 +244,22 @@ pub fn view(story: Story, name: Str) -> View {
   :fits(Fitted { words, text: sentences.map(line => line.text).join(" "), sentences, omitted })
 }
 
-// Whether no edition can do without this sentence.
-pub spec fn is_essential(story: Story, id: Int) -> Bool {
-  every ids: Set<Int> {
-    if is_complete(story, ids) { ids.has(id) }
-  }
-}
-
 // Whether the sentence at this position is required, or a required one depends on it.
 pub fn must_show(story: Story, name: Str, at: Size) -> Bool {
   require at < story.sentences.size
   claim result == is_essential(story, story.sentences[at].id)
 
-  trim.required_choice(pieces_of(story, name, all_lines(story, name)))[at]
+  lines = all_lines(story, name)
+  pieces = pieces_of(story, name, lines)
+  kept = trim.required_choice(pieces)
+
+  // Every choice has what's kept here, and what's kept here is one of the choices.
+  proof kept_by_every_choice(story, pieces)
+  spec least = kept_lines(lines, kept)
+  prove every place, line in lines { kept[place] == shows(least, line.id) }
+  prove has_all_it_needs(story, least)
+
+  kept[at]
 }
 
 // Every sentence of the story, in this edition's words.
@@ -316,10 +373,71 @@ proof fn ids_are_a_choice(story: Story, lines: [Line], pieces: [Piece], ids: Set
   claim trim.length(pieces, choice_of(lines, ids)) == words_in(lines, ids)
 }
 
+// A sentence that trimming can't leave out is one that no edition can.
+proof fn kept_by_every_choice(story: Story, pieces: [Piece]) {
+  require pieces.size == story.sentences.size
+  require every at, sentence in story.sentences {
+    pieces[at].required == sentence.required
+      and are_positions(story, pieces[at].needs, sentence.needs)
+  }
+
+  claim every at, sentence in story.sentences {
+    is_essential(story, sentence.id)
+      or any other: List<Bool> { trim.is_printable(pieces, other) and not other[at] }
+  }
+
+  prove every lines: List<Line> {
+    if has_all_it_needs(story, lines) {
+      trim.is_printable(pieces, story.sentences.map(sentence => shows(lines, sentence.id)))
+    }
+  }
+}
+
+// Undoing a cut means the same by position as by id.
+proof fn cuts_by_id(
+  story: Story,
+  name: Str,
+  lines: [Line],
+  pieces: [Piece],
+  kept: [Bool],
+  shown: [Line],
+  ids: Set<Int>,
+) {
+  require lines.size == story.sentences.size, pieces.size == lines.size, kept.size == lines.size
+  require every at, sentence in story.sentences {
+    lines[at].id == sentence.id
+      and pieces[at].is_cut == sentence.cut_from.has(name)
+      and kept[at] == shows(shown, sentence.id)
+  }
+
+  claim trim.undoes_cut(pieces, choice_of(lines, ids), kept) == undoes_cut(story, name, ids, shown)
+}
+
 proof fn whole_is_a_choice(lines: [Line], pieces: [Piece]) {
   require trim.needs_exist(pieces), pieces.size == lines.size
   require every at, line in lines { pieces[at].words == line.words }
 
   claim trim.is_printable(pieces, lines.map(_ => true))
   claim trim.length(pieces, lines.map(_ => true)) == lines.sum(line => line.words)
+}
+
+// No edit that leaves `required` and `needs` alone brings a cut sentence back, whichever sentence
+// it corrects. This is only here to be proved.
+pub fn correction_leaves_cut_out(
+  take story: Story,
+  name: Str,
+  id: Int,
+  corrected: Int,
+  change: Edit,
+  made_in: Str?,
+) -> ProofOnly<Bool> {
+  require change.required is none and change.needs is none
+  claim if succeeds { result }
+
+  before = view(story, name)
+  spec was_out = story.has_cut(name, id) and not shows(lines_in(before), id)
+  story.apply(corrected, change, made_in)
+  prove has_all_it_needs(story, lines_in(before))
+  after = view(story, name)
+  proof_only(not was_out or not shows(lines_in(after), id))
 }

@@ -493,6 +493,8 @@ pub fn Story.lift_cut(edit self, name: Str, id: Int) {
 
 // In the master's order.
 pub fn Story.cuts(self, name: Str) -> List<Int> {
+  claim result == @sentences.map(sentence => sentence.id).filter(id => @has_cut(name, id))
+
   @sentences.filter_map(sentence => if sentence.cut_from.has(name) {
     some(sentence.id)
   } else {

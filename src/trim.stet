@@ -62,15 +62,15 @@ pub spec fn keeps_those_ahead(
 }
 
 // Whether `other` has a cut sentence that `kept` leaves out.
-fn undoes_cut(pieces: [Piece], other: [Bool], kept: [Bool]) -> Bool {
-  require other.size == pieces.size, kept.size == pieces.size
-
-  any at, piece in pieces { piece.is_cut and other[at] and not kept[at] }
+pub spec fn undoes_cut(pieces: [Piece], other: [Bool], kept: [Bool]) -> Bool {
+  any at, piece in pieces {
+    piece.is_cut and other.get(at) == true and kept.get(at) == false
+  }
 }
 
 // Whether a sentence could only fit by pushing out a required one, or a kept one that's ahead of
 // it, or by bringing back one that's cut.
-spec fn has_no_room(pieces: [Piece], kept: [Bool], at: Int, limit: Int) -> Bool {
+pub spec fn has_no_room(pieces: [Piece], kept: [Bool], at: Int, limit: Int) -> Bool {
   pieces.get(at) is some(piece) and every other: List<Bool> {
     if keeps_those_ahead(pieces, other, kept, piece.priority, at) and other[at] {
       length(pieces, other) > limit or undoes_cut(pieces, other, kept)
@@ -142,7 +142,7 @@ pub fn trim(pieces: [Piece], limit: Int) -> List<Bool> {
         if includes(other, longer) { length(pieces, other) >= length(pieces, longer) }
       }
 
-      if count_words(pieces, longer) <= limit and not undoes_cut(pieces, longer, kept) {
+      if count_words(pieces, longer) <= limit and not adds_cut(pieces, kept, longer) {
         kept = longer
       }
     }
@@ -202,6 +202,13 @@ fn with_needs(pieces: [Piece], kept: [Bool], added: Size) -> List<Bool> {
   grown
 }
 
+fn adds_cut(pieces: [Piece], kept: [Bool], longer: [Bool]) -> Bool {
+  require kept.size == pieces.size, longer.size == pieces.size
+  claim result == undoes_cut(pieces, longer, kept)
+
+  any at, piece in pieces { piece.is_cut and longer[at] and not kept[at] }
+}
+
 fn count_words(pieces: [Piece], kept: [Bool]) -> Int {
   require kept.size == pieces.size
   claim result == length(pieces, kept)
@@ -212,4 +219,19 @@ fn count_words(pieces: [Piece], kept: [Bool]) -> Int {
   }
 
   words
+}
+
+// If there's room for everything, a sentence is only left out because of a cut.
+pub proof fn room_for_all(pieces: [Piece], kept: [Bool], other: [Bool], limit: Int) {
+  require is_printable(pieces, kept),
+    is_printable(pieces, other),
+    not undoes_cut(pieces, other, kept)
+  require length(pieces, pieces.map(_ => true)) <= limit
+  require every at, is_kept in kept { is_kept or has_no_room(pieces, kept, at, limit) }
+  claim includes(kept, other)
+
+  both = range_list(0, pieces.size).map(at => kept[at] or other[at])
+  prove is_printable(pieces, both) and not undoes_cut(pieces, both, kept)
+  prove length(pieces, both) <= length(pieces, pieces.map(_ => true))
+  prove every at, piece in pieces { keeps_those_ahead(pieces, both, kept, piece.priority, at) }
 }
