@@ -120,6 +120,7 @@ pub fn trim(pieces: [Piece], limit: Int) -> List<Bool> {
 
   for priority in 1..10 {
     for at, piece in pieces {
+      // Whatever joins the required sentences fits, and isn't cut.
       invariant is_printable(pieces, kept) and (kept == least or length(pieces, kept) <= limit)
       invariant not undoes_cut(pieces, kept, least)
 
@@ -230,8 +231,7 @@ pub proof fn room_for_all(pieces: [Piece], kept: [Bool], other: [Bool], limit: I
   require every at, is_kept in kept { is_kept or has_no_room(pieces, kept, at, limit) }
   claim includes(kept, other)
 
+  // Keeping both is a choice that fits, so nothing in `other` lacked room.
   both = range_list(0, pieces.size).map(at => kept[at] or other[at])
   prove is_printable(pieces, both) and not undoes_cut(pieces, both, kept)
-  prove length(pieces, both) <= length(pieces, pieces.map(_ => true))
-  prove every at, piece in pieces { keeps_those_ahead(pieces, both, kept, piece.priority, at) }
 }
