@@ -7,6 +7,7 @@ A story is a list of sentences, each with a priority and the sentences that it n
 word limit, and is trimmed from the master each time it's read. The desk can reword a sentence for
 one edition. When the shared sentence is corrected, the edition shows the correction at once, and the
 rewording waits as a conflict until the desk settles it. It does the same if the sentence is removed.
+The desk can also cut a sentence from one edition alone.
 
 A correction can't reach an edition that has already gone out. So the desk records each run, and is
 told which corrections it owes on them until it notes what it did.
@@ -35,6 +36,10 @@ BRIEF=$STORY/editions/brief
 
 call PUT $BRIEF '{"word_limit": 8}'
 call GET $BRIEF | field text        # A fire killed three people. Roads stay shut.
+
+call PUT $BRIEF/cuts/4
+call GET $BRIEF | field text        # A fire killed three people.
+call DELETE $BRIEF/cuts/4
 
 call PUT $BRIEF/rewordings/1 '{"revision": 1, "text": "Fire kills three."}'
 call GET $BRIEF | field text        # Fire kills three. Roads stay shut.
@@ -72,13 +77,15 @@ for `/stories/:id`, and `E` for `S/editions/:name`.
 | `POST S/sentences` | reporter | A sentence, which goes at the end, or in front of the id in `before` |
 | `PATCH S/sentences/:n` | reporter | `{revision}`, any of a sentence's fields, and perhaps `replaces` |
 | `PUT S/sentences/:n/position` | reporter | `{before}`, or `{}` for the end |
-| `DELETE S/sentences/:n?revision=R` | reporter | Refused while another sentence needs it. Its rewordings become conflicts |
+| `DELETE S/sentences/:n?revision=R` | reporter | Refused while another sentence needs it. Its rewordings become conflicts, and its cuts go |
 | Those four under `E/sentences` | reporter | The same edits, made in an edition. They change the master |
 | `PUT E` | desk | `{word_limit}`, which is null for a full edition. Adds or changes it |
-| `GET E` | reporter | The trimmed edition, and its conflicts |
-| `DELETE E` | desk | Its rewordings and conflicts go too. Its runs, and what's due on them, stay |
+| `GET E` | reporter | The trimmed edition, and its `conflicts` and `cuts` |
+| `DELETE E` | desk | Its rewordings, conflicts and cuts go too. Its runs, and what's due on them, stay |
 | `PUT E/rewordings/:n` | desk | `{revision, text}`. Rewords a sentence here only, and settles its conflict |
 | `DELETE E/rewordings/:n` | desk | Goes back to the shared sentence, and settles its conflict |
+| `PUT E/cuts/:n` | desk | No body. Cuts a sentence from this edition only. Cutting it again changes nothing |
+| `DELETE E/cuts/:n` | desk | Lifts the cut, or gets 404 if there's none |
 | `GET /conflicts` | reporter | Lists the stories that have conflicts, with those conflicts |
 | `POST E/runs` | desk | `{text}`, the edition's text as approved. Records a run, and returns its `number` |
 | `GET S/runs` | reporter | Lists `runs`, oldest first, with `number`, `edition`, `by`, `at`, `words` and `due_count` |
@@ -115,7 +122,15 @@ for `/stories/:id`, and `E` for `S/editions/:name`.
 - **An edition's `status`** is `fits`, with `text`, `words`, `sentences` and the `omitted` ids, or
   `too_long`, with `required_words` and `required_sentences` and no text. Both come with 200.
 - **Trimming** starts with the required sentences and what they need. It then takes each other
-  sentence, by priority and then from the top, if it fits along with what it needs.
+  sentence, by priority and then from the top, if it fits along with what it needs, and none of
+  that is cut.
+- **A cut** keeps a sentence out of one edition, even one with no limit, along with any that need it.
+  They're all in `omitted`. `cuts` has just the ids that the desk cut, in the master's order, whatever
+  the `status`. A cut stays through corrections, moves, rewordings and new limits, and leaves the
+  sentence's rewording or conflict alone. It alters no run, and nothing that's due on one.
+- **Required sentences outrank cuts.** A new cut of one, or of a sentence that one depends on, gets 409
+  `required`. If a later edit makes a cut sentence one of those, the edition shows it for as long as
+  that lasts, and it stays in `cuts`.
 - **A run** has its `number`, `edition`, `by` (a name), `at`, `due` and `notes`, and the `title`,
   `words`, `text` and `sentences` that the edition gave then. It's a record of the past, so it goes on
   showing the rewordings that ran. A story's runs are numbered from 1, across its editions.
@@ -135,7 +150,8 @@ for `/stories/:id`, and `E` for `S/editions/:name`.
 
 A story can have 1,000 sentences, 20 editions and 1,000 rewordings. Conflicts count as rewordings, even
 those of removed sentences, so that limit never stops a correction or a removal. A sentence can have
-2,000 bytes and 20 needs. At all of those limits together, a read or an edit took under 0.2 s.
+2,000 bytes and 20 needs. At all of those limits together, a read, an edit or a cut took under 0.2 s.
+Cuts have no limit of their own.
 Stories are held in memory, and each edit saves its whole story, so delete the ones that you no longer
 need.
 
@@ -154,8 +170,11 @@ quiet. After 20,000 edits to a story of 3,000 words, the data took 4 MB.
 - It has its required sentences, and no sentence without those it depends on.
 - Its `text` is its sentences in the master's order, each once, with a space between them. That text
   has `words` words, which is within the limit, and `omitted` lists all the other sentences.
-- It leaves out a sentence only if keeping it would push out a required one, or a shown one that ranks
-  ahead of it. Nothing is cut if there's no limit, or the whole story fits.
+- It has no sentence that the desk has cut from it, unless that's required or a required one depends
+  on it. `cuts` lists exactly its own cuts, in the master's order.
+- It leaves out a sentence only if keeping it would bring back a cut one, or push out a required one or
+  a shown one that ranks ahead of it. If there's no limit, or the whole story fits, only cuts take
+  anything out.
 - It reports `too_long` only if no choice of sentences with the required ones and their needs would
   fit. The report has just those sentences, and `required_words` is their total.
 - Each line has its sentence's `revision`. Its text is the edition's current rewording if there is
@@ -176,14 +195,18 @@ quiet. After 20,000 edits to a story of 3,000 words, the data took 4 MB.
 - An edit made in an edition that has a current rewording of the sentence leaves the shared text as it
   was, unless `replaces` is exactly that text.
 - Adding, editing, moving or removing a sentence does what was asked, and leaves the other sentences
-  as they were, with their rewordings and conflicts.
+  as they were, with their rewordings, conflicts and cuts.
 - Removing a sentence turns each of its rewordings into a conflict, and keeps those that it had. They
   then stay through every change but settling them or deleting their edition.
 - Rewording, settling a conflict, and setting or deleting an edition leave the shared sentences, and
-  the other editions' limits, rewordings and conflicts, as they were.
-- A new title leaves the sentences, editions, rewordings and conflicts as they were.
-- A story never has a sentence that needs a missing one, two sentences with one id, or a rewording or
-  a conflict for an edition that it doesn't have.
+  the other editions' limits, rewordings, conflicts and cuts, as they were.
+- Making or lifting a cut changes that one cut and nothing else: no sentence, revision, limit, rewording
+  or conflict. A new cut of a sentence is refused just if it's required or a required one depends on it.
+- Editing, moving or rewording a sentence, settling its conflict and setting a limit all keep every cut.
+- An edit that leaves `required` and `needs` alone never brings back a sentence that's cut.
+- A new title leaves the sentences, editions, rewordings, conflicts and cuts as they were.
+- A story never has a sentence that needs a missing one, two sentences with one id, or a rewording, a
+  conflict or a cut for an edition that it doesn't have.
 
 **Proved of runs and notes:**
 - A run has exactly the approved text, and the lines, word count and title that its edition has then.
@@ -206,19 +229,21 @@ each change that's saved, and their proofs assume that Stet's store works as it 
 - A sentence that's removed, or swapped for a new one, leaves each of its rewordings and conflicts as
   a conflict with the desk's words. A conflict arises in no way but these two.
 - A sentence that changes gets a later revision, so an older one can't be put back.
+- A change that gives a sentence a new revision leaves its cuts as they were.
 - A story never uses a sentence's id again.
 - A run or a note is never altered, and is only removed along with its story.
 - A story isn't deleted while a correction is due on it, and leaves no runs or notes behind.
 - Only `POST /login` and `GET /healthz` can be called without signing in. That signing in finds the
   right member is only tested.
 
-The first four compare a story with what was saved under its id just before. So they wouldn't stop a
+The first five compare a story with what was saved under its id just before. So they wouldn't stop a
 later route from restoring a deleted story from an old copy. What's proved is that the checks in
 src/state.stet never fail. That they refuse a bad change is only tested.
 
 **Checked on every change before it's saved,** but not proved: only members change stories, and only
-the desk deletes one, changes its editions, writes or drops a rewording, settles a conflict, or records
-a run or a note. Any member can still correct or remove the sentence beneath a rewording.
+the desk deletes one, changes its editions, writes or drops a rewording, settles a conflict, makes or
+lifts a cut, or records a run or a note. Any member can still correct or remove the sentence beneath a
+rewording or a cut, or make it required.
 
 **Only tested:**
 - That the routes call the proved functions, with the revision, the edition and the `replaces` that
@@ -227,10 +252,11 @@ a run or a note. Any member can still correct or remove the sentence beneath a r
 - Which refusal an edit, a run or a note gets, if several apply, and the limit of 5,000 lines.
 - Which stories `GET /conflicts`, `GET /corrections` and `GET /stories` list, and that a story's
   corrections come oldest run first.
+- That a cut makes no correction due, and clears none.
 - Which notes a run shows, and that `by` and `at` are the caller and the time.
 - Which role may call each route, and that a stranger or someone who has left gets the same replies
   whether or not a story was filed or corrected.
 - That an admin can end any other member's access, and that one admin is always left.
-- Requests that race, and crashes and disk faults during a correction, a run or a note.
+- Requests that race, and crashes and disk faults during a correction, a cut, a run or a note.
 
 Trimming is also compared with a search of every subset, and long random histories with a plain model.
