@@ -140,6 +140,7 @@ for `/stories/:id`, and `E` for `S/editions/:name`.
   neither the line's `text` nor its `source`. Once the line has a note, it's due just when the master
   differs from the latest note's `corrected`, even by going back to what ran. Each has `run`,
   `edition`, `sentence`, the text that `ran`, and the master's `corrected` text, or null if it's gone.
+  Mending a title or a rewording makes nothing due.
 - **A note** answers every run under that edition's name in which the sentence is due, and adds
   `{sentence, corrected, note, by, at}` to their `notes`. If there's none, you get 409 `nothing_due`.
   `corrected` has to be sent, if only as null, and gets 409 `wrong_source` if it isn't what's due.
@@ -168,8 +169,8 @@ quiet. After 20,000 edits to a story of 3,000 words, the data took 4 MB.
 
 **Proved of what an edition shows,** for every story:
 - It has its required sentences, and no sentence without those it depends on.
-- Its `text` is its sentences in the master's order, each once, with a space between them. That text
-  has `words` words, which is within the limit, and `omitted` lists all the other sentences.
+- If it fits, its `text` is its sentences in the master's order, each once, with a space between them.
+  `words` counts that text, and is within the limit. `omitted` lists all the other sentences.
 - It has no sentence that the desk has cut from it, unless that's required or a required one depends
   on it. `cuts` lists exactly its own cuts, in the master's order.
 - It leaves out a sentence only if keeping it would bring back a cut one, or push out a required one or
@@ -186,14 +187,15 @@ quiet. After 20,000 edits to a story of 3,000 words, the data took 4 MB.
   all its editions, and no others.
 
 **Proved of each change to a story:**
-- An edit, a removal or a rewording that names an old revision is refused. Each change to a sentence
-  or an edition is accepted just when it's valid, and one that's refused changes nothing.
+- An edit, a removal or a rewording that names an old revision is refused.
+- A change to a sentence or an edition is refused just when it breaks a rule or a limit under Routes.
+  It then changes nothing.
 - Changing a sentence's text ends all of its rewordings, turns each into a conflict that keeps the
   desk's words, and keeps its earlier conflicts.
 - Once an edit made in an edition is accepted, that edition's wording of the sentence is the text that
   was sent.
-- An edit made in an edition that has a current rewording of the sentence leaves the shared text as it
-  was, unless `replaces` is exactly that text.
+- Text typed over an edition's current rewording never replaces the master's text, unless `replaces`
+  quotes the master exactly.
 - Adding, editing, moving or removing a sentence does what was asked, and leaves the other sentences
   as they were, with their rewordings, conflicts and cuts.
 - Removing a sentence turns each of its rewordings into a conflict, and keeps those that it had. They
@@ -203,42 +205,45 @@ quiet. After 20,000 edits to a story of 3,000 words, the data took 4 MB.
 - Making or lifting a cut changes that one cut and nothing else: no sentence, revision, limit, rewording
   or conflict. A new cut of a sentence is refused just if it's required or a required one depends on it.
 - Editing, moving or rewording a sentence, settling its conflict and setting a limit all keep every cut.
-- An edit that leaves `required` and `needs` alone never brings back a sentence that's cut.
+- Editing a sentence's text or priority never brings back one that's cut. Changing `required` or `needs`
+  can, and so can adding a required sentence that needs it.
 - A new title leaves the sentences, editions, rewordings, conflicts and cuts as they were.
 - A story never has a sentence that needs a missing one, two sentences with one id, or a rewording, a
   conflict or a cut for an edition that it doesn't have.
 
 **Proved of runs and notes:**
-- A run has exactly the approved text, and the lines, word count and title that its edition has then.
-  It's only made if the edition fits, isn't empty and has that text. It takes its story's next number,
-  and changes no other run or note.
-- A run's list of what's due has each line that the rule above makes due, in order, with the words that
-  ran and the master as it is now. A story's list has those of all its runs, and no others.
-- A note is accepted just if its sentence is due under its edition's name, and it quotes the master as
-  it is now. It's kept as it was sent, for just the runs in which that was due, and one that's refused
-  changes nothing.
+- A run is only made if its edition fits, isn't empty and has exactly the approved text. It keeps that
+  text, with the edition's lines and word count. It takes its story's next number, and changes no other
+  run or note.
+- A run has the title that its story has at that moment. The approval doesn't cover the title, so it may
+  have changed since the desk read it.
+- A run lists exactly the lines on which a correction is due, in order, with the words that ran and the
+  master as it is now. A story's list has those of all its runs, and no others.
+- A note is accepted just if its sentence is due in a run of the edition that it names, and it quotes the
+  master as it is now. It's kept as it was sent, for just those runs. One that's refused changes nothing.
 - Whatever the master says later, a note silences no change but the one that it quotes, in its own
   edition's runs.
 
 Those proofs stop at the functions that the routes call. They don't cover reading a request or
 writing its reply.
 
-**Proved of every route,** including any that's added later. All but the last are also checked on
-each change that's saved, and their proofs assume that Stet's store works as it says.
+**Proved of every route,** including any that's added later. Only `POST /login` and `GET /healthz` can be
+called without signing in. That signing in finds the right member is only tested.
+
+Each change is also checked against the rules below before it's saved, and it's proved that no route
+fails those checks, if Stet's store works as it says. That the checks would catch a bad change is only
+tested.
 - No rewording outlasts a correction. Each becomes a conflict, whoever made the correction.
-- A sentence that's removed, or swapped for a new one, leaves each of its rewordings and conflicts as
-  a conflict with the desk's words. A conflict arises in no way but these two.
-- A sentence that changes gets a later revision, so an older one can't be put back.
-- A change that gives a sentence a new revision leaves its cuts as they were.
+- When a sentence is removed, or swapped for a new one, its rewordings and conflicts stay as conflicts,
+  with the desk's words.
+- A sentence that's already in a story only gains a conflict by being corrected or removed.
+- Changing a sentence's text, priority, `required` or `needs` raises its revision, and keeps its cuts.
 - A story never uses a sentence's id again.
 - A run or a note is never altered, and is only removed along with its story.
 - A story isn't deleted while a correction is due on it, and leaves no runs or notes behind.
-- Only `POST /login` and `GET /healthz` can be called without signing in. That signing in finds the
-  right member is only tested.
 
-The first five compare a story with what was saved under its id just before. So they wouldn't stop a
-later route from restoring a deleted story from an old copy. What's proved is that the checks in
-src/state.stet never fail. That they refuse a bad change is only tested.
+The rules about sentences compare a story with what was saved just before. So they wouldn't stop a later
+route from restoring a deleted story from an old copy.
 
 **Checked on every change before it's saved,** but not proved: only members change stories, and only
 the desk deletes one, changes its editions, writes or drops a rewording, settles a conflict, makes or
