@@ -49,3 +49,61 @@ worst first. Unless one says otherwise, it starts from the story in TICKET.md's 
    correction, a cut and an admin's run still worked, and deleting stories made room again.
 8. **A limit does nothing for a language that's written without spaces.** A sentence of 600 Chinese
    characters is one word, and fits a limit of 1.
+
+## 2027-01-07, at 62fc8a2: no bug found
+
+### What I tried
+This review looked where the one above didn't. All of it was against the built server.
+- **Upgrades.** Random data from five earlier builds, back to b8b3381, opened by this one after a stop
+  and after a kill, and also passed through all six in turn. Everything read as before, with no cuts or
+  runs made up. An earlier build refuses data that it would lose, and leaves it intact.
+- **Races between different requests,** 300 times each: a correction against a run, a note, a rewording
+  and the story's deletion; a run against that deletion and against its own repeat; a removal against a
+  new need; and a cut against its edition's deletion. Each ended as if one had come first.
+- **Access that ends.** Two admins ousting each other, 40 times, always left one of them. A request was
+  refused if its author was demoted, removed or signed out, or changed their password, while its body
+  was arriving. README.md's way to replace an admin works, and a removed one doesn't come back.
+- **The data folder.** Reached through a link, removed, moved or replaced while in use, unable to grow,
+  and with one byte changed, which stops it from starting. 15 kills during corrections, runs and notes,
+  14 of them while the store was rewriting its log, lost nothing that was acknowledged.
+- **Lists.** Paging through all three while stories were added and deleted and the server was killed
+  gave each story once. So did 30,000 stories with a run each, which restarted in about a second.
+- **Size and load.** All 20,000 cuts in one story, and the largest story in text that doubles in JSON.
+  With 200 callers at once on the largest story, a small one was still read and corrected in 0.1 s.
+- README.md's example as written, invisible characters, huge limits, look-alike names and paths, and
+  repeats of the largest writes.
+
+### For the owner to decide
+These add to the eight above. I saw them all, and they're worst first. Unless one says otherwise, it
+starts from the story in TICKET.md's cases.
+
+9. **A client that always sends `replaces` can wipe the lead by changing a priority.** The desk rewords 1
+   in `print` as "Three dead." A reporter sends that line back there unchanged, with priority 1 and its
+   `source` as `replaces`. That gets 200, and `web` now begins "Three dead." The old lead survives only
+   in a conflict. NOTES.md allows this, and without `replaces` only the priority would change. But
+   README.md says "To be safe, always quote the text that you edited", and quoting the rewording itself
+   gets 409 `wrong_source`. Should an unchanged rewording count as left out, even with `replaces`?
+10. **A rewording can go on showing a fact that was corrected in the sentence that it needs.** In a story
+    of two sentences, "“It is out,” she said." needs "Chief Ada Okoro spoke." The desk rewords the
+    quotation as "“It is out,” Okoro said." A reporter corrects the other to "Chief Ben Hall spoke." The
+    edition reads "Chief Ben Hall spoke. “It is out,” Okoro said.", with no conflict. Rule 3 only covers
+    the sentence beneath the rewording. Should the desk hear of a correction to one that it needs?
+11. **A reporter's edit can take a sentence out of a full edition.** The desk cuts 2 from `web`. A reporter
+    then patches 3 with `{"revision": 1, "needs": [2]}`. `web` loses "Quay Road stays shut until Monday."
+    The only sign is `omitted` [2, 3]. This is gap 1 the other way round. Should the desk be alerted?
+12. **Settling a conflict late deletes a colleague's new rewording.** `print` has a conflict on 1. One desk
+    editor settles it by rewording 1 as "Four dead." Another, who still sees the conflict, settles it with
+    `DELETE E/rewordings/1`. That gets 204, and "Four dead." is gone. Any cure for gap 6 should cover this.
+13. **`GET /healthz` says "ok" while nothing can be saved.** With the data folder removed or its files
+    replaced under a running server, every write got 503, and it still gave 200. Copying a backup over
+    the files in place is worse: writes got 201, and the next start refused the data as damaged. Should
+    the health check cover saving, and README.md say to stop the server before restoring?
+14. **Editing a huge story without a pause takes more disk than README.md suggests, and can fail a later
+    write.** Nine minutes of corrections to the largest story, with five runs, grew 26 MB of data to
+    19 GB. In another test I made 1,000 rewordings and 1,000 corrections in such a story, and then 20,000
+    cuts in one of short sentences. Both times that I did so, just after the store had shrunk a log of
+    over 10 GB, one cut got 500 `unsure`, and writes stalled for over 2 s. The cut hadn't been made.
+    I don't count this as a bug, since it's the library's CPU limit and no newsroom writes like that:
+    99,000 corrections to a story of 30,000 words stayed near 300 MB and under 0.2 s.
+15. **A sentence can look blank.** Text that's only a zero-width space (U+200B) is accepted, even for the
+    required lead, and counts as one word. So is such a title. Should "not blank" rule those out?
