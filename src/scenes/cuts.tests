@@ -1,29 +1,12 @@
 // The desk cuts a sentence from one edition.
 import tasks
 import server/scenarios { TestClient, anonymous, kill, start }
-import ./newsroom { correction, file_story, hire, record_run, refusal_of, set_edition, with_server }
+import ./newsroom {
+  correction, file_live_story, file_story, hire, record_run, refusal_of, set_edition, with_road,
+  with_server, with_updates,
+}
 
 with scenarios
-
-const with_updates =
-  "A fire killed three people. Follow our live updates below. Police are investigating."
-
-const with_road = "A fire killed three people. Quay Road stays shut until Monday."
-
-// Returns the paths of the story, its print edition, which has no room for sentence 3, and its web
-// edition.
-fn file_live_story(desk: TestClient) -> (Text, Text, Text) {
-  story = `
-    {"title": "Dock fire", "sentences": [
-      {"text": "A fire killed three people.", "required": true},
-      {"text": "Follow our live updates below.", "priority": 2},
-      {"text": "Quay Road stays shut until Monday.", "priority": 5},
-      {"text": "Police are investigating.", "priority": 7}
-    ]}
-    `
-  path = "/stories/{desk.post("/stories", story).text_at("id")}"
-  (path, set_edition(desk, path, "print", 13), set_edition(desk, path, "web", none))
-}
 
 fn cut(desk: TestClient, edition: Str, id: Int) {
   expect desk.put("{edition}/cuts/{id}", "").status() == 204

@@ -53,6 +53,26 @@ pub fn set_edition(desk: TestClient, story: Str, name: Str, word_limit: Int?) ->
   path
 }
 
+pub const with_updates =
+  "A fire killed three people. Follow our live updates below. Police are investigating."
+
+pub const with_road = "A fire killed three people. Quay Road stays shut until Monday."
+
+// Returns the paths of the story, its print edition, which has no room for sentence 3, and its web
+// edition.
+pub fn file_live_story(desk: TestClient) -> (Text, Text, Text) {
+  story = `
+    {"title": "Dock fire", "sentences": [
+      {"text": "A fire killed three people.", "required": true},
+      {"text": "Follow our live updates below.", "priority": 2},
+      {"text": "Quay Road stays shut until Monday.", "priority": 5},
+      {"text": "Police are investigating.", "priority": 7}
+    ]}
+    `
+  path = "/stories/{desk.post("/stories", story).text_at("id")}"
+  (path, set_edition(desk, path, "print", 13), set_edition(desk, path, "web", none))
+}
+
 pub const lead = "A fire at a dockside warehouse killed three people."
 
 fn file_dockside_story(desk: TestClient) -> Text {

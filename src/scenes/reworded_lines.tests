@@ -2,7 +2,8 @@
 import json
 import server/scenarios
 import ./newsroom {
-  correction, file_reworded_story, hire, lead, replacement, set_edition, with_server,
+  correction, file_live_story, file_reworded_story, hire, lead, refusal_of, replacement,
+  set_edition, with_server,
 }
 
 with scenarios
@@ -50,6 +51,30 @@ test "a rewording that's sent back with a new priority changes only the priority
     shown = ann.get(brief)
     expect shown.text_at("text") == "Fire kils three. Quay Road shut. Police are investigating."
     expect shown.json_at("conflicts") == "[]"
+  })
+}
+
+test "sending a rewording back with its source leaves the master's text, which is edited directly" {
+  with_server(() => {
+    (ann, dee) = (hire("ann", "reporter"), hire("dee", "desk"))
+    (path, print, web) = file_live_story(dee)
+    full = dee.get(web).text_at("text")
+    expect dee.put("{print}/rewordings/1", correction(1, "Three dead.")).status() == 204
+    resent =
+      `{"revision":1,"text":"Three dead.","priority":1,"replaces":"A fire killed three people."}`
+    expect ann.patch("{print}/sentences/1", resent).status() == 200
+
+    master = ann.get(path)
+    expect master.text_at("sentences.0.text") == "A fire killed three people."
+    expect master.int_at("sentences.0.priority") == 1 and master.int_at("sentences.0.revision") == 2
+    expect ann.get(web).text_at("text") == full and ann.get(print).json_at("conflicts") == "[]"
+    expect ann.get(print).text_at("text")
+      == "Three dead. Follow our live updates below. Quay Road stays shut until Monday."
+
+    misquoted = `{"revision":2,"text":"Three dead.","priority":1,"replaces":"Three dead."}`
+    expect refusal_of(ann.patch("{print}/sentences/1", misquoted)) == "wrong_source"
+    expect ann.patch("{path}/sentences/1", correction(2, "Three dead.")).status() == 200
+    expect ann.get(web).text_at("text").starts_with("Three dead. Follow")
   })
 }
 
