@@ -272,6 +272,13 @@ pub fn Story.apply(edit self, id: Int, change: Edit, made_in: Str? = none) {
     }
   }
 
+  // Sending an edition's rewording back to it changes no shared text, and costs no edition its own.
+  claim every at, was in old @sentences {
+    if made_in is some(name) and change.text == was.rewordings.get(name) {
+      @sentences[at].text == was.text and identical(@sentences[at].rewordings, was.rewordings)
+    }
+  }
+
   at = @position(id)
   if change.needs is some(needs) { check_needs(needs, @sentences) }
   shared_change = @sentences[at].shared_edit(change, made_in)
