@@ -19,7 +19,8 @@
 5. A correction, wherever it's made, reaches the master and every edition, and once it's
    acknowledged a crash doesn't lose it.
 6. Nobody overwrites a change to a shared sentence that they haven't seen. Text typed over a current
-   rewording never replaces the shared sentence unless the request quotes that sentence.
+   rewording never replaces the shared sentence unless the request quotes that sentence. Sending an
+   edition's current rewording back to it never changes the master's text.
 7. Only the newsroom sees its stories, and only the desk changes editions and rewordings, makes or
    lifts cuts, or records runs and notes.
 8. A run keeps exactly the words that the desk approved, whatever is changed afterward.
@@ -53,8 +54,7 @@
 - An edit made in an edition may name a sentence that the edition has trimmed out or cut. A sentence
   that's added in an edition is trimmed like any other, and one that's removed there leaves every
   edition.
-- `replaces` is checked whenever it's sent, even with no `text`. With the right one, text that's
-  exactly the rewording isn't left out: it becomes the shared sentence, like any other correction.
+- `replaces` is checked whenever it's sent, even with no `text`.
 - Every accepted edit raises a sentence's revision. Moving or rewording it doesn't.
 - A conflict stays until the desk settles it, even if a later correction restores the old text. To
   keep the old rewording, the desk sends it again with the new revision.

@@ -107,12 +107,14 @@ for `/stories/:id`, and `E` for `S/editions/:name`.
 - **`replaces`** quotes the master's text, in the master or in an edition. If it isn't exactly that,
   you get 409 `wrong_source`.
 - **Text that's sent to an edition's sentence** replaces the master's. Where the edition has a current
-  rewording, even one that's trimmed out, it needs `replaces`, or you get 409 `reworded`. Without
-  `replaces`, text that's exactly the rewording counts as left out. The master's own text, typed over
-  a different rewording, always gets `reworded`, since only the desk can drop that rewording.
-- **If the desk drops a rewording** between your read and your edit, the service can't tell what you
-  saw unless you send `replaces`, and your text replaces the master's. To be safe, always quote the
-  text that you edited.
+  rewording, even one that's trimmed out, it needs `replaces`, or you get 409 `reworded`. The
+  master's own text, typed over a different rewording, always gets `reworded`, since only the desk can
+  drop that rewording.
+- **Text that's exactly the edition's current rewording** counts as left out, with or without
+  `replaces`. To make a rewording the shared sentence, edit the master.
+- **Send `text` only when you changed it,** and quote the line's `source` as `replaces` if it has one.
+  If the desk drops or changes a rewording between your read and your edit, the service can't tell
+  that the old words were its, and may take them for a correction of the master.
 - **A refused edit** changes nothing. A missing sentence, an unknown need or a stale revision is
   reported first, then `wrong_source`, then `reworded`.
 - **A conflict** has its `edition` and `sentence`, the desk's `rewording`, the `source` that it was
@@ -196,6 +198,7 @@ quiet. After 20,000 edits to a story of 3,000 words, the data took 4 MB.
   was sent.
 - Text typed over an edition's current rewording never replaces the master's text, unless `replaces`
   quotes the master exactly.
+- Sending an edition's current rewording back to it never changes the master's text, or any rewording.
 - Adding, editing, moving or removing a sentence does what was asked, and leaves the other sentences
   as they were, with their rewordings, conflicts and cuts.
 - Removing a sentence turns each of its rewordings into a conflict, and keeps those that it had. They

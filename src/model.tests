@@ -104,11 +104,8 @@ fn Model.answer(self, one: Shared, change: Edit, made_in: Str?) -> Answer {
   typed = change.text else return :accepted(one.text)
   local = @local(made_in else return :accepted(typed), one.id) else return :accepted(typed)
   if local.written_at < one.corrected_at { return :accepted(typed) }
-  if change.replaces is none {
-    return if typed == local.text { :accepted(one.text) } else { :refused("reworded") }
-  }
-
-  if typed == one.text and typed != local.text { :refused("reworded") } else { :accepted(typed) }
+  if typed == local.text { return :accepted(one.text) }
+  if change.replaces is none or typed == one.text { :refused("reworded") } else { :accepted(typed) }
 }
 
 // Few enough that corrections often repeat or restore a text.

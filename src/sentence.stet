@@ -90,10 +90,10 @@ pub fn Sentence.shared_edit(self, change: Edit, made_in: Str?) -> Edit {
   name = made_in else return change
   rewording = @rewordings.get(name) else return change
   text = change.text else return change
-  if text == rewording and change.replaces is none { return Edit { ..change, text: none } }
+  if text == rewording { return Edit { ..change, text: none } }
 
   // Sending the shared text again is no correction, so the rewording would stay on top of it.
-  if text == @text and rewording != @text { fail Refusal.stays_hidden }
+  if text == @text { fail Refusal.stays_hidden }
   if change.replaces is none { fail Refusal.source_not_quoted }
   change
 }

@@ -230,7 +230,7 @@ spec fn Story.lacks_quote(self, edition: Str?, id: Int, change: Edit) -> Bool {
 
 // Whether the edit only sends back the edition's rewording, which counts as leaving the text out.
 spec fn resends(change: Edit, sentence: Sentence, edition: Str?) -> Bool {
-  edition is some(name) and change.replaces is none and change.text == sentence.rewordings.get(name)
+  edition is some(name) and change.text == sentence.rewordings.get(name)
 }
 
 // `made_in` is the edition that the edit's author was reading, or none for the master.

@@ -156,6 +156,8 @@ test "a shared sentence is only replaced by someone who was shown it, or who quo
     _ = dee.patch("{place}/sentences/2", body.finish())
 
     knows_it = if quoted is none { place != brief } else { quoted == shared }
-    expect dee.get(web).text_at("sentences.1.text") == if knows_it { typed } else { shared }
+    is_resent = place == brief and typed == reworded
+    expect dee.get(web).text_at("sentences.1.text")
+      == if knows_it and not is_resent { typed } else { shared }
   })
 }
