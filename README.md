@@ -80,7 +80,7 @@ for `/stories/:id`, and `E` for `S/editions/:name`.
 | `DELETE S/sentences/:n?revision=R` | reporter | Refused while another sentence needs it. Its rewordings become conflicts, and its cuts go |
 | Those four under `E/sentences` | reporter | The same edits, made in an edition. They change the master |
 | `PUT E` | desk | `{word_limit}`, which is null for a full edition. Adds or changes it |
-| `GET E` | reporter | The trimmed edition, and its `conflicts` and `cuts` |
+| `GET E` | reporter | The trimmed edition, and its `rewordings`, `conflicts` and `cuts` |
 | `DELETE E` | desk | Its rewordings, conflicts and cuts go too. Its runs, and what's due on them, stay |
 | `PUT E/rewordings/:n` | desk | `{revision, text}`. Rewords a sentence here only, and settles its conflict |
 | `DELETE E/rewordings/:n` | desk | Goes back to the shared sentence, and settles its conflict |
@@ -117,6 +117,8 @@ for `/stories/:id`, and `E` for `S/editions/:name`.
   that the old words were its, and may take them for a correction of the master.
 - **A refused edit** changes nothing. A missing sentence, an unknown need or a stale revision is
   reported first, then `wrong_source`, then `reworded`.
+- **An edition's `rewordings`** are its current ones, each as `{sentence, text}`, in the master's order.
+  They include any that are trimmed out or cut, whatever the `status`.
 - **A conflict** has its `edition` and `sentence`, the desk's `rewording`, the `source` that it was
   written for, and the sentence's `revision` and `corrected` text. If the sentence has been removed,
   `corrected` is null and `revision` is its last. Those come after the edition's other conflicts,
@@ -183,6 +185,7 @@ quiet. After 20,000 edits to a story of 3,000 words, the data took 4 MB.
 - Each line has its sentence's `revision`. Its text is the edition's current rewording if there is
   one, and otherwise the master's, and `reworded` says which. Only a reworded line has `source`, which
   is the master's text.
+- `rewordings` lists exactly its own current ones, in the master's order.
 - Its list of conflicts has exactly its own, each with the desk's words, the text that they were
   written for, and the sentence and its revision as they are now. Those of removed sentences come
   last, lowest id first, with the last revision and no corrected text. A story's list has those of

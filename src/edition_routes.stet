@@ -9,7 +9,7 @@ import ./edition { View }
 import ./prose { Wording }
 import ./roles { AnyMember, Desk }
 import ./state { database }
-import ./story { Edition, EditionName, WordLimit }
+import ./story { Edition, EditionName, Rewording, WordLimit }
 
 // No write replies with an edition's text. A reply is sent again to a request that repeats its
 // idempotency key, and could then show a rewording whose source has since been corrected.
@@ -28,6 +28,7 @@ data EditionReply {
   title: Text,
   word_limit: Int?,
   view: format.Flat<View>,
+  rewordings: List<Rewording>,
   conflicts: List<Notice>,
   cuts: List<Int>,
 }
@@ -40,6 +41,7 @@ fn show(_: AnyMember, request: Request, id: Str, name: Str) -> EditionReply {
     title: story.title,
     word_limit: story.edition(name).word_limit,
     view: format.Flat { value: edition.view(story, name) },
+    rewordings: story.rewordings(name),
     conflicts: conflicts.in_edition(story, name),
     cuts: story.cuts(name),
   }))
@@ -65,7 +67,7 @@ fn delete(desk: Desk, request: Request, id: Str, name: Str) -> Response {
   })
 }
 
-data Rewording is Json { revision: Int, text: Wording }
+data NewRewording is Json { revision: Int, text: Wording }
 
 fn reword(
   desk: Desk,
@@ -73,7 +75,7 @@ fn reword(
   id: Str,
   name: Str,
   sentence: Int,
-  new: Rewording,
+  new: NewRewording,
 ) -> Response {
   database.write(request, desk.caller, (state, _) => {
     state.change_story(id, story => story.reword(name, sentence, new.revision, new.text))

@@ -6,7 +6,7 @@ import ./conflicts
 import ./edition
 import ./run { Run, Signature }
 import ./sentence { Draft, Edit }
-import ./story { Edition, Story }
+import ./story { Edition, Rewording, Story }
 
 data Shared {
   id: Int,
@@ -36,10 +36,12 @@ fn Model.local(self, name: Str, id: Int) -> Local? {
   @locals.first_where(local => local.edition == name and local.id == id)
 }
 
-fn Model.wording(self, name: Str, one: Shared) -> Text {
-  local = @local(name, one.id) else return one.text
-  if local.written_at > one.corrected_at { local.text } else { one.text }
+fn Model.current(self, name: Str, one: Shared) -> Text? {
+  local = try @local(name, one.id)
+  if local.written_at > one.corrected_at { some(local.text) } else { none }
 }
+
+fn Model.wording(self, name: Str, one: Shared) -> Text { @current(name, one) else one.text }
 
 fn Model.text(self, name: Str, ids: Set<Int>) -> Text {
   @master.filter(one => ids.has(one.id)).map(one => @wording(name, one)).join(" ")
@@ -217,6 +219,11 @@ test "editions and conflicts agree with the model after every step" (seed: u64) 
       }
 
       expect printed == model.printed(name) and real.cuts(name) == model.cuts_in(name)
+      expect real.rewordings(name) == model.master.filter_map(one => Rewording {
+        sentence: one.id,
+        text: try model.current(name, one),
+      })
+
       expect model.conflicts(name) == conflicts.in_edition(real, name).map(notice => {
         fate = notice.corrected else "removed at {notice.revision}"
         "{notice.sentence}: {notice.rewording} / {notice.source} / {fate}"

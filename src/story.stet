@@ -1,4 +1,5 @@
 // A story, and the changes that can be made to it.
+import json { Json }
 import server/store
 import ./edition { is_essential, must_show }
 import ./prose { Title, Wording }
@@ -451,6 +452,22 @@ pub fn Story.drop_local_wording(edit self, name: Str, id: Int) {
   at = @position(id)
   if not @sentences[at].has_local_wording(name) { fail Refusal.no_such_rewording }
   @sentences[at].drop_local_wording(name)
+}
+
+pub data Rewording is Json { sentence: Int, text: Text }
+
+// The edition's current rewordings, whether or not it shows their sentences, in the master's order.
+pub fn Story.rewordings(self, name: Str) -> List<Rewording> {
+  spec reworded = @sentences.filter(sentence => sentence.rewordings.has(name))
+  claim result.size == reworded.size
+  claim every at, listed in result {
+    listed.sentence == reworded[at].id and reworded[at].rewordings.get(name) == listed.text
+  }
+
+  @sentences.filter_map(sentence => Rewording {
+    sentence: sentence.id,
+    text: try sentence.rewordings.get(name),
+  })
 }
 
 pub spec fn Story.has_cut(self, name: Str, id: Int) -> Bool {

@@ -152,6 +152,7 @@ fn expect_same_master(shown: Reply, own: Story) {
 
 fn expect_same_edition(shown: Reply, own: Story, name: Str) {
   expect shown.json_at("word_limit") == json.encode(own.edition(name).word_limit)
+  expect shown.json_at("rewordings") == json.encode(own.rewordings(name))
   expect shown.json_at("conflicts") == json.encode(conflicts.in_edition(own, name))
   expect shown.json_at("cuts") == json.encode(own.cuts(name))
   expect json.decode<edition.View>(shown.body) == edition.view(own, name)

@@ -1,6 +1,8 @@
 import tasks
 import server/scenarios
-import ./newsroom { correction, file_story, hire, replacement, set_edition, with_server }
+import ./newsroom {
+  correction, file_live_story, file_story, hire, replacement, set_edition, with_server,
+}
 
 with scenarios
 
@@ -117,5 +119,27 @@ test "a deleted edition's rewordings don't come back with its name" {
     expect dee.put("{brief}/rewordings/1", correction(1, "Fire kills three.")).status() == 404
     expect dee.get(set_edition(dee, path, "brief", 5)).text_at("text")
       == "A fire killed three people."
+  })
+}
+
+test "an edition lists its current rewordings in the master's order, even those that it doesn't show" {
+  with_server(() => {
+    dee = hire("dee", "desk")
+    (path, print, web) = file_live_story(dee)
+    expect dee.put("{print}/rewordings/4", correction(1, "Police probe.")).status() == 204
+    expect dee.put("{print}/rewordings/3", correction(1, "Road shut.")).status() == 204
+    expect dee.put("{print}/cuts/3", "").status() == 204
+    both = `[{"sentence":3,"text":"Road shut."},{"sentence":4,"text":"Police probe."}]`
+    expect dee.get(print).json_at("rewordings") == both
+    expect dee.get(web).json_at("rewordings") == "[]"
+
+    report = dee.get(set_edition(dee, path, "print", 4))
+    expect report.text_at("status") == "too_long" and report.json_at("rewordings") == both
+
+    for id in [3, 4] {
+      expect dee.patch("{path}/sentences/{id}", correction(1, "It's over.")).status() == 200
+    }
+
+    expect dee.get(print).json_at("rewordings") == "[]"
   })
 }
