@@ -46,6 +46,11 @@ pub fn replacement(revision: Int, replaces: Str, text: Str) -> Text {
   json.object().put("revision", revision).put("replaces", replaces).put("text", text).finish()
 }
 
+// The same, for a rewording that quotes the desk's earlier words.
+pub fn rewording_over(revision: Int, previous: Str, text: Str) -> Text {
+  json.object().put("revision", revision).put("previous", previous).put("text", text).finish()
+}
+
 // Returns the edition's path.
 pub fn set_edition(desk: TestClient, story: Str, name: Str, word_limit: Int?) -> Text {
   path = "{story}/editions/{name}"

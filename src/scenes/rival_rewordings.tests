@@ -1,0 +1,99 @@
+// The desk's editors replace and delete each other's rewordings only by quoting them.
+import tasks
+import server/scenarios
+import ./newsroom { correction, file_live_story, hire, refusal_of, rewording_over, with_server }
+
+with scenarios
+
+test "a rewording is only replaced by someone who quotes it" {
+  with_server(() => {
+    (dee, eve) = (hire("dee", "desk"), hire("eve", "desk"))
+    (_, print, _) = file_live_story(dee)
+    lead = "{print}/rewordings/1"
+    expect dee.put(lead, correction(1, "Fire kills three.")).status() == 204
+    before = dee.get(print).body
+    for (body, code) in [
+      (correction(1, "Three dead."), "rewording_changed"),
+      (`{"revision":1,"text":"Three dead.","previous":null}`, "rewording_changed"),
+      (rewording_over(1, "Fire kills two.", "Three dead."), "rewording_changed"),
+      (rewording_over(1, "Fire kills three. ", "Three dead."), "rewording_changed"),
+      (correction(9, "Three dead."), "stale_revision"),
+      (correction(9, "Fire kills three."), "stale_revision"),
+    ] {
+      expect refusal_of(eve.put(lead, body)) == code and dee.get(print).body == before
+    }
+
+    quoting = rewording_over(1, "Fire kills three.", "Three dead.")
+    for body in [
+      quoting,
+      quoting,
+      correction(1, "Three dead."),
+      rewording_over(1, "", "Three dead."),
+    ] {
+      expect eve.put(lead, body).status() == 204
+      expect dee.get(print).text_at("text").starts_with("Three dead. Follow")
+    }
+
+    first = rewording_over(1, "More online.", "See the web.")
+    expect refusal_of(eve.put("{print}/rewordings/2", first)) == "rewording_changed"
+    expect eve.put("{print}/rewordings/9", first).status() == 404
+  })
+}
+
+test "settling a conflict late doesn't delete the rewording that has settled it" {
+  with_server(() => {
+    (dee, eve) = (hire("dee", "desk"), hire("eve", "desk"))
+    (path, print, _) = file_live_story(dee)
+    lead = "{print}/rewordings/1"
+    expect dee.put(lead, correction(1, "Three dead.")).status() == 204
+    expect dee.patch("{path}/sentences/1", correction(1, "A fire killed four people.")).status()
+      == 200
+    expect eve.get(print).int_at("conflicts.size") == 1
+      and eve.get(print).json_at("rewordings") == "[]"
+
+    expect dee.put(lead, correction(2, "Four dead.")).status() == 204
+    for query in ["", "?previous=Three%20dead."] {
+      expect refusal_of(eve.delete("{lead}{query}")) == "rewording_changed"
+    }
+
+    expect dee.get(print).text_at("text").starts_with("Four dead. Follow")
+    for status in [204, 404] {
+      expect eve.delete("{lead}?previous=Four%20dead.").status() == status
+    }
+  })
+}
+
+test "of three editors who reword one sentence at once, one wins and the others are told" {
+  with_server(() => {
+    editors = ["dee", "eve", "flo"].map(name => hire(name, "desk"))
+    (_, print, _) = file_live_story(editors[0])
+    statuses = simulate(only: [], () => tasks.map_index(3, i => {
+      editors[i].put("{print}/rewordings/1", correction(1, "Version {i}.")).status()
+    }))
+
+    expect statuses.sorted() == [204, 409, 409]
+    winner = statuses.find(204) else panic("one was 204")
+    expect editors[0].get(print).text_at("rewordings.0.text") == "Version {winner}."
+  })
+}
+
+test "when two editors settle one conflict at once, the new words are kept" {
+  with_server(() => {
+    (dee, eve) = (hire("dee", "desk"), hire("eve", "desk"))
+    (path, print, _) = file_live_story(dee)
+    lead = "{print}/rewordings/1"
+    expect dee.put(lead, correction(1, "Three dead.")).status() == 204
+    expect dee.patch("{path}/sentences/1", correction(1, "A fire killed four people.")).status()
+      == 200
+    statuses = simulate(
+      only: [],
+      () => tasks.all(
+        () => dee.put(lead, correction(2, "Four dead.")).status(),
+        () => eve.delete(lead).status(),
+      ),
+    )
+
+    expect statuses is (204, 204) | (204, 409)
+    expect dee.get(print).json_at("rewordings") == `[{"sentence":1,"text":"Four dead."}]`
+  })
+}
