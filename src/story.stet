@@ -415,7 +415,26 @@ spec fn settles_only(was: Story, now: Story, name: Str, id: Int, rewording: Word
     }
 }
 
-pub fn Story.reword(edit self, name: Str, id: Int, revision: Int, text: Wording) {
+// Whether each current rewording, in any edition, is still there unless it's what was quoted.
+spec fn loses_only_quoted(was: Story, now: Story, quoted: Str?) -> Bool {
+  now.sentences.size == was.sentences.size and every at, sentence in was.sentences {
+    every name, words in sentence.rewordings {
+      quoted == words or now.sentences[at].rewordings.get(name) == words
+    }
+  }
+}
+
+// `previous` quotes the desk's words that this replaces.
+pub fn Story.reword(
+  edit self,
+  name: Str,
+  id: Int,
+  revision: Int,
+  text: Wording,
+  previous: Str? = none,
+) {
+  claim loses_only_quoted(old self, self, previous)
+
   // It has to name the latest revision. The limit never stops a conflict from being settled.
   spec in_all = (old @sentences).sum(sentence => sentence.rewordings.size + sentence.conflicts.size)
   spec has_room = in_all + (old @orphans).size < 1_000 or (old self).has_local_wording(name, id)
@@ -438,7 +457,9 @@ pub fn Story.reword(edit self, name: Str, id: Int, revision: Int, text: Wording)
   @sentences[at].reword(name, revision, text)
 }
 
-pub fn Story.drop_local_wording(edit self, name: Str, id: Int) {
+pub fn Story.drop_local_wording(edit self, name: Str, id: Int, previous: Str? = none) {
+  claim loses_only_quoted(old self, self, previous)
+
   spec has_words = (old self).has_local_wording(name, id) or (old @orphans).has((name, id))
   claim succeeds == ((old @editions).has(name) and has_words)
   claim if succeeds {
