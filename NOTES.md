@@ -32,6 +32,8 @@
     removed or its edition is deleted.
 12. Making or lifting a cut changes nothing in the master, not even a revision, or in any other edition.
 13. Correcting only a sentence's text never brings it back into an edition that I cut it from.
+14. Rewording a sentence or settling a conflict never loses a current rewording that the request doesn't
+    quote.
 
 ## Other rules that a user would notice
 - Every change of a sentence's text is a correction, even a comma.
@@ -62,6 +64,9 @@
   answers the runs of both.
 - A run or a note keeps its author's name, even after that member is removed.
 - Sending the same text again records another run, unless the request repeats its idempotency key.
-- If two people set the same rewording, limit, title or position, or one makes a cut that the other
+- A `previous` that's null counts as left out, and an empty one is a wrong quotation. Repeating the
+  current words still needs the latest revision.
+- Deleting an edition needs no quotation, though its rewordings go with it.
+- If two people set the same limit, title or position, or one makes a cut that the other
   lifts, the later one wins.
 - An edition's name has 1 to 40 of a-z, 0-9 and -, and a title has at most 500 bytes.

@@ -82,8 +82,8 @@ for `/stories/:id`, and `E` for `S/editions/:name`.
 | `PUT E` | desk | `{word_limit}`, which is null for a full edition. Adds or changes it |
 | `GET E` | reporter | The trimmed edition, and its `rewordings`, `conflicts` and `cuts` |
 | `DELETE E` | desk | Its rewordings, conflicts and cuts go too. Its runs, and what's due on them, stay |
-| `PUT E/rewordings/:n` | desk | `{revision, text}`. Rewords a sentence here only, and settles its conflict |
-| `DELETE E/rewordings/:n` | desk | Goes back to the shared sentence, and settles its conflict |
+| `PUT E/rewordings/:n` | desk | `{revision, text}`, and perhaps `previous`. Rewords a sentence here only, and settles its conflict |
+| `DELETE E/rewordings/:n` | desk | Perhaps `?previous=`. Goes back to the shared sentence, and settles its conflict |
 | `PUT E/cuts/:n` | desk | No body. Cuts a sentence from this edition only. Cutting it again changes nothing |
 | `DELETE E/cuts/:n` | desk | Lifts the cut, or gets 404 if there's none |
 | `GET /conflicts` | reporter | Lists the stories that have conflicts, with those conflicts |
@@ -119,6 +119,11 @@ for `/stories/:id`, and `E` for `S/editions/:name`.
   reported first, then `wrong_source`, then `reworded`.
 - **An edition's `rewordings`** are its current ones, each as `{sentence, text}`, in the master's order.
   They include any that are trimmed out or cut, whatever the `status`.
+- **`previous`** quotes the desk's words exactly, and is percent-encoded in a query. Replacing or
+  deleting a current rewording needs it, and a first rewording or settling a conflict doesn't. If it's
+  needed and missing, or isn't the words that are there, whether current or in a conflict, you get 409
+  `rewording_changed` and nothing changes. A 404 or `stale_revision` comes first. Putting the very words
+  that are already current gets 204, whatever `previous` says.
 - **A conflict** has its `edition` and `sentence`, the desk's `rewording`, the `source` that it was
   written for, and the sentence's `revision` and `corrected` text. If the sentence has been removed,
   `corrected` is null and `revision` is its last. Those come after the edition's other conflicts,
@@ -208,6 +213,8 @@ quiet. After 20,000 edits to a story of 3,000 words, the data took 4 MB.
   then stay through every change but settling them or deleting their edition.
 - Rewording, settling a conflict, and setting or deleting an edition leave the shared sentences, and
   the other editions' limits, rewordings, conflicts and cuts, as they were.
+- Rewording a sentence or settling a conflict never loses a current rewording, unless `previous` quotes
+  it exactly.
 - Making or lifting a cut changes that one cut and nothing else: no sentence, revision, limit, rewording
   or conflict. A new cut of a sentence is refused just if it's required or a required one depends on it.
 - Editing, moving or rewording a sentence, settling its conflict and setting a limit all keep every cut.
@@ -257,10 +264,10 @@ lifts a cut, or records a run or a note. Any member can still correct or remove 
 rewording or a cut, or make it required.
 
 **Only tested:**
-- That the routes call the proved functions, with the revision, the edition and the `replaces` that
+- That the routes call the proved functions, with the revision, the edition and the quotations that
   the client sent, and send their answers. Random requests are compared with the same calls made
   directly. Saving can't tell which edition an edit was made in, so a later route has to pass that on.
-- Which refusal an edit, a run or a note gets, if several apply, and the limit of 5,000 lines.
+- Which refusal an edit, a rewording, a run or a note gets, if several apply, and the limit of 5,000 lines.
 - Which stories `GET /conflicts`, `GET /corrections` and `GET /stories` list, and that a story's
   corrections come oldest run first.
 - That a cut makes no correction due, and clears none.

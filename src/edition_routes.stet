@@ -67,7 +67,7 @@ fn delete(desk: Desk, request: Request, id: Str, name: Str) -> Response {
   })
 }
 
-data NewRewording is Json { revision: Int, text: Wording }
+data NewRewording is Json { revision: Int, text: Wording, previous: Text? = none }
 
 fn reword(
   desk: Desk,
@@ -78,14 +78,28 @@ fn reword(
   new: NewRewording,
 ) -> Response {
   database.write(request, desk.caller, (state, _) => {
-    state.change_story(id, story => story.reword(name, sentence, new.revision, new.text))
+    state.change_story(
+      id,
+      story => story.reword(name, sentence, new.revision, new.text, new.previous),
+    )
     http.empty(204)
   })
 }
 
-fn drop_rewording(desk: Desk, request: Request, id: Str, name: Str, sentence: Int) -> Response {
+// An empty `?previous=` is a wrong quotation, and not a missing one.
+data Quotation { previous: Text? = none }
+Quotation is http.Query { null_is_none = false }
+
+fn drop_rewording(
+  desk: Desk,
+  request: Request,
+  id: Str,
+  name: Str,
+  sentence: Int,
+  seen: Quotation,
+) -> Response {
   database.write(request, desk.caller, (state, _) => {
-    state.change_story(id, story => story.drop_local_wording(name, sentence))
+    state.change_story(id, story => story.drop_local_wording(name, sentence, seen.previous))
     http.empty(204)
   })
 }

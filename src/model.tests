@@ -110,6 +110,12 @@ fn Model.answer(self, one: Shared, change: Edit, made_in: Str?) -> Answer {
   if change.replaces is none or typed == one.text { :refused("reworded") } else { :accepted(typed) }
 }
 
+// Whether a request that quotes this may replace or delete what the desk has written.
+fn Model.is_quoted(self, name: Str, id: Int, previous: Text?) -> Bool {
+  if previous is not none { return previous == @local(name, id)?.text }
+  @current(name, @master.first_where(one => one.id == id) else return true) is none
+}
+
 // Few enough that corrections often repeat or restore a text.
 const texts: List<Text> = [
   "Fire.",
@@ -119,6 +125,11 @@ const texts: List<Text> = [
 ]
 
 const names: List<Text> = ["brief", "print"]
+
+// No quotation, the right one, or one that's probably wrong.
+fn some_quotation(local: Local?, edit rng: Rng) -> Text? {
+  [none, local?.text, local?.text, some(texts[rng.below(4)])][rng.below(4)]
+}
 
 fn take_step(edit real: Story, edit model: Model, edit rng: Rng, now: Int) {
   (text, name) = (texts[rng.below(4)], names[rng.below(2)])
@@ -155,7 +166,13 @@ fn take_step(edit real: Story, edit model: Model, edit rng: Rng, now: Int) {
       model.master[at] = Shared { ..model.master[at], priority, required, needs }
     }
     4..=6 if model.limits.has(name) => {
-      real.reword(name, id, revision, text)
+      previous = some_quotation(model.local(name, id), edit rng)
+      if not model.is_quoted(name, id, previous) and model.current(name, model.master[at]) != text {
+        expect real.reword(name, id, revision, text, previous) fails :rewording_changed
+        return
+      }
+
+      real.reword(name, id, revision, text, previous)
       model.locals.retain(local => local.edition != name or local.id != id)
       model.locals.push(Local {
         edition: name,
@@ -166,8 +183,15 @@ fn take_step(edit real: Story, edit model: Model, edit rng: Rng, now: Int) {
       })
     }
     7 if not model.locals.is_empty() => {
-      dropped = model.locals.remove(rng.below(model.locals.size))
-      real.drop_local_wording(dropped.edition, dropped.id)
+      which = rng.below(model.locals.size)
+      local = model.locals[which]
+      previous = some_quotation(local, edit rng)
+      if model.is_quoted(local.edition, local.id, previous) {
+        real.drop_local_wording(local.edition, local.id, previous)
+        _ = model.locals.remove(which)
+      } else {
+        expect real.drop_local_wording(local.edition, local.id, previous) fails :rewording_changed
+      }
     }
     8 if model.master.any(one => one.id != id and one.needs.has(id)) => {
       expect real.remove(id, revision) fails :still_needed(_)

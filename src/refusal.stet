@@ -18,6 +18,7 @@ pub type Refusal =
   | wrong_source
   | source_not_quoted
   | stays_hidden
+  | rewording_changed
   | too_long
   | edition_changed
   | empty_edition
@@ -52,6 +53,10 @@ pub fn Refusal.to_error(self) -> error.Error {
     :stays_hidden => conflict(
       "the master already has that text, and only the desk can drop this edition's rewording",
       code: "reworded",
+    )
+    :rewording_changed => conflict(
+      "`previous` has to quote the desk's words that are there now, and be left out if there are none",
+      code: "rewording_changed",
     )
     :too_long => conflict("the edition's required sentences are too long", code: "too_long")
     :edition_changed => conflict("`text` isn't the edition's text now", code: "edition_changed")

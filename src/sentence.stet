@@ -20,6 +20,11 @@ pub data Draft is Json {
 // A rewording that has been set aside, with the shared text that it was written for.
 pub data Conflict { rewording: Wording, source: Wording }
 
+// Settling a conflict needs no quotation, but one that's sent has to be right.
+pub fn Conflict.check_previous(self, previous: Str?) {
+  if previous is some(quoted) and quoted != @rewording { fail Refusal.rewording_changed }
+}
+
 // A conflict whose sentence has been removed, with that sentence's last revision.
 pub data Orphan { conflict: Conflict, revision: Int }
 
@@ -215,15 +220,38 @@ pub spec fn may_become(was: Sentence, now: Sentence) -> Bool {
     and every edition, conflict in now.conflicts { was.conflicts.get(edition) == conflict }
 }
 
+// Whether `previous` quotes the words that the desk has for this edition, whether they're current
+// or in a conflict. It may be left out unless they're current.
+pub spec fn knows_desk_words(sentence: Sentence, edition: Str, previous: Str?) -> Bool {
+  quoted = previous else return not sentence.rewordings.has(edition)
+  sentence.rewordings.get(edition) == quoted or sentence.conflicts.get(edition)?.rewording == quoted
+}
+
+pub fn Sentence.check_previous(self, edition: Str, previous: Str?) {
+  claim succeeds == knows_desk_words(self, edition, previous)
+
+  if @conflicts.get(edition) is some(conflict) { return conflict.check_previous(previous) }
+  if previous != @rewordings.get(edition) { fail Refusal.rewording_changed }
+}
+
 // This also settles the edition's conflict. It leaves the revision alone, so that the desk's work
 // never holds up a correction.
-pub fn Sentence.reword(edit self, edition: Str, revision: Int, text: Wording) {
+pub fn Sentence.reword(
+  edit self,
+  edition: Str,
+  revision: Int,
+  text: Wording,
+  previous: Str? = none,
+) {
   // A rewording that was written before a correction can't arrive after it.
-  claim succeeds == (revision == old @revision)
+  claim succeeds
+    == (revision == old @revision
+      and (knows_desk_words(old self, edition, previous) or (old @rewordings).get(edition) == text))
   claim if succeeds { is_settled(old self, self, edition, text) } else { identical(self, old self) }
   claim identical(@cut_from, old @cut_from)
 
   @check_revision(revision)
+  if @rewordings.get(edition) != text { @check_previous(edition, previous) }
   _ = @conflicts.swap_remove(edition)
   @rewordings[edition] = text
 }

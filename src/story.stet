@@ -6,7 +6,7 @@ import ./prose { Title, Wording }
 import ./refusal { Refusal }
 import ./sentence {
   Draft, Edit, Orphan, Sentence, has_due_conflicts, is_cut_set, is_drafted, is_due_orphan,
-  is_edited, is_settled, same_other_cuts,
+  is_edited, is_settled, knows_desk_words, same_other_cuts,
 }
 
 const max_sentences = 1_000
@@ -435,11 +435,20 @@ pub fn Story.reword(
 ) {
   claim loses_only_quoted(old self, self, previous)
 
-  // It has to name the latest revision. The limit never stops a conflict from being settled.
+  // It has to name the latest revision, and know the words that it replaces unless it repeats them.
+  // The limit never stops a conflict from being settled.
+  spec is_informed = any sentence in old @sentences {
+    sentence.id == id
+      and (knows_desk_words(sentence, name, previous) or sentence.rewordings.get(name) == text)
+  }
+
   spec in_all = (old @sentences).sum(sentence => sentence.rewordings.size + sentence.conflicts.size)
   spec has_room = in_all + (old @orphans).size < 1_000 or (old self).has_local_wording(name, id)
   claim succeeds
-    == ((old @editions).has(name) and (old self).has_revision(id, revision) and has_room)
+    == ((old @editions).has(name)
+      and (old self).has_revision(id, revision)
+      and is_informed
+      and has_room)
   claim if succeeds {
     settles_only(old self, self, name, id, text)
   } else {
@@ -454,14 +463,21 @@ pub fn Story.reword(
     fail Refusal.too_many_rewordings
   }
 
-  @sentences[at].reword(name, revision, text)
+  @sentences[at].reword(name, revision, text, previous)
 }
 
 pub fn Story.drop_local_wording(edit self, name: Str, id: Int, previous: Str? = none) {
   claim loses_only_quoted(old self, self, previous)
 
   spec has_words = (old self).has_local_wording(name, id) or (old @orphans).has((name, id))
-  claim succeeds == ((old @editions).has(name) and has_words)
+  spec is_informed = match (old @orphans).get((name, id)) {
+    some(orphan) => previous is none or previous == orphan.conflict.rewording
+    none => any sentence in old @sentences {
+      sentence.id == id and knows_desk_words(sentence, name, previous)
+    }
+  }
+
+  claim succeeds == ((old @editions).has(name) and has_words and is_informed)
   claim if succeeds {
     settles_only(old self, self, name, id, none)
   } else {
@@ -469,9 +485,15 @@ pub fn Story.drop_local_wording(edit self, name: Str, id: Int, previous: Str? = 
   }
 
   _ = @edition(name)
-  if @orphans.swap_remove((name, id)) is not none { return }
+  if @orphans.get((name, id)) is some(orphan) {
+    orphan.conflict.check_previous(previous)
+    _ = @orphans.swap_remove((name, id))
+    return
+  }
+
   at = @position(id)
   if not @sentences[at].has_local_wording(name) { fail Refusal.no_such_rewording }
+  @sentences[at].check_previous(name, previous)
   @sentences[at].drop_local_wording(name)
 }
 

@@ -106,7 +106,7 @@ test "a cut settles no conflict, and settling one lifts no cut" {
 
     expect dee.put("{print}/rewordings/2", correction(2, "See the blog.")).status() == 204
     expect left_out(dee, print) == ("[2,4]", "[2]")
-    expect dee.delete("{print}/rewordings/2").status() == 204
+    expect dee.delete("{print}/rewordings/2?previous=See%20the%20blog.").status() == 204
     expect left_out(dee, print) == ("[2,4]", "[2]")
   })
 }

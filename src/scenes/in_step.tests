@@ -10,7 +10,9 @@ import /src/refusal { Refusal }
 import /src/run { Run, Signature }
 import /src/sentence { Draft, Edit }
 import /src/story { Edition, Story }
-import ./newsroom { correction, log_in, record_run, replacement, send_note, with_server }
+import ./newsroom {
+  correction, log_in, record_run, replacement, rewording_over, send_note, with_server,
+}
 
 with scenarios
 
@@ -42,6 +44,8 @@ fn send_change(desk: TestClient, path: Str, edit own: Story, edit rng: Rng) {
   made_in = if own.editions.has(name) and rng.below(2) == 0 { some(name) } else { none }
   place = if made_in is none { copy path } else { edition_path }
   fields = json.object().put("priority", priority).put("required", required).put("needs", needs)
+  current = own.rewordings(name).first_where(rewording => rewording.sentence == id)?.text
+  previous = [none, current, some(texts[rng.below(3)])][rng.below(3)]
   match rng.below(21) {
     0 => expect_outcome(
       desk.post("{place}/sentences", fields.put("text", text).put("before", before).finish()),
@@ -79,16 +83,25 @@ fn send_change(desk: TestClient, path: Str, edit own: Story, edit rng: Rng) {
       () => own.remove(id, revision),
     )
     7..=10 => expect_outcome(
-      desk.put("{edition_path}/rewordings/{id}", correction(revision, text)),
+      desk.put(
+        "{edition_path}/rewordings/{id}",
+        if previous is some(quoted) {
+          rewording_over(revision, quoted, text)
+        } else {
+          correction(revision, text)
+        },
+      ),
       204,
-      () => own.reword(name, id, revision, text),
+      () => own.reword(name, id, revision, text, previous),
     )
     11 => {
-      any_id = 1 + rng.below(own.last_id + 1)  // This may be a removed sentence's.
+      // The second may be a removed sentence's.
+      any_id = [id, 1 + rng.below(own.last_id + 1)][rng.below(2)]
+      query = if previous is some(quoted) { "?previous={quoted.percent_encode()}" } else { "" }
       expect_outcome(
-        desk.delete("{edition_path}/rewordings/{any_id}"),
+        desk.delete("{edition_path}/rewordings/{any_id}{query}"),
         204,
-        () => own.drop_local_wording(name, any_id),
+        () => own.drop_local_wording(name, any_id, previous),
       )
     }
     12 => expect_outcome(desk.delete(edition_path), 204, () => own.remove_edition(name))

@@ -2,7 +2,9 @@
 import json
 import tasks
 import server/scenarios { kill, start }
-import ./newsroom { correction, file_reworded_story, hire, lead, set_edition, with_server }
+import ./newsroom {
+  correction, file_reworded_story, hire, lead, rewording_over, set_edition, with_server,
+}
 
 with scenarios
 
@@ -94,10 +96,11 @@ test "when a rewording races a removal, the desk's words are kept or sent back" 
   with_server(() => {
     (ann, dee) = (hire("ann", "reporter"), hire("dee", "desk"))
     (path, brief, _) = file_reworded_story(dee)
+    shorter = rewording_over(1, "Quay Road shut.", "Road shut.")
     (reworded, removed) = simulate(
       only: [],
       () => tasks.all(
-        () => dee.put("{brief}/rewordings/2", correction(1, "Road shut.")).status(),
+        () => dee.put("{brief}/rewordings/2", shorter).status(),
         () => ann.delete("{path}/sentences/2?revision=1").status(),
       ),
     )

@@ -131,7 +131,7 @@ test "if the desk drops a rewording after it was read, only a quotation shows wh
     (ann, dee) = (hire("ann", "reporter"), hire("dee", "desk"))
     (_, brief, web) = file_reworded_story(dee)
     seen = ann.get(brief).text_at("sentences.0.text")
-    expect dee.delete("{brief}/rewordings/1").status() == 204
+    expect dee.delete("{brief}/rewordings/1?previous={seen.percent_encode()}").status() == 204
 
     quoting = ann.patch("{brief}/sentences/1", replacement(1, seen, "Fire kills three."))
     expect quoting.text_at("error") == "wrong_source"

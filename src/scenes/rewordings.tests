@@ -19,9 +19,10 @@ test "a rewording stays in its edition, and counts toward its limit" {
     expect ann.get(alert).text_at("text") == "A fire killed three people."
     expect ann.get(path).text_at("sentences.0.text") == "A fire killed three people."
 
-    expect ann.delete("{brief}/rewordings/1").status() == 403
-    expect dee.delete("{brief}/rewordings/1").status() == 204
-    expect dee.delete("{brief}/rewordings/1").status() == 404
+    quoting = "{brief}/rewordings/1?previous=Fire%20kills%20three."
+    expect ann.delete(quoting).status() == 403
+    expect dee.delete(quoting).status() == 204
+    expect dee.delete(quoting).status() == 404
     expect ann.get(brief).text_at("text") == "A fire killed three people."
   })
 }
@@ -58,7 +59,7 @@ test "typing the shared sentence over a rewording is refused, since the edition 
     expect reply.status() == 409 and reply.text_at("error") == "reworded"
     expect ann.get(brief).int_at("sentences.0.revision") == 1
 
-    expect dee.delete("{brief}/rewordings/1").status() == 204
+    expect dee.delete("{brief}/rewordings/1?previous=Fire%20kills%20thirty.").status() == 204
     expect ann.get(brief).text_at("text") == "A fire killed three people."
   })
 }

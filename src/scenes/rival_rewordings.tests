@@ -63,6 +63,44 @@ test "settling a conflict late doesn't delete the rewording that has settled it"
   })
 }
 
+test "a conflict is settled with no quotation or the right one, even if its sentence is removed" {
+  with_server(() => {
+    dee = hire("dee", "desk")
+    (path, print, _) = file_live_story(dee)
+    for (id, words) in [(4, "Police probe."), (3, "Road shut.")] {
+      expect dee.put("{print}/rewordings/{id}", correction(1, words)).status() == 204
+      expect dee.patch("{path}/sentences/{id}", correction(1, "It's over.")).status() == 200
+    }
+
+    if each(false, true) {
+      expect dee.delete("{path}/sentences/4?revision=2").status() == 204
+    }
+
+    for wrong in ["Road%20shut.", "It%27s%20over.", ""] {
+      expect refusal_of(dee.delete("{print}/rewordings/4?previous={wrong}")) == "rewording_changed"
+    }
+
+    same_words = rewording_over(2, "Police probe.", "Road shut.")
+    expect refusal_of(dee.put("{print}/rewordings/3", same_words)) == "rewording_changed"
+    expect dee.get(print).int_at("conflicts.size") == 2
+
+    expect dee.delete("{print}/rewordings/3").status() == 204
+    expect dee.delete("{print}/rewordings/4?previous=Police%20probe.").status() == 204
+    expect dee.get(print).json_at("conflicts") == "[]"
+  })
+}
+
+test "any rewording can be quoted in a query, however long it is and whatever it has" {
+  with_server(() => {
+    dee = hire("dee", "desk")
+    (_, print, _) = file_live_story(dee)
+    for words in [" 1+1 & 50% = “a/../b”; #2? ", "é".repeat(1_000)] {
+      expect dee.put("{print}/rewordings/1", correction(1, words)).status() == 204
+      expect dee.delete("{print}/rewordings/1?previous={words.percent_encode()}").status() == 204
+    }
+  })
+}
+
 test "of three editors who reword one sentence at once, one wins and the others are told" {
   with_server(() => {
     editors = ["dee", "eve", "flo"].map(name => hire(name, "desk"))

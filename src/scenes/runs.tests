@@ -5,7 +5,7 @@ import time
 import server/scenarios { kill, start }
 import ./newsroom {
   add_member, brief_text, correction, file_run_story, hire, lead, log_in, record_run, refusal_of,
-  with_server,
+  rewording_over, with_server,
 }
 
 with scenarios
@@ -56,7 +56,8 @@ test "runs read as they did, whatever else changes" {
     expect dee.put("{path}/sentences/3/position", `{"before":1}`).status() == 204
     expect dee.patch(path, `{"title":"Blaze"}`).status() == 204
     expect dee.post("{path}/sentences", `{"text":"Two are missing."}`).status() == 201
-    expect dee.put("{brief}/rewordings/1", correction(1, "Three die in fire.")).status() == 204
+    reworded = rewording_over(1, "Fire kills three.", "Three die in fire.")
+    expect dee.put("{brief}/rewordings/1", reworded).status() == 204
     expect [1, 2].map(number => dee.get("{path}/runs/{number}").body) == before
   })
 }

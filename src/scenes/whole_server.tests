@@ -7,7 +7,7 @@ import server/scenarios { Reply, TestClient, anonymous }
 import server/two_worlds
 import ./newsroom {
   add_member, correction, file_run_story, file_story, hire, log_in, record_run, replacement,
-  send_note, set_edition, web_text, with_server,
+  rewording_over, send_note, set_edition, web_text, with_server,
 }
 
 with scenarios
@@ -31,6 +31,10 @@ fn set_up_newsroom(name: Str) -> Customer {
   brief = set_edition(desk, path, "brief", 9)
   _ = desk.put("{brief}/rewordings/1", correction(1, "{name} saw a fire."))
   _ = desk.put("{brief}/rewordings/4", correction(1, "Roads shut."))
+  _ = desk.put("{brief}/rewordings/2", correction(1, "Ada spoke."))
+  expect desk.put("{brief}/rewordings/2", rewording_over(1, "Ada spoke.", "Ada said.")).status()
+    == 204
+  expect desk.delete("{brief}/rewordings/2?previous=Ada%20said.").status() == 204
   expect desk.put("{brief}/cuts/3", "").status() == 204
   expect record_run(desk, brief, desk.get(brief).text_at("text")).status() == 201
   _ = reporter.patch("{brief}/sentences/1", replacement(1, lead, "Four died, {name} says."))
