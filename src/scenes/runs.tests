@@ -4,8 +4,8 @@ import tasks
 import time
 import server/scenarios { kill, start }
 import ./newsroom {
-  add_member, brief_text, correction, file_run_story, hire, lead, log_in, record_run, refusal_of,
-  rewording_over, with_server,
+  add_member, brief_text, correction, file_live_story, file_run_story, hire, lead, log_in,
+  record_run, refusal_of, rewording_over, with_server,
 }
 
 with scenarios
@@ -78,6 +78,25 @@ test "a run is refused if its edition is too long, has changed or is empty, in t
     expect record_run(dee, "{path}/editions/print", "").status() == 404
     expect dee.post("{web}/runs", `{}`).status() == 400
     expect record_run(dee, web, dee.get(web).text_at("text")).body == `{"number":3}`
+  })
+}
+
+test "a run is refused if the title has changed since the desk read it" {
+  with_server(() => {
+    (ann, dee) = (hire("ann", "reporter"), hire("dee", "desk"))
+    (path, print, _) = file_live_story(dee)
+    text = dee.get(print).text_at("text")
+    approval = json.object().put("title", "Dock fire").put("text", text).finish()
+    expect ann.patch(path, `{"title":"Arsonist kills thirty"}`).status() == 204
+    expect dee.post("{print}/runs", json.object().put("text", text).finish()).status() == 400
+    expect refusal_of(dee.post("{print}/runs", approval)) == "edition_changed"
+    expect dee.get("{path}/runs").json_at("runs") == "[]"
+
+    expect ann.patch(path, `{"title":"Dock fire"}`).status() == 204
+    expect dee.post("{print}/runs", approval).int_at("number") == 1
+    expect ann.patch(path, `{"title":"Fire at the docks"}`).status() == 204
+    expect dee.get("{path}/runs/1").text_at("title") == "Dock fire"
+    expect dee.get("/corrections").json_at("stories") == "[]"
   })
 }
 
