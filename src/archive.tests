@@ -1,14 +1,12 @@
-import ./run { Signature }
+import ./run { Approval, Signature }
 import ./sentence { Draft }
 import ./story { Edition, Story }
 
 fn run_of(lines: Size) -> Run {
   var story = Story("Fire", List.filled(lines, Draft { text: "More." }))
   story.set_edition("web", Edition { word_limit: none })
-  Run(story, "web", List.filled(lines, "More.").join(" "), Signature {
-    by: "dee",
-    at: Moment.epoch(),
-  })
+  approval = Approval { title: "Fire", text: List.filled(lines, "More.").join(" ") }
+  Run(story, "web", approval, Signature { by: "dee", at: Moment.epoch() })
 }
 
 test "a story's runs hold at most 5,000 lines, whatever other stories have run" {

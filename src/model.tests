@@ -4,7 +4,7 @@ import random { Rng }
 import ./archive { Archive }
 import ./conflicts
 import ./edition
-import ./run { Run, Signature }
+import ./run { Approval, Run, Signature }
 import ./sentence { Draft, Edit }
 import ./story { Edition, Rewording, Story }
 
@@ -271,16 +271,17 @@ fn record_run(real: Story, edit records: Archive, edit model: Model, name: Str) 
   if not model.limits.has(name) { return }
   ids = model.kept(name)
   text = model.text(name, ids)
+  approval = Approval { title: "Fire", text }
   if text.words().count() > model.limits[name] {
-    expect Run(real, name, text, by_dee) fails :too_long
+    expect Run(real, name, approval, by_dee) fails :too_long
   } else if ids.is_empty() {
-    expect Run(real, name, text, by_dee) fails :empty_edition
+    expect Run(real, name, approval, by_dee) fails :empty_edition
   } else {
     lines = model.master
       .filter(one => ids.has(one.id))
       .map(one => Printed { id: one.id, text: model.wording(name, one), master: one.text })
     model.runs.push(Pressing { edition: name, lines })
-    expect records.add_run("fire", Run(real, name, text, by_dee)) == model.runs.size
+    expect records.add_run("fire", Run(real, name, approval, by_dee)) == model.runs.size
   }
 }
 

@@ -1,4 +1,5 @@
 // The record of what an edition said when it went out.
+import json { Json }
 import server/saved_state { Tx }
 import server/store
 import ./edition { Line }
@@ -25,12 +26,15 @@ pub type Run {
 
 pub Run is store.Row
 
-pub fn Run.new(story: Story, name: Str, approved: Str, signature: Signature) -> Run {
+// What the desk read before it sent the edition out.
+pub data Approval is Json { title: Text, text: Text }
+
+pub fn Run.new(story: Story, name: Str, approved: Approval, signature: Signature) -> Run {
   // It's accepted just if the edition fits, has a sentence, and reads as the desk approved it.
   claim succeeds
     == (story.editions.has(name)
       and edition.view(story, name) is :fits(now)
-      and now.text == approved
+      and now.text == approved.text
       and not now.sentences.is_empty())
 
   claim if succeeds {
@@ -42,9 +46,11 @@ pub fn Run.new(story: Story, name: Str, approved: Str, signature: Signature) -> 
       and result.signature == signature
   }
 
-  // It has the approved words and no others, and no line is already behind the master.
+  // It has the approved title and words and no others, and no line is already behind the master.
   claim if succeeds {
-    result.text == approved and result.lines.map(line => line.text).join(" ") == approved
+    result.title == approved.title
+      and result.text == approved.text
+      and result.lines.map(line => line.text).join(" ") == approved.text
   }
 
   claim if succeeds {
@@ -56,7 +62,7 @@ pub fn Run.new(story: Story, name: Str, approved: Str, signature: Signature) -> 
   }
 
   :fits(shown) = edition.view(story, name) else fail Refusal.too_long
-  if approved != shown.text { fail Refusal.edition_changed }
+  if approved.text != shown.text { fail Refusal.edition_changed }
   if shown.sentences.is_empty() { fail Refusal.empty_edition }
   Run {
     edition: name,

@@ -6,7 +6,7 @@ import ./archive { Archive, Due }
 import ./edition { Line }
 import ./refusal { Refusal }
 import ./roles { AnyMember, Desk }
-import ./run { Run, Signature }
+import ./run { Approval, Run, Signature }
 import ./state { database }
 
 pub fn add_routes(edit router: http.Router<Text>) {
@@ -20,12 +20,11 @@ pub fn add_routes(edit router: http.Router<Text>) {
   )
 }
 
-data Approval is Json { text: Text }
 data Recorded is Json { number: Int }
 
 fn record(desk: Desk, request: Request, id: Str, name: Str, approval: Approval) -> Response {
   database.write(request, desk.caller, (state, tx) => {
-    run = state.read_story(id, story => Run(story, name, approval.text, Signature.of_caller(tx)))
+    run = state.read_story(id, story => Run(story, name, approval, Signature.of_caller(tx)))
     number = state.archive.add_run(id, run) catch refusal { fail refusal.to_error() }
     Created(Recorded { number }).respond()
   })

@@ -2,7 +2,7 @@
 // would notice if a rule were weakened or removed.
 import ./archive { Answer }
 import ./prose { Wording }
-import ./run { Run, Signature }
+import ./run { Approval, Run, Signature }
 import ./sentence { Draft, Edit }
 
 fn fire() -> Story { Story("Fire", [Draft { text: "Three died." }]) }
@@ -241,7 +241,10 @@ fn holding(story: Story) -> State {
 
 fn with_run(before: State, lead: Wording) -> State {
   var state = copy before
-  _ = state.archive.add_run("fire", Run(with_brief(lead, none), "brief", lead, by_dee))
+  _ = state.archive.add_run(
+    "fire",
+    Run(with_brief(lead, none), "brief", Approval { title: "Fire", text: lead }, by_dee),
+  )
   state
 }
 

@@ -75,7 +75,7 @@ fn record_most_runs(api: web.Client, id: Str) -> Text {
 
   // This is the longest way to write it.
   escaped = text.replace("a", `\u0061`).replace(" ", `\u0020`).replace(".", `\u002e`)
-  body = `{"text":"` + escaped + `"}`
+  body = `{"title":"Everything","text":"` + escaped + `"}`
   for _ in 0..5 { send(api, "POST", "/stories/{id}/editions/full/runs", body) }
   sixth = web.Request { method: "POST", body: :bytes("application/json", body) }
   refused = api.send("/stories/{id}/editions/full/runs", sixth)

@@ -7,7 +7,7 @@ import /src/archive { Answer, Archive }
 import /src/conflicts
 import /src/edition
 import /src/refusal { Refusal }
-import /src/run { Run, Signature }
+import /src/run { Approval, Run, Signature }
 import /src/sentence { Draft, Edit }
 import /src/story { Edition, Story }
 import ./newsroom {
@@ -124,7 +124,7 @@ fn send_change(desk: TestClient, path: Str, edit own: Story, edit rng: Rng) {
   }
 }
 
-// Sends a run or a note, which is sometimes for the wrong text.
+// Sends a run or a note, which is sometimes for the wrong text or title.
 fn send_record(desk: TestClient, path: Str, own: Story, edit records: Archive, edit rng: Rng) {
   (name, is_right) = (names[rng.below(2)], rng.below(5) > 0)
   signature = Signature { by: "chief", at: Moment.epoch() }
@@ -139,8 +139,9 @@ fn send_record(desk: TestClient, path: Str, own: Story, edit records: Archive, e
     )
   } else if own.editions.has(name) {
     text = if is_right and edition.view(own, name) is :fits(shown) { shown.text } else { "Fire." }
-    expect_outcome(record_run(desk, "{path}/editions/{name}", text), 201, () => {
-      _ = records.add_run("own", Run(own, name, text, signature))
+    title = if rng.below(5) > 0 { copy own.title } else { texts[rng.below(3)] }
+    expect_outcome(record_run(desk, "{path}/editions/{name}", text, title), 201, () => {
+      _ = records.add_run("own", Run(own, name, Approval { title, text }, signature))
     })
   }
 }

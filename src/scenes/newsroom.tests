@@ -104,8 +104,8 @@ pub fn file_reworded_story(desk: TestClient) -> (Text, Text, Text) {
 pub const brief_text = "Fire kills three. Quay Road stays shut until Monday."
 pub const web_text = "{lead} Quay Road stays shut until Monday. Police are investigating."
 
-pub fn record_run(desk: TestClient, edition: Str, text: Str) -> Reply {
-  desk.post("{edition}/runs", json.object().put("text", text).finish())
+pub fn record_run(desk: TestClient, edition: Str, text: Str, title: Str = "Dock fire") -> Reply {
+  desk.post("{edition}/runs", json.object().put("title", title).put("text", text).finish())
 }
 
 // Files a story whose brief has reworded the lead, and has no room for the third sentence. The

@@ -86,14 +86,13 @@ test "a run is refused if the title has changed since the desk read it" {
     (ann, dee) = (hire("ann", "reporter"), hire("dee", "desk"))
     (path, print, _) = file_live_story(dee)
     text = dee.get(print).text_at("text")
-    approval = json.object().put("title", "Dock fire").put("text", text).finish()
     expect ann.patch(path, `{"title":"Arsonist kills thirty"}`).status() == 204
     expect dee.post("{print}/runs", json.object().put("text", text).finish()).status() == 400
-    expect refusal_of(dee.post("{print}/runs", approval)) == "edition_changed"
+    expect refusal_of(record_run(dee, print, text, "Dock fire")) == "edition_changed"
     expect dee.get("{path}/runs").json_at("runs") == "[]"
 
     expect ann.patch(path, `{"title":"Dock fire"}`).status() == 204
-    expect dee.post("{print}/runs", approval).int_at("number") == 1
+    expect record_run(dee, print, text, "Dock fire").int_at("number") == 1
     expect ann.patch(path, `{"title":"Fire at the docks"}`).status() == 204
     expect dee.get("{path}/runs/1").text_at("title") == "Dock fire"
     expect dee.get("/corrections").json_at("stories") == "[]"

@@ -36,7 +36,7 @@ fn set_up_newsroom(name: Str) -> Customer {
     == 204
   expect desk.delete("{brief}/rewordings/2?previous=Ada%20said.").status() == 204
   expect desk.put("{brief}/cuts/3", "").status() == 204
-  expect record_run(desk, brief, desk.get(brief).text_at("text")).status() == 201
+  expect record_run(desk, brief, desk.get(brief).text_at("text"), "Fire, by {name}").status() == 201
   _ = reporter.patch("{brief}/sentences/1", replacement(1, lead, "Four died, {name} says."))
   _ = reporter.patch("{path}/sentences/2", replacement(1, "Chief Ada Okoro spoke.", "Okoro spoke."))
   expect send_note(desk, path, "brief", 1, "Four died, {name} says.").status() == 204
