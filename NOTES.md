@@ -23,7 +23,8 @@
    edition's current rewording back to it never changes the master's text.
 7. Only the newsroom sees its stories, and only the desk changes editions and rewordings, makes or
    lifts cuts, or records runs and notes.
-8. A run keeps exactly the words that the desk approved, whatever is changed afterward.
+8. A new run has exactly the title and the text that the desk approved, and keeps them whatever is
+   changed afterward.
 9. When a sentence that ran is corrected or removed, the desk is told, until it notes that very change
    or the text is put right. Until then, the story can't be deleted.
 10. Once a run or a note is acknowledged, it outlasts a crash, and only goes when its story does.

@@ -43,7 +43,8 @@ call DELETE $BRIEF/cuts/4
 
 call PUT $BRIEF/rewordings/1 '{"revision": 1, "text": "Fire kills three."}'
 call GET $BRIEF | field text        # Fire kills three. Roads stay shut.
-call POST $BRIEF/runs '{"text": "Fire kills three. Roads stay shut."}' | field number
+call POST $BRIEF/runs '{"title": "Dock fire",
+  "text": "Fire kills three. Roads stay shut."}' | field number
 
 call PATCH $STORY/sentences/1 '{"revision": 1, "text": "A fire killed four people."}' | field conflicts
 call GET $BRIEF | field text        # A fire killed four people. Roads stay shut.
@@ -87,7 +88,7 @@ for `/stories/:id`, and `E` for `S/editions/:name`.
 | `PUT E/cuts/:n` | desk | No body. Cuts a sentence from this edition only. Cutting it again changes nothing |
 | `DELETE E/cuts/:n` | desk | Lifts the cut, or gets 404 if there's none |
 | `GET /conflicts` | reporter | Lists the stories that have conflicts, with those conflicts |
-| `POST E/runs` | desk | `{text}`, the edition's text as approved. Records a run, and returns its `number` |
+| `POST E/runs` | desk | `{title, text}`, the edition's as approved. Records a run, and returns its `number` |
 | `GET S/runs` | reporter | Lists `runs`, oldest first, with `number`, `edition`, `by`, `at`, `words` and `due_count` |
 | `GET S/runs/:number` | reporter | A run, with what's due on it and its notes |
 | `GET /corrections` | reporter | Lists the stories that have corrections due, with those `corrections`, oldest run first |
@@ -143,8 +144,8 @@ for `/stories/:id`, and `E` for `S/editions/:name`.
 - **A run** has its `number`, `edition`, `by` (a name), `at`, `due` and `notes`, and the `title`,
   `words`, `text` and `sentences` that the edition gave then. It's a record of the past, so it goes on
   showing the rewordings that ran. A story's runs are numbered from 1, across its editions.
-- **A run is refused** with 409 `too_long`, `edition_changed` if `text` isn't exactly the edition's
-  text now, `empty_edition` or `too_many_runs`, in that order. Conflicts don't stop one.
+- **A run is refused** with 409 `too_long`, `edition_changed` if `title` or `text` isn't exactly the
+  edition's now, `empty_edition` or `too_many_runs`, in that order. Conflicts don't stop one.
 - **A correction is due** on a run's line if its sentence has been removed, or the master's text is
   neither the line's `text` nor its `source`. Once the line has a note, it's due just when the master
   differs from the latest note's `corrected`, even by going back to what ran. Each has `run`,
@@ -225,11 +226,9 @@ quiet. After 20,000 edits to a story of 3,000 words, the data took 4 MB.
   conflict or a cut for an edition that it doesn't have.
 
 **Proved of runs and notes:**
-- A run is only made if its edition fits, isn't empty and has exactly the approved text. It keeps that
-  text, with the edition's lines and word count. It takes its story's next number, and changes no other
-  run or note.
-- A run has the title that its story has at that moment. The approval doesn't cover the title, so it may
-  have changed since the desk read it.
+- A run is only made if its edition fits, isn't empty and has exactly the approved title and text. It
+  keeps those, with the edition's lines and word count. It takes its story's next number, and changes no
+  other run or note.
 - A run lists exactly the lines on which a correction is due, in order, with the words that ran and the
   master as it is now. A story's list has those of all its runs, and no others.
 - A note is accepted just if its sentence is due in a run of the edition that it names, and it quotes the

@@ -59,7 +59,8 @@ pub fn Refusal.to_error(self) -> error.Error {
       code: "rewording_changed",
     )
     :too_long => conflict("the edition's required sentences are too long", code: "too_long")
-    :edition_changed => conflict("`text` isn't the edition's text now", code: "edition_changed")
+    :edition_changed =>
+      conflict("`title` or `text` isn't the edition's now", code: "edition_changed")
     :empty_edition => conflict("the edition has no sentences", code: "empty_edition")
     :corrections_due => conflict("corrections are due on the story's runs", code: "corrections_due")
     :nothing_due => conflict("that sentence isn't due in that edition's runs", code: "nothing_due")

@@ -34,6 +34,7 @@ pub fn Run.new(story: Story, name: Str, approved: Approval, signature: Signature
   claim succeeds
     == (story.editions.has(name)
       and edition.view(story, name) is :fits(now)
+      and story.title == approved.title
       and now.text == approved.text
       and not now.sentences.is_empty())
 
@@ -62,7 +63,7 @@ pub fn Run.new(story: Story, name: Str, approved: Approval, signature: Signature
   }
 
   :fits(shown) = edition.view(story, name) else fail Refusal.too_long
-  if approved.text != shown.text { fail Refusal.edition_changed }
+  if approved.title != story.title or approved.text != shown.text { fail Refusal.edition_changed }
   if shown.sentences.is_empty() { fail Refusal.empty_edition }
   Run {
     edition: name,

@@ -67,16 +67,24 @@ test "a run is refused if its edition is too long, has changed or is empty, in t
     dee = hire("dee", "desk")
     (path, brief, web) = file_run_story(dee)
     expect refusal_of(record_run(dee, brief, "{brief_text} ")) == "edition_changed"
+    for title in ["Dock fire ", "dock fire", ""] {
+      expect refusal_of(record_run(dee, brief, brief_text, title)) == "edition_changed"
+    }
+
     expect dee.put(brief, `{"word_limit":2}`).status() == 204
-    for text in [brief_text, ""] {
-      expect refusal_of(record_run(dee, brief, text)) == "too_long"
+    for (text, title) in [(brief_text, "Dock fire"), ("", "Dock fire"), (brief_text, "Blaze")] {
+      expect refusal_of(record_run(dee, brief, text, title)) == "too_long"
     }
 
     expect dee.patch("{path}/sentences/1", `{"revision":1,"required":false}`).status() == 200
     expect refusal_of(record_run(dee, brief, brief_text)) == "edition_changed"
+    expect refusal_of(record_run(dee, brief, "", "Blaze")) == "edition_changed"
     expect refusal_of(record_run(dee, brief, "")) == "empty_edition"
     expect record_run(dee, "{path}/editions/print", "").status() == 404
-    expect dee.post("{web}/runs", `{}`).status() == 400
+    for body in [`{}`, `{"title":"Dock fire"}`] {
+      expect dee.post("{web}/runs", body).status() == 400
+    }
+
     expect record_run(dee, web, dee.get(web).text_at("text")).body == `{"number":3}`
   })
 }
@@ -130,5 +138,26 @@ test "runs that race each get a number of their own" {
     )
 
     expect numbers.sorted() == [3, 4, 5]
+  })
+}
+
+test "a run that races a new title is refused, or has the one that was approved" {
+  with_server(() => {
+    (ann, dee) = (hire("ann", "reporter"), hire("dee", "desk"))
+    (path, brief, _) = file_run_story(dee)
+    (recorded, retitled) = simulate(
+      only: [],
+      () => tasks.all(
+        () => record_run(dee, brief, brief_text, "Dock fire"),
+        () => ann.patch(path, `{"title":"Arsonist kills thirty"}`),
+      ),
+    )
+
+    expect retitled.status() == 204
+    if recorded.status() == 201 {
+      expect dee.get("{path}/runs/3").text_at("title") == "Dock fire"
+    } else {
+      expect refusal_of(recorded) == "edition_changed" and dee.get("{path}/runs/3").status() == 404
+    }
   })
 }

@@ -70,7 +70,10 @@ test "neither a stranger nor someone who has left can tell that a story was file
     expect log_in("chief").delete("/members/{leaver_id}").status() == 204
     path = file_story(dee)
     _ = worlds.secretly(owner: dee, outsiders, () => dee.post("/stories", `{"title":"Scoop"}`))
-    for outsider in outsiders { _ = send_note(outsider, path, "brief", 1, "Scoop") }
+    for outsider in outsiders {
+      _ = record_run(outsider, "{path}/editions/brief", lead, "Scoop")
+      _ = send_note(outsider, path, "brief", 1, "Scoop")
+    }
   })
 }
 
