@@ -221,6 +221,22 @@ test "a cut gives way while its sentence is required or needed by one that is, a
   })
 }
 
+test "cutting a sentence again is refused while it has to show, and the earlier cut stays" {
+  with_server(() => {
+    (ann, dee) = (hire("ann", "reporter"), hire("dee", "desk"))
+    (path, print, _) = file_live_story(dee)
+    cut(dee, print, 2)
+    expect ann.patch("{path}/sentences/1", `{"revision":1,"needs":[2]}`).status() == 200
+    expect dee.get(print).text_at("text") == with_updates
+    expect refusal_of(dee.put("{print}/cuts/2", "")) == "required"
+    expect dee.get(print).json_at("cuts") == "[2]"
+
+    expect ann.patch("{path}/sentences/1", `{"revision":2,"needs":[]}`).status() == 200
+    expect dee.get(print).text_at("text") == with_road
+    cut(dee, print, 2)
+  })
+}
+
 test "correcting a sentence's text, wherever it's done, doesn't bring it back" {
   with_server(() => {
     (ann, dee) = (hire("ann", "reporter"), hire("dee", "desk"))
