@@ -441,3 +441,18 @@ pub fn correction_leaves_cut_out(
   after = view(story, name)
   proof_only(not was_out or not shows(lines_in(after), id))
 }
+
+// Whenever a cut is accepted, the edition then leaves its sentence out. This is only here to be
+// proved.
+pub fn accepted_cut_is_left_out(take story: Story, name: Str, id: Int) -> ProofOnly<Bool> {
+  claim if succeeds { result }
+
+  spec uncut = story
+  story.cut(name, id)
+  prove every lines: List<Line> {
+    has_all_it_needs(story, lines) == has_all_it_needs(uncut, lines)
+  }
+
+  after = view(story, name)
+  proof_only(not shows(lines_in(after), id))
+}
