@@ -1,14 +1,5 @@
 # Notes
 
-## Open questions about the spec
-- **Should a cut ever beat `required`?** The ticket says that an edition leaves a cut sentence out, but
-  rules 1 and 2 keep a required sentence, and all that it needs, in every edition. The ticket doesn't
-  name those rules, so for now they win:
-  - A new cut of such a sentence is refused with 409 `required`, and not answered with 204.
-  - If a later edit makes a cut sentence one of those, the edit is accepted and the edition shows the
-    sentence again. The cut stays in `cuts`, and applies again once the edition can do without the
-    sentence. Nothing else alerts the desk, and any member can make such an edit.
-
 ## Rules that must always hold
 1. No edition includes a sentence without those it depends on.
 2. An edition fits its word limit with all of its required sentences, or reports that they're too
@@ -29,8 +20,8 @@
    or the text is put right. Until then, the story can't be deleted.
 10. Once a run or a note is acknowledged, it outlasts a crash, and only goes when its story does.
 11. An edition leaves out a sentence that the desk has cut from it, unless rules 1 and 2 need it there.
-    Once a cut is acknowledged, it outlasts a crash, and stays until the desk lifts it, its sentence is
-    removed or its edition is deleted.
+    A cut is never acknowledged while its sentence still shows. Once it's acknowledged, it outlasts a
+    crash, and stays until the desk lifts it, its sentence is removed or its edition is deleted.
 12. Making or lifting a cut changes nothing in the master, not even a revision, or in any other edition.
 13. Correcting only a sentence's text never brings it back into an edition that I cut it from.
 14. Rewording a sentence or settling a conflict never loses a current rewording that the request doesn't
@@ -52,6 +43,7 @@
 - A short, less important sentence may fill room that a more important one couldn't use.
 - A sentence that needs a cut one, however indirectly, is left out with it. It's in `omitted`, but not
   in `cuts`. What the cut sentence itself needed is trimmed like any other sentence.
+- Any member's edit can make a cut sentence show again, and nothing alerts the desk.
 - An edition with no required sentences is empty, and not too long, if nothing fits or all is cut.
 - A correction is accepted even if it makes an edition too long.
 - An edit made in an edition may name a sentence that the edition has trimmed out or cut. A sentence

@@ -138,9 +138,9 @@ for `/stories/:id`, and `E` for `S/editions/:name`.
   They're all in `omitted`. `cuts` has just the ids that the desk cut, in the master's order, whatever
   the `status`. A cut stays through corrections, moves, rewordings and new limits, and leaves the
   sentence's rewording or conflict alone. It alters no run, and nothing that's due on one.
-- **Required sentences outrank cuts.** A new cut of one, or of a sentence that one depends on, gets 409
-  `required`. If a later edit makes a cut sentence one of those, the edition shows it for as long as
-  that lasts, and it stays in `cuts`.
+- **Required sentences outrank cuts.** Cutting one, or a sentence that one depends on, gets 409
+  `required`, even if it's already in `cuts`. If a later edit makes a cut sentence one of those, the
+  edition shows it for as long as that lasts. It stays in `cuts`, and the cut then applies again.
 - **A run** has its `number`, `edition`, `by` (a name), `at`, `due` and `notes`, and the `title`,
   `words`, `text` and `sentences` that the edition gave then. It's a record of the past, so it goes on
   showing the rewordings that ran. A story's runs are numbered from 1, across its editions.
@@ -217,7 +217,8 @@ quiet. After 20,000 edits to a story of 3,000 words, the data took 4 MB.
 - Rewording a sentence or settling a conflict never loses a current rewording, unless `previous` quotes
   it exactly.
 - Making or lifting a cut changes that one cut and nothing else: no sentence, revision, limit, rewording
-  or conflict. A new cut of a sentence is refused just if it's required or a required one depends on it.
+  or conflict. A cut of a sentence is refused just if it's required or a required one depends on it.
+- Whenever a cut is accepted, even a repeated one, the edition then leaves its sentence out.
 - Editing, moving or rewording a sentence, settling its conflict and setting a limit all keep every cut.
 - Editing a sentence's text or priority never brings back one that's cut. Changing `required` or `needs`
   can, and so can adding a required sentence that needs it.

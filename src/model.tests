@@ -214,7 +214,7 @@ fn take_step(edit real: Story, edit model: Model, edit rng: Rng, now: Int) {
       model.cuts.retain(cut => cut.0 != name)
     }
     11 | 12 if model.limits.has(name) => {
-      if model.required().has(id) and not model.cuts_in(name).has(id) {
+      if model.required().has(id) {
         expect real.cut(name, id) fails :required
       } else {
         real.cut(name, id)

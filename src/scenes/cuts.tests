@@ -212,7 +212,7 @@ test "a cut gives way while its sentence is required or needed by one that is, a
       (1, `{"revision":1,"needs":[2]}`, `{"revision":2,"needs":[]}`),
     )
     expect ann.patch("{path}/sentences/{id}", change).status() == 200
-    cut(dee, print, 2)
+    expect refusal_of(dee.put("{print}/cuts/2", "")) == "required"
     expect dee.get(print).text_at("text") == with_updates and left_out(dee, print) == ("[3]", "[2]")
     expect dee.get(set_edition(dee, path, "print", 9)).int_at("required_words") == 10
 
