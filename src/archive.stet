@@ -3,7 +3,7 @@
 import json { Json }
 import server/store
 import ./edition { Line }
-import ./prose { Title, Wording }
+import ./prose { NewTitle, Title, Wording }
 import ./refusal { Refusal }
 import ./run { Run, Signature }
 import ./story { Story }
@@ -158,7 +158,7 @@ pub fn Archive.has_due(self, id: Str, story: Story) -> Bool {
 }
 
 // The desk's answer to the correction that's due on a sentence in one edition's runs.
-pub data Answer { edition: Text, sentence: Int, corrected: Text?, note: Title }
+pub data Answer { edition: Text, sentence: Int, corrected: Text?, note: NewTitle }
 
 // Whether this run is of the answer's edition, and is owed a correction to its sentence.
 spec fn Archive.awaits(self, id: Str, story: Story, number: Int, answer: Answer) -> Bool {

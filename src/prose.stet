@@ -1,6 +1,7 @@
 // The text that people write.
 import unicode
 
+// These two are what's saved, which may be invisible text from before that was refused.
 pub type Title = Text
   where 1 <= it.size <= 500 and is_one_line(it),
     "must be one line of at most 500 bytes, and not blank"
@@ -8,6 +9,12 @@ pub type Title = Text
 pub type Wording = Text
   where 1 <= it.size <= 2_000 and is_one_line(it),
     "must be one line of at most 2,000 bytes, and not blank"
+
+// These two are what may be written now.
+pub type NewTitle = Title where not is_blank(it), "can't be blank"
+pub type NewWording = Wording where not is_blank(it), "can't be blank"
+
+fn is_blank(text: Str) -> Bool { unicode.trim(text).is_empty() }
 
 // Marks that set the direction of text are allowed, since Arabic and Hebrew copy needs them.
 fn is_one_line(text: Str) -> Bool {

@@ -1,7 +1,7 @@
 // One sentence of a story's master text, with the editions' local wordings and cuts of it.
 import json { Json }
 import server/store
-import ./prose { Wording }
+import ./prose { NewWording, Wording }
 import ./refusal { Refusal }
 
 // 1 is the most important.
@@ -11,7 +11,7 @@ pub type Priority = Int where 1 <= it <= 9
 pub type Needs = List<Int> where it.size <= 20, "can't list more than 20 sentences"
 
 pub data Draft is Json {
-  text: Wording,
+  text: NewWording,
   priority: Priority = 5,
   required: Bool = false,
   needs: Needs = [],
@@ -74,7 +74,7 @@ pub fn Sentence.new(id: Int, draft: Draft) -> Sentence {
 pub data Edit {
   revision: Int,
   replaces: Text? = none,
-  text: Wording? = none,
+  text: NewWording? = none,
   priority: Priority? = none,
   required: Bool? = none,
   needs: Needs? = none,
@@ -240,7 +240,7 @@ pub fn Sentence.reword(
   edit self,
   edition: Str,
   revision: Int,
-  text: Wording,
+  text: NewWording,
   previous: Str? = none,
 ) {
   // A rewording that was written before a correction can't arrive after it.

@@ -4,7 +4,7 @@ import json { Json }
 import server/http { Created, Reply, Request, Response }
 import server/verbs { Verbs }
 import ./paging { PageQuery }
-import ./prose { Title }
+import ./prose { NewTitle }
 import ./replies { StoryReply }
 import ./roles { AnyMember, Desk }
 import ./sentence { Draft }
@@ -43,7 +43,7 @@ fn show(_: AnyMember, request: Request, id: Str) -> StoryReply {
   database.read(request, state => state.read_story(id, story => StoryReply(id, story)))
 }
 
-data NewStory is Json { title: Title, sentences: List<Draft> = [] }
+data NewStory is Json { title: NewTitle, sentences: List<Draft> = [] }
 
 fn create(caller: AnyMember, request: Request, new: NewStory) -> Response {
   story = Story(new.title, new.sentences) catch refusal { fail refusal.to_error() }
@@ -54,9 +54,9 @@ fn create(caller: AnyMember, request: Request, new: NewStory) -> Response {
   })
 }
 
-data NewTitle is Json { title: Title }
+data Retitling is Json { title: NewTitle }
 
-fn retitle(caller: AnyMember, request: Request, id: Str, new: NewTitle) -> Response {
+fn retitle(caller: AnyMember, request: Request, id: Str, new: Retitling) -> Response {
   database.write(request, caller, (state, _) => {
     state.change_story(id, story => story.retitle(new.title))
     http.empty(204)
