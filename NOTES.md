@@ -36,6 +36,8 @@
   server's memory, nobody can file a story until the desk deletes some.
 - A word is whatever stands between spaces, so a dash on its own is one, and a language that's
   written without spaces isn't counted usefully. The title doesn't count toward a limit.
+- Blank text that's already saved can't be sent again as `text`, even unchanged. That gets 400, ahead of
+  the rules about sending a current rewording back.
 - The client splits the text into sentences. Each is one line, and there are no paragraphs: an
   edition's text is its sentences in the master's order, with a space between them.
 - A sentence may need a later one. Sentences that need each other stay or go together, which is how

@@ -159,6 +159,11 @@ for `/stories/:id`, and `E` for `S/editions/:name`.
   `?from=`, which is the last page's `next`. An error is `{error, message}`. A write that repeats its
   `idempotency-key` header within a day isn't done twice.
 
+A sentence, a rewording, a title or a note gets 400 if it's blank, which means that it has nothing but
+spaces and these: U+00AD, U+200B to U+200F, U+202A to U+202E, U+2060 to U+206F, and U+FEFF. That list is
+the limit. Other text is kept as it's sent, even if it's invisible. Blank text that's already saved can
+still be read, run, quoted and corrected.
+
 A story can have 1,000 sentences, 20 editions and 1,000 rewordings. Conflicts count as rewordings, even
 those of removed sentences, so that limit never stops a correction or a removal. A sentence can have
 2,000 bytes and 20 needs. At all of those limits together, a read, an edit or a cut took under 0.2 s.
@@ -268,6 +273,7 @@ rewording or a cut, or make it required.
   the client sent, and send their answers. Random requests are compared with the same calls made
   directly. Saving can't tell which edition an edit was made in, so a later route has to pass that on.
 - Which refusal an edit, a rewording, a run or a note gets, if several apply, and the limit of 5,000 lines.
+- Which text is blank, on every character, and that data which was saved with blank text still opens.
 - Which stories `GET /conflicts`, `GET /corrections` and `GET /stories` list, and that a story's
   corrections come oldest run first.
 - That a cut makes no correction due, and clears none.

@@ -14,7 +14,18 @@ pub type Wording = Text
 pub type NewTitle = Title where not is_blank(it), "can't be blank"
 pub type NewWording = Wording where not is_blank(it), "can't be blank"
 
-fn is_blank(text: Str) -> Bool { unicode.trim(text).is_empty() }
+fn is_blank(text: Str) -> Bool {
+  for char in text.chars {
+    if not char.is_space() and not is_invisible(char) { return false }
+  }
+
+  true
+}
+
+fn is_invisible(char: Char) -> Bool {
+  char is '\u{ad}' | '\u{200b}'..='\u{200f}' | '\u{202a}'..='\u{202e}' | '\u{2060}'..='\u{206f}'
+    | '\u{feff}'
+}
 
 // Marks that set the direction of text are allowed, since Arabic and Hebrew copy needs them.
 fn is_one_line(text: Str) -> Bool {
