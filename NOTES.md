@@ -1,5 +1,10 @@
 # Notes
 
+## Open questions about the spec
+- **May a blank rewording that's already saved be sent back unchanged?** Blank text gets 400, but a
+  current rewording that's sent back counts as left out, and putting it again gets 204. For now the 400
+  wins, and nothing changes. Such a rewording can still be quoted, replaced and deleted.
+
 ## Rules that must always hold
 1. No edition includes a sentence without those it depends on.
 2. An edition fits its word limit with all of its required sentences, or reports that they're too
@@ -36,8 +41,6 @@
   server's memory, nobody can file a story until the desk deletes some.
 - A word is whatever stands between spaces, so a dash on its own is one, and a language that's
   written without spaces isn't counted usefully. The title doesn't count toward a limit.
-- Blank text that's already saved can't be sent again as `text`, even unchanged. That gets 400, ahead of
-  the rules about sending a current rewording back.
 - The client splits the text into sentences. Each is one line, and there are no paragraphs: an
   edition's text is its sentences in the master's order, with a space between them.
 - A sentence may need a later one. Sentences that need each other stay or go together, which is how
@@ -62,6 +65,6 @@
 - A `previous` that's null counts as left out, and an empty one is a wrong quotation. Repeating the
   current words still needs the latest revision.
 - Deleting an edition needs no quotation, though its rewordings go with it.
-- If two people set the same limit, title or position, or one makes a cut that the other
-  lifts, the later one wins.
+- If two people set the same limit, title or position, or one makes a cut that the other lifts, the
+  later one wins.
 - An edition's name has 1 to 40 of a-z, 0-9 and -, and a title has at most 500 bytes.

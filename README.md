@@ -114,8 +114,8 @@ for `/stories/:id`, and `E` for `S/editions/:name`.
 - **Text that's exactly the edition's current rewording** counts as left out, with or without
   `replaces`. To make a rewording the shared sentence, edit the master.
 - **Send `text` only when you changed it,** and quote the line's `source` as `replaces` if it has one.
-  If the desk drops or changes a rewording between your read and your edit, the service can't tell
-  that the old words were its, and may take them for a correction of the master.
+  If the desk drops or changes a rewording between your read and your edit, the service no longer
+  knows the old words, and may take them for a correction of the master.
 - **A refused edit** changes nothing. A missing sentence, an unknown need or a stale revision is
   reported first, then `wrong_source`, then `reworded`.
 - **An edition's `rewordings`** are its current ones, each as `{sentence, text}`, in the master's order.

@@ -1,7 +1,7 @@
 // The text that people write.
 import unicode
 
-// These two are what's saved, which may be invisible text from before that was refused.
+// These two are what's saved. Older stories may hold invisible text, so they have to allow it.
 pub type Title = Text
   where 1 <= it.size <= 500 and is_one_line(it),
     "must be one line of at most 500 bytes, and not blank"

@@ -532,8 +532,7 @@ spec fn cuts_only(was: Story, now: Story, name: Str, id: Int, is_cut: Bool) -> B
 }
 
 pub fn Story.cut(edit self, name: Str, id: Int) {
-  // It's refused if the edition would have to go on showing the sentence, even one that's already
-  // cut.
+  // Even a repeated cut is refused if the edition would have to go on showing the sentence.
   spec is_possible = not is_essential(old self, id)
   claim succeeds == ((old @editions).has(name) and (old self).has(id) and is_possible)
   claim if succeeds { cuts_only(old self, self, name, id, true) } else { identical(self, old self) }
