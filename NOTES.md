@@ -1,36 +1,29 @@
 # Notes
 
-## Open questions about the spec
-- **May a blank rewording that's already saved be sent back unchanged?** Blank text gets 400, but a
-  current rewording that's sent back counts as left out, and putting it again gets 204. For now the 400
-  wins, and nothing changes. Such a rewording can still be quoted, replaced and deleted.
-
 ## Rules that must always hold
 1. No edition includes a sentence without those it depends on.
 2. An edition fits its word limit with all of its required sentences, or reports that they're too
    long. It never reports that when they'd fit.
 3. A local rewording is never shown as current after its source is corrected.
-4. When the sentence beneath my rewording is corrected or removed, I get a conflict. The desk's words
-   are kept until the desk itself lets them go, even if the sentence beneath them is removed.
-5. A correction, wherever it's made, reaches the master and every edition, and once it's
-   acknowledged a crash doesn't lose it.
+4. The desk's words are kept until the desk itself lets them go. A rewording becomes a conflict when
+   its sentence is corrected or removed. Rewording a sentence or settling a conflict never loses a
+   current rewording that the request doesn't quote.
+5. A correction, wherever it's made, reaches the master and every edition.
 6. Nobody overwrites a change to a shared sentence that they haven't seen. Text typed over a current
    rewording never replaces the shared sentence unless the request quotes that sentence. Sending an
    edition's current rewording back to it never changes the master's text.
 7. Only the newsroom sees its stories, and only the desk changes editions and rewordings, makes or
    lifts cuts, or records runs and notes.
-8. A new run has exactly the title and the text that the desk approved, and keeps them whatever is
-   changed afterward.
+8. A new run has exactly the title and the text that the desk approved. Runs and notes never change,
+   and only go when their story does.
 9. When a sentence that ran is corrected or removed, the desk is told, until it notes that very change
    or the text is put right. Until then, the story can't be deleted.
-10. Once a run or a note is acknowledged, it outlasts a crash, and only goes when its story does.
-11. An edition leaves out a sentence that the desk has cut from it, unless rules 1 and 2 need it there.
-    A cut is never acknowledged while its sentence still shows. Once it's acknowledged, it outlasts a
-    crash, and stays until the desk lifts it, its sentence is removed or its edition is deleted.
-12. Making or lifting a cut changes nothing in the master, not even a revision, or in any other edition.
-13. Correcting only a sentence's text never brings it back into an edition that I cut it from.
-14. Rewording a sentence or settling a conflict never loses a current rewording that the request doesn't
-    quote.
+10. An edition leaves out a sentence that the desk has cut from it, unless rules 1 and 2 need it there,
+    so correcting only a sentence's text never brings it back. A cut is never acknowledged while its
+    sentence still shows. It stays until the desk lifts it, its sentence is removed or its edition is
+    deleted.
+11. Making or lifting a cut changes nothing in the master, not even a revision, or in any other edition.
+12. Once a correction, a cut, a run or a note is acknowledged, a crash doesn't lose it.
 
 ## Other rules that a user would notice
 - Every change of a sentence's text is a correction, even a comma.
@@ -62,6 +55,7 @@
   answers the runs of both.
 - A run or a note keeps its author's name, even after that member is removed.
 - Sending the same text again records another run, unless the request repeats its idempotency key.
+- Blank text gets 400, even if it's a saved rewording that's sent back unchanged.
 - A `previous` that's null counts as left out, and an empty one is a wrong quotation. Repeating the
   current words still needs the latest revision.
 - Deleting an edition needs no quotation, though its rewordings go with it.
