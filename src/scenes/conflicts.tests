@@ -1,6 +1,6 @@
 import json
 import server/scenarios { TestClient }
-import ./newsroom { correction, file_story, hire, set_edition, with_server }
+import ./newsroom { correction, file_live_story, file_story, hire, set_edition, with_server }
 
 with scenarios
 
@@ -63,5 +63,28 @@ test "a sentence that's trimmed out still raises a conflict, which outlasts its 
     listed = dee.get("/conflicts")
     expect listed.int_at("stories.0.conflicts.size") == 1
     expect listed.text_at("stories.0.conflicts.0.source") == "Roads stay shut."
+  })
+}
+
+test "a story's conflicts are listed by edition, oldest first, whenever they were raised" {
+  with_server(() => {
+    dee = hire("dee", "desk")
+    (path, print, web) = file_live_story(dee)
+    for (edition, id) in [(print, 3), (print, 1), (web, 4), (web, 2)] {
+      expect dee.put("{edition}/rewordings/{id}", correction(1, "Reworded.")).status() == 204
+    }
+
+    expect dee.delete("{path}/sentences/2?revision=1").status() == 204
+    for id in [1, 3, 4] {
+      expect dee.patch("{path}/sentences/{id}", correction(1, "Corrected.")).status() == 200
+    }
+
+    _ = set_edition(dee, path, "web", 50)
+    listed = dee.get("/conflicts")
+    expect listed.int_at("stories.0.conflicts.size") == 4
+    for at, (name, id) in [("web", 4), ("web", 2), ("print", 1), ("print", 3)] {
+      expect listed.text_at("stories.0.conflicts.{at}.edition") == name
+      expect listed.int_at("stories.0.conflicts.{at}.sentence") == id
+    }
   })
 }

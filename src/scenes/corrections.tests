@@ -4,8 +4,8 @@ import tasks
 import time
 import server/scenarios { TestClient, anonymous, kill, start, wait }
 import ./newsroom {
-  brief_text, correction, file_run_story, hire, lead, record_run, refusal_of, send_note, web_text,
-  with_corrected, with_server,
+  brief_text, correction, file_live_story, rewording_over, file_run_story, hire, lead, record_run,
+  refusal_of, send_note, web_text, with_corrected, with_server,
 }
 
 with scenarios
@@ -273,5 +273,22 @@ test "notes that race a further correction never hide it, and aren't kept twice"
       [due(1, "brief", 2, monday, saturday)],
       [due(2, "web", 2, monday, saturday)],
     ])
+  })
+}
+
+test "a wrong rewording that ran is never due, and can't be noted" {
+  with_server(() => {
+    dee = hire("dee", "desk")
+    (path, print, _) = file_live_story(dee)
+    expect dee.put("{print}/rewordings/1", correction(1, "Fire kills thirty.")).status() == 204
+    expect record_run(dee, print, dee.get(print).text_at("text")).int_at("number") == 1
+    mended = rewording_over(1, "Fire kills thirty.", "Fire kills three.")
+    expect dee.put("{print}/rewordings/1", mended).status() == 204
+
+    expect dee.get("{path}/runs/1").text_at("text").starts_with("Fire kills thirty.")
+    expect_due(dee, path, [[]])
+    expect refusal_of(send_note(dee, path, "print", 1, "A fire killed three people."))
+      == "nothing_due"
+    expect dee.delete(path).status() == 204
   })
 }

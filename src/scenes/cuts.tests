@@ -269,3 +269,17 @@ test "when a cut races an edit that requires its sentence, the edit is kept and 
     expect in_web == 204 and left_out(dee, web) == ("[4]", "[4]")
   })
 }
+
+test "a reporter who makes a sentence need a cut one takes it out of that edition too" {
+  with_server(() => {
+    (ann, dee) = (hire("ann", "reporter"), hire("dee", "desk"))
+    (path, _, web) = file_live_story(dee)
+    cut(dee, web, 2)
+    expect ann.patch("{path}/sentences/3", `{"revision":1,"needs":[2]}`).status() == 200
+    expect dee.get(web).text_at("text") == "A fire killed three people. Police are investigating."
+    expect left_out(dee, web) == ("[2,3]", "[2]")
+
+    lift(dee, web, 2)
+    expect dee.get(web).int_at("words") == 19
+  })
+}

@@ -1,6 +1,8 @@
 import json
 import server/scenarios
-import ./newsroom { correction, file_story, hire, set_edition, with_server }
+import ./newsroom {
+  correction, file_live_story, refusal_of, file_story, hire, set_edition, with_server,
+}
 
 with scenarios
 
@@ -98,5 +100,20 @@ test "an edit in an edition that doesn't exist changes nothing" {
     path = file_story(ann)
     expect ann.patch("{path}/editions/late/sentences/1", correction(1, "No.")).status() == 404
     expect ann.get(path).int_at("sentences.0.revision") == 1
+  })
+}
+
+test "a sentence that's added in an edition needs only what exists, and is trimmed like any other" {
+  with_server(() => {
+    dee = hire("dee", "desk")
+    (_, print, web) = file_live_story(dee)
+    place = "{print}/sentences"
+    expect dee.post(place, `{"text":"Two are missing.","before":9,"needs":[9]}`).status() == 404
+    expect refusal_of(dee.post(place, `{"text":"Two are missing.","needs":[5]}`)) == "unknown_need"
+    added = dee.post(place, `{"text":"Two are missing.","priority":9}`)
+    expect added.status() == 201 and added.int_at("id") == 5
+
+    expect dee.get(print).int_at("words") == 13 and dee.get(print).json_at("omitted") == "[3,5]"
+    expect dee.get(web).int_at("words") == 22
   })
 }

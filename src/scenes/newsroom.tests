@@ -64,7 +64,7 @@ pub const with_updates =
 pub const with_road = "A fire killed three people. Quay Road stays shut until Monday."
 
 // Returns the paths of the story, its print edition, which has no room for sentence 3, and its web
-// edition.
+// edition, which is made first.
 pub fn file_live_story(desk: TestClient) -> (Text, Text, Text) {
   story = `
     {"title": "Dock fire", "sentences": [
@@ -75,7 +75,8 @@ pub fn file_live_story(desk: TestClient) -> (Text, Text, Text) {
     ]}
     `
   path = "/stories/{desk.post("/stories", story).text_at("id")}"
-  (path, set_edition(desk, path, "print", 13), set_edition(desk, path, "web", none))
+  web = set_edition(desk, path, "web", none)
+  (path, set_edition(desk, path, "print", 13), web)
 }
 
 pub const lead = "A fire at a dockside warehouse killed three people."

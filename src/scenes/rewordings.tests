@@ -144,3 +144,17 @@ test "an edition lists its current rewordings in the master's order, even those 
     expect dee.get(print).json_at("rewordings") == "[]"
   })
 }
+
+test "a rewording stays current when a sentence that it needs is corrected" {
+  with_server(() => {
+    dee = hire("dee", "desk")
+    (path, _, web) = file_live_story(dee)
+    (road, police) = ("Quay Road stays shut until Friday.", "Police will be there until Monday.")
+    expect dee.patch("{path}/sentences/4", `{"revision":1,"needs":[3]}`).status() == 200
+    expect dee.put("{web}/rewordings/4", correction(2, police)).status() == 204
+    expect dee.patch("{path}/sentences/3", correction(1, road)).status() == 200
+
+    shown = dee.get(web)
+    expect shown.text_at("text").ends_with("{road} {police}") and shown.json_at("conflicts") == "[]"
+  })
+}

@@ -1,6 +1,9 @@
+import json
 import tasks
 import server/scenarios
-import ./newsroom { correction, file_story, hire, set_edition, with_server }
+import ./newsroom {
+  correction, file_live_story, refusal_of, file_story, hire, set_edition, with_server,
+}
 
 with scenarios
 
@@ -71,6 +74,39 @@ test "when a removal races a correction, only one of them is accepted" {
         and ann.get(path).text_at("sentences.3.text") == "Roads have reopened."
     } else {
       expect statuses == (404, 204) and ann.get(path).int_at("sentences.size") == 3
+    }
+  })
+}
+
+test "a removal needs the latest revision, and then that no other sentence needs it" {
+  with_server(() => {
+    dee = hire("dee", "desk")
+    (path, _, _) = file_live_story(dee)
+    expect dee.patch("{path}/sentences/4", `{"revision":1,"needs":[3,4]}`).status() == 200
+    expect refusal_of(dee.delete("{path}/sentences/3?revision=9")) == "stale_revision"
+    expect refusal_of(dee.delete("{path}/sentences/3?revision=1")) == "still_needed"
+    expect dee.delete("{path}/sentences/4?revision=2").status() == 204
+    expect dee.delete("{path}/sentences/3?revision=1").status() == 204
+  })
+}
+
+test "sentences and titles are limited by their bytes, and text with no spaces is one word" {
+  with_server(() => {
+    dee = hire("dee", "desk")
+    (path, _, web) = file_live_story(dee)
+    expect dee.post("{path}/sentences", json.object().put("text", "火".repeat(600)).finish())
+        .status()
+      == 201
+    expect dee.get(web).int_at("words") == 20
+
+    for (text, status) in [("火".repeat(666) + "ab", 201), ("火".repeat(667), 400)] {
+      expect dee.post("{path}/sentences", json.object().put("text", text).finish()).status()
+        == status
+    }
+
+    for (size, status) in [(500, 204), (501, 400)] {
+      expect dee.patch(path, json.object().put("title", "a".repeat(size)).finish()).status()
+        == status
     }
   })
 }
