@@ -99,7 +99,7 @@ fn drop_rewording(
   seen: Quotation,
 ) -> Response {
   database.write(request, desk.caller, (state, _) => {
-    state.change_story(id, story => story.drop_local_wording(name, sentence, seen.previous))
+    state.change_story(id, story => story.drop_desk_words(name, sentence, seen.previous))
     http.empty(204)
   })
 }

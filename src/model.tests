@@ -17,7 +17,7 @@ data Shared {
   needs: List<Int>,
 }
 
-data Local { edition: Text, id: Int, text: Text, source: Text, written_at: Int }
+data DeskWords { edition: Text, id: Int, text: Text, source: Text, written_at: Int }
 
 // A run has the master's text and the edition's for each of its sentences, and all of its notes.
 data Printed { id: Int, text: Text, master: Text }
@@ -25,20 +25,20 @@ data Pressing { edition: Text, lines: List<Printed>, notes: List<(Int, Text?)> =
 
 data Model {
   master: List<Shared> = [],
-  locals: List<Local> = [],
+  desk_words: List<DeskWords> = [],
   limits: Map<Text, Int> = Map(),
   cuts: List<(Text, Int)> = [],           // By edition and sentence.
   last_revisions: Map<Int, Int> = Map(),  // Of the sentences that have been removed.
   runs: List<Pressing> = [],
 }
 
-fn Model.local(self, name: Str, id: Int) -> Local? {
-  @locals.first_where(local => local.edition == name and local.id == id)
+fn Model.desk_words_for(self, name: Str, id: Int) -> DeskWords? {
+  @desk_words.first_where(written => written.edition == name and written.id == id)
 }
 
 fn Model.current(self, name: Str, one: Shared) -> Text? {
-  local = try @local(name, one.id)
-  if local.written_at > one.corrected_at { some(local.text) } else { none }
+  written = try @desk_words_for(name, one.id)
+  if written.written_at > one.corrected_at { some(written.text) } else { none }
 }
 
 fn Model.wording(self, name: Str, one: Shared) -> Text { @current(name, one) else one.text }
@@ -87,14 +87,14 @@ fn Model.kept(self, name: Str) -> Set<Int> {
 
 fn Model.conflicts(self, name: Str) -> List<Text> {
   corrected = @master.filter_map(one => {
-    local = try @local(name, one.id)
-    if local.written_at > one.corrected_at { return none }
-    "{one.id}: {local.text} / {local.source} / {one.text}"
+    written = try @desk_words_for(name, one.id)
+    if written.written_at > one.corrected_at { return none }
+    "{one.id}: {written.text} / {written.source} / {one.text}"
   })
 
   corrected + @last_revisions.keys().sorted().filter_map(id => {
-    local = try @local(name, id)
-    "{id}: {local.text} / {local.source} / removed at {@last_revisions[id]}"
+    written = try @desk_words_for(name, id)
+    "{id}: {written.text} / {written.source} / removed at {@last_revisions[id]}"
   })
 }
 
@@ -104,15 +104,16 @@ type Answer = accepted(Text) | refused(code: Text)
 fn Model.answer(self, one: Shared, change: Edit, made_in: Str?) -> Answer {
   if change.replaces is not none and change.replaces != one.text { return :refused("wrong_source") }
   typed = change.text else return :accepted(one.text)
-  local = @local(made_in else return :accepted(typed), one.id) else return :accepted(typed)
-  if local.written_at < one.corrected_at { return :accepted(typed) }
-  if typed == local.text { return :accepted(one.text) }
+  written =
+    @desk_words_for(made_in else return :accepted(typed), one.id) else return :accepted(typed)
+  if written.written_at < one.corrected_at { return :accepted(typed) }
+  if typed == written.text { return :accepted(one.text) }
   if change.replaces is none or typed == one.text { :refused("reworded") } else { :accepted(typed) }
 }
 
 // Whether a request that quotes this may replace or delete what the desk has written.
 fn Model.is_quoted(self, name: Str, id: Int, previous: Text?) -> Bool {
-  if previous is not none { return previous == @local(name, id)?.text }
+  if previous is not none { return previous == @desk_words_for(name, id)?.text }
   @current(name, @master.first_where(one => one.id == id) else return true) is none
 }
 
@@ -127,8 +128,8 @@ const texts: List<Text> = [
 const names: List<Text> = ["brief", "print"]
 
 // No quotation, the right one, or one that's probably wrong.
-fn some_quotation(local: Local?, edit rng: Rng) -> Text? {
-  [none, local?.text, local?.text, some(texts[rng.below(4)])][rng.below(4)]
+fn some_quotation(written: DeskWords?, edit rng: Rng) -> Text? {
+  [none, written?.text, written?.text, some(texts[rng.below(4)])][rng.below(4)]
 }
 
 fn take_step(edit real: Story, edit model: Model, edit rng: Rng, now: Int) {
@@ -166,15 +167,15 @@ fn take_step(edit real: Story, edit model: Model, edit rng: Rng, now: Int) {
       model.master[at] = Shared { ..model.master[at], priority, required, needs }
     }
     4..=6 if model.limits.has(name) => {
-      previous = some_quotation(model.local(name, id), edit rng)
+      previous = some_quotation(model.desk_words_for(name, id), edit rng)
       if not model.is_quoted(name, id, previous) and model.current(name, model.master[at]) != text {
         expect real.reword(name, id, revision, text, previous) fails :rewording_changed
         return
       }
 
       real.reword(name, id, revision, text, previous)
-      model.locals.retain(local => local.edition != name or local.id != id)
-      model.locals.push(Local {
+      model.desk_words.retain(written => written.edition != name or written.id != id)
+      model.desk_words.push(DeskWords {
         edition: name,
         id,
         text,
@@ -182,15 +183,15 @@ fn take_step(edit real: Story, edit model: Model, edit rng: Rng, now: Int) {
         written_at: now,
       })
     }
-    7 if not model.locals.is_empty() => {
-      which = rng.below(model.locals.size)
-      local = model.locals[which]
-      previous = some_quotation(local, edit rng)
-      if model.is_quoted(local.edition, local.id, previous) {
-        real.drop_local_wording(local.edition, local.id, previous)
-        _ = model.locals.remove(which)
+    7 if not model.desk_words.is_empty() => {
+      which = rng.below(model.desk_words.size)
+      written = model.desk_words[which]
+      previous = some_quotation(written, edit rng)
+      if model.is_quoted(written.edition, written.id, previous) {
+        real.drop_desk_words(written.edition, written.id, previous)
+        _ = model.desk_words.remove(which)
       } else {
-        expect real.drop_local_wording(local.edition, local.id, previous) fails :rewording_changed
+        expect real.drop_desk_words(written.edition, written.id, previous) fails :rewording_changed
       }
     }
     8 if model.master.any(one => one.id != id and one.needs.has(id)) => {
@@ -210,7 +211,7 @@ fn take_step(edit real: Story, edit model: Model, edit rng: Rng, now: Int) {
     10 if model.limits.has(name) and rng.below(3) == 0 => {
       real.remove_edition(name)
       _ = model.limits.swap_remove(name)
-      model.locals.retain(local => local.edition != name)
+      model.desk_words.retain(written => written.edition != name)
       model.cuts.retain(cut => cut.0 != name)
     }
     11 | 12 if model.limits.has(name) => {

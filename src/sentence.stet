@@ -1,4 +1,6 @@
-// One sentence of a story's master text, with the editions' local wordings and cuts of it.
+// One sentence of a story's master text, with the editions' rewordings, conflicts and cuts of it.
+// "The desk's words" are what the desk wrote for one edition, whether that's a current rewording
+// or has become a conflict.
 import json { Json }
 import server/store
 import ./prose { NewWording, Wording }
@@ -116,7 +118,7 @@ pub spec fn is_edited(was: Sentence, now: Sentence, change: Edit) -> Bool {
 
 // Whether a correction has turned each rewording into a conflict that has the desk's words, and
 // left the earlier conflicts. If the text is the same, so are the rewordings and the conflicts.
-pub spec fn has_due_conflicts(was: Sentence, now: Sentence) -> Bool {
+pub spec fn conflicts_follow_text(was: Sentence, now: Sentence) -> Bool {
   if now.text == was.text {
     return identical(now.rewordings, was.rewordings) and identical(now.conflicts, was.conflicts)
   }
@@ -136,7 +138,7 @@ pub fn Sentence.apply(edit self, change: Edit) {
   claim if succeeds { is_edited(old self, self, change) } else { identical(self, old self) }
 
   // A correction turns each rewording into a conflict, and nothing else raises or clears one.
-  claim has_due_conflicts(old self, self)
+  claim conflicts_follow_text(old self, self)
 
   @check_revision(change.revision)
   if change.text is some(text) and text != @text {
@@ -164,7 +166,7 @@ pub fn Sentence.apply(edit self, change: Edit) {
 
 // Whether this is all that an edition should have left of a removed sentence: its rewording as a
 // conflict, or the conflict that it already had, or else nothing.
-pub spec fn is_due_orphan(was: Sentence, edition: Str, orphan: Orphan?) -> Bool {
+pub spec fn is_right_orphan(was: Sentence, edition: Str, orphan: Orphan?) -> Bool {
   kept = orphan else return not was.rewordings.has(edition) and not was.conflicts.has(edition)
   kept.revision == was.revision
     and if was.rewordings.get(edition) is some(rewording) {
@@ -176,7 +178,7 @@ pub spec fn is_due_orphan(was: Sentence, edition: Str, orphan: Orphan?) -> Bool 
 
 // What an edition keeps if this sentence is removed.
 pub fn Sentence.orphan_in(self, edition: Str) -> Orphan? {
-  claim is_due_orphan(self, edition, result)
+  claim is_right_orphan(self, edition, result)
 
   conflict = match @rewordings.get(edition) {
     some(rewording) => Conflict { rewording, source: @text }
@@ -186,7 +188,7 @@ pub fn Sentence.orphan_in(self, edition: Str) -> Orphan? {
   Orphan { conflict, revision: @revision }
 }
 
-pub fn Sentence.has_local_wording(self, edition: Str) -> Bool {
+pub fn Sentence.has_desk_words(self, edition: Str) -> Bool {
   @rewordings.has(edition) or @conflicts.has(edition)
 }
 
@@ -213,7 +215,7 @@ pub spec fn is_settled(was: Sentence, now: Sentence, edition: Str, rewording: Wo
 // conflict.
 pub spec fn may_become(was: Sentence, now: Sentence) -> Bool {
   if now.revision > was.revision {
-    return has_due_conflicts(was, now) and now.cut_from == was.cut_from
+    return conflicts_follow_text(was, now) and now.cut_from == was.cut_from
   }
 
   same_shared(was, now)
@@ -257,7 +259,7 @@ pub fn Sentence.reword(
 }
 
 // The edition goes back to the shared text, which also settles its conflict.
-pub fn Sentence.drop_local_wording(edit self, edition: Str) {
+pub fn Sentence.drop_desk_words(edit self, edition: Str) {
   claim is_settled(old self, self, edition, none) and identical(@cut_from, old @cut_from)
 
   _ = @rewordings.swap_remove(edition)

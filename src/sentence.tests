@@ -24,6 +24,6 @@ test "settling one edition's conflict leaves another's" {
   for name in ["alert", "radio"] { sentence.reword(name, 1, "3 dead.") }
   sentence.apply(Edit { revision: 1, text: "Four people died." })
   sentence.reword("alert", 2, "4 dead.")
-  sentence.drop_local_wording("radio")
+  sentence.drop_desk_words("radio")
   expect sentence.conflicts.keys() == ["brief"] and sentence.rewordings.keys() == ["alert"]
 }

@@ -7,7 +7,7 @@ import ./archive { Archive }
 import ./refusal { Refusal }
 import ./roles { Role }
 import ./sentence { Conflict, Orphan, Sentence }
-import ./story { Story, has_due_orphans, is_fair_change }
+import ./story { Story, orphans_follow_removals, is_fair_change }
 
 pub type State {
   pub stories: store.Table<Text, Story, store.InMemory, StoryIndexes> = store.Table(),
@@ -118,15 +118,15 @@ pub State is saved_state.Stored {
     kept_none_stale = tx.keeps_rule("no rewording outlasts a correction", none_stale)
     proved require kept_none_stale
 
-    conflicts_due = all_edits(before, after, raises_due_conflicts)
-    kept_conflicts_due =
-      tx.keeps_rule("a correction raises conflicts, and no other edit does", conflicts_due)
-    proved require kept_conflicts_due
+    conflicts_right = all_edits(before, after, raises_right_conflicts)
+    kept_conflicts_right =
+      tx.keeps_rule("a correction raises conflicts, and no other edit does", conflicts_right)
+    proved require kept_conflicts_right
 
-    orphans_due = all_edits(before, after, raises_due_orphans)
-    kept_orphans_due =
-      tx.keeps_rule("a removal raises conflicts that keep the desk's words", orphans_due)
-    proved require kept_orphans_due
+    orphans_right = all_edits(before, after, raises_right_orphans)
+    kept_orphans_right =
+      tx.keeps_rule("a removal raises conflicts that keep the desk's words", orphans_right)
+    proved require kept_orphans_right
 
     revisions_rise = all_edits(before, after, raises_revisions)
     kept_revisions_rise =
@@ -223,7 +223,7 @@ fn ends_stale_rewordings(before: Story, after: Story) -> Bool {
   all_sentences(before, after, (was, now) => now.rewordings.is_empty() or now.text == was.text)
 }
 
-fn raises_due_conflicts(before: Story, after: Story) -> Bool {
+fn raises_right_conflicts(before: Story, after: Story) -> Bool {
   claim if is_fair_change(before, after) { result }
 
   all_sentences(before, after, has_right_conflicts)
@@ -249,8 +249,8 @@ fn has_right_conflicts(was: Sentence, now: Sentence) -> Bool {
 
 // A removal keeps all of the desk's words, so the desk can't settle one in the same change. Any
 // other change can only take orphans away.
-fn raises_due_orphans(before: Story, after: Story) -> Bool {
-  claim if has_due_orphans(before, after) { result }
+fn raises_right_orphans(before: Story, after: Story) -> Bool {
+  claim if orphans_follow_removals(before, after) { result }
 
   none_lost = every at, was in before.sentences {
     after.find_near(was.id, at) is not none or has_orphans_of(was, after)
@@ -259,7 +259,7 @@ fn raises_due_orphans(before: Story, after: Story) -> Bool {
   none_lost and every key, orphan in after.orphans {
     (edition, id) = key
     before.orphans.get(key) == orphan
-      or (before.find(id) is some(at) and before.sentences[at].has_local_wording(edition))
+      or (before.find(id) is some(at) and before.sentences[at].has_desk_words(edition))
   }
 }
 

@@ -67,7 +67,7 @@ test "only the desk settles a conflict, or rewords a sentence that's new" {
   in_conflict = corrected_to_four(with_brief("Three died.", "3 dead."))
   var revived = copy in_conflict, dropped = copy in_conflict, added = copy in_conflict
   revived.reword("brief", 1, 2, "3 dead.")
-  dropped.drop_local_wording("brief", 1)
+  dropped.drop_desk_words("brief", 1)
   id = added.add(Draft { text: "Roads are shut." })
   added.reword("brief", id, 1, "Roads shut.")
   var added_in_conflict = copy added
@@ -199,7 +199,7 @@ test "not even the desk makes a removal that loses, alters or invents a conflict
 test "only the desk settles a removed sentence's conflict" {
   orphaned = removed_after(with_brief("Three died.", "3 dead."), [])
   var settled = copy orphaned
-  settled.drop_local_wording("brief", 1)
+  settled.drop_desk_words("brief", 1)
   expect is_allowed(:desk, orphaned, settled)
   expect broken_rule(:reporter, orphaned, settled) == "only the desk writes or discards a rewording"
 }

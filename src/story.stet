@@ -5,7 +5,7 @@ import ./edition { is_essential, must_show }
 import ./prose { NewTitle, NewWording, Title, Wording }
 import ./refusal { Refusal }
 import ./sentence {
-  Draft, Edit, Orphan, Sentence, has_due_conflicts, is_cut_set, is_drafted, is_due_orphan,
+  Draft, Edit, Orphan, Sentence, conflicts_follow_text, is_cut_set, is_drafted, is_right_orphan,
   is_edited, is_settled, knows_desk_words, same_other_cuts,
 }
 
@@ -13,7 +13,7 @@ const max_sentences = 1_000
 const max_editions = 20
 
 // Conflicts and orphans count too, so that this never has to stop a correction or a removal.
-const max_local_wordings = 1_000
+const max_rewordings = 1_000
 
 pub type EditionName = Text
   where 1 <= it.size <= 40 and it.bytes.all(byte => byte is 'a'..='z' | '0'..='9' | '-')
@@ -62,7 +62,7 @@ pub type Story {
   }
 
   claim every method { is_fair_change(old self, self) }
-  claim every method { has_due_orphans(old self, self) }
+  claim every method { orphans_follow_removals(old self, self) }
 
 pub Story is store.Row
 
@@ -77,10 +77,10 @@ pub spec fn is_fair_change(was: Story, now: Story) -> Bool {
 
 // Whether the desk's words for each sentence that has gone are now orphans, and no other orphan is
 // new or altered.
-pub spec fn has_due_orphans(was: Story, now: Story) -> Bool {
+pub spec fn orphans_follow_removals(was: Story, now: Story) -> Bool {
   (every earlier in was.sentences {
     now.has(earlier.id) or every name: Text {
-      is_due_orphan(earlier, name, now.orphans.get((name, earlier.id)))
+      is_right_orphan(earlier, name, now.orphans.get((name, earlier.id)))
     }
   })
     and every (name, id), orphan in now.orphans {
@@ -253,7 +253,7 @@ pub fn Story.apply(edit self, id: Int, change: Edit, made_in: Str? = none) {
   claim every at, was in old @sentences {
     if succeeds and was.id == id {
       asked = if resends(change, was, made_in) { Edit { ..change, text: none } } else { change }
-      is_edited(was, @sentences[at], asked) and has_due_conflicts(was, @sentences[at])
+      is_edited(was, @sentences[at], asked) and conflicts_follow_text(was, @sentences[at])
     } else {
       identical(@sentences[at], was)
     }
@@ -333,7 +333,7 @@ pub fn Story.remove(edit self, id: Int, revision: Int) {
   for name, _ in @editions {
     invariant every key: (Text, Int) {
       if key.1 == id and @editions.has(key.0) and not _rest.has(key.0) {
-        is_due_orphan(@sentences[at], key.0, @orphans.get(key))
+        is_right_orphan(@sentences[at], key.0, @orphans.get(key))
       } else {
         @orphans.get(key) == (old @orphans).get(key)
       }
@@ -388,18 +388,18 @@ pub fn Story.remove_edition(edit self, name: Str) {
   @editions.retain((other, _) => other != name)
   @orphans.retain(((other, _), _) => other != name)
   for edit sentence in @sentences {
-    sentence.drop_local_wording(name)
+    sentence.drop_desk_words(name)
     sentence.lift_cut(name)
   }
 }
 
-spec fn Story.has_local_wording(self, name: Str, id: Int) -> Bool {
+spec fn Story.has_desk_words(self, name: Str, id: Int) -> Bool {
   any sentence in @sentences {
     sentence.id == id and (sentence.rewordings.has(name) or sentence.conflicts.has(name))
   }
 }
 
-// Whether all that has changed is one edition's wording of one sentence.
+// Whether all that has changed is the desk's words for one sentence in one edition.
 spec fn settles_only(was: Story, now: Story, name: Str, id: Int, rewording: Wording?) -> Bool {
   same_title_and_editions(was, now)
     and not now.orphans.has((name, id))
@@ -443,7 +443,7 @@ pub fn Story.reword(
   }
 
   spec in_all = (old @sentences).sum(sentence => sentence.rewordings.size + sentence.conflicts.size)
-  spec has_room = in_all + (old @orphans).size < 1_000 or (old self).has_local_wording(name, id)
+  spec has_room = in_all + (old @orphans).size < 1_000 or (old self).has_desk_words(name, id)
   claim succeeds
     == ((old @editions).has(name)
       and (old self).has_revision(id, revision)
@@ -459,17 +459,17 @@ pub fn Story.reword(
   at = @position(id)
   in_use =
     @orphans.size + @sentences.sum(sentence => sentence.rewordings.size + sentence.conflicts.size)
-  if in_use >= max_local_wordings and not @sentences[at].has_local_wording(name) {
+  if in_use >= max_rewordings and not @sentences[at].has_desk_words(name) {
     fail Refusal.too_many_rewordings
   }
 
   @sentences[at].reword(name, revision, text, previous)
 }
 
-pub fn Story.drop_local_wording(edit self, name: Str, id: Int, previous: Str? = none) {
+pub fn Story.drop_desk_words(edit self, name: Str, id: Int, previous: Str? = none) {
   claim loses_only_quoted(old self, self, previous)
 
-  spec has_words = (old self).has_local_wording(name, id) or (old @orphans).has((name, id))
+  spec has_words = (old self).has_desk_words(name, id) or (old @orphans).has((name, id))
   spec is_informed = match (old @orphans).get((name, id)) {
     some(orphan) => previous is none or previous == orphan.conflict.rewording
     none => any sentence in old @sentences {
@@ -492,9 +492,9 @@ pub fn Story.drop_local_wording(edit self, name: Str, id: Int, previous: Str? = 
   }
 
   at = @position(id)
-  if not @sentences[at].has_local_wording(name) { fail Refusal.no_such_rewording }
+  if not @sentences[at].has_desk_words(name) { fail Refusal.no_such_rewording }
   @sentences[at].check_previous(name, previous)
-  @sentences[at].drop_local_wording(name)
+  @sentences[at].drop_desk_words(name)
 }
 
 pub data Rewording is Json { sentence: Int, text: Text }

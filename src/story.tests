@@ -114,7 +114,7 @@ test "a removed sentence's conflicts count toward that limit, which never stops 
   var story = full_of_rewordings()
   story.remove(1, revision: 1)
   expect story.reword("a", 501, 1, "Less.") fails :too_many_rewordings
-  story.drop_local_wording("b", 1)
+  story.drop_desk_words("b", 1)
   story.reword("a", 501, 1, "Less.")
   expect story.reword("b", 501, 1, "Less.") fails :too_many_rewordings
 }

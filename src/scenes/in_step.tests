@@ -101,7 +101,7 @@ fn send_change(desk: TestClient, path: Str, edit own: Story, edit rng: Rng) {
       expect_outcome(
         desk.delete("{edition_path}/rewordings/{any_id}{query}"),
         204,
-        () => own.drop_local_wording(name, any_id, previous),
+        () => own.drop_desk_words(name, any_id, previous),
       )
     }
     12 => expect_outcome(desk.delete(edition_path), 204, () => own.remove_edition(name))
