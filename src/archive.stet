@@ -3,7 +3,7 @@
 import json { Json }
 import server/store
 import ./edition { Line }
-import ./prose { NewTitle, Title, Wording }
+import ./prose { NonBlankNoteText, NoteText, Wording }
 import ./refusal { Refusal }
 import ./run { Run, Signature }
 import ./story { Story }
@@ -14,7 +14,7 @@ const max_lines = 5_000
 pub data Note {
   sentence: Int,
   corrected: Wording?,
-  text: Title,
+  text: NoteText,
   signature: Signature,
   runs: List<Int>,
 }
@@ -158,7 +158,7 @@ pub fn Archive.has_due(self, id: Str, story: Story) -> Bool {
 }
 
 // The desk's answer to the correction that's due on a sentence in one edition's runs.
-pub data Answer { edition: Text, sentence: Int, corrected: Text?, note: NewTitle }
+pub data Answer { edition: Text, sentence: Int, corrected: Text?, note: NonBlankNoteText }
 
 // Whether this run is of the answer's edition, and is owed a correction to its sentence.
 spec fn Archive.awaits(self, id: Str, story: Story, number: Int, answer: Answer) -> Bool {

@@ -5,7 +5,7 @@ import server/http { Request, Response }
 import server/verbs { Verbs }
 import ./archive { Answer, Due }
 import ./paging { PageQuery }
-import ./prose { NewTitle }
+import ./prose { NonBlankNoteText }
 import ./roles { AnyMember, Desk }
 import ./run { Signature }
 import ./state { database }
@@ -34,7 +34,7 @@ fn list(_: AnyMember, request: Request, query: PageQuery) -> CorrectionsReply {
 }
 
 // `corrected` has to be sent, if only as null, so that a slip can't pass for noting a removal.
-data NewNote is Json { edition: Text, sentence: Int, corrected: Text??, note: NewTitle }
+data NewNote is Json { edition: Text, sentence: Int, corrected: Text??, note: NonBlankNoteText }
 
 fn add_note(desk: Desk, request: Request, id: Str, new: NewNote) -> Response {
   corrected = error.check_field("corrected", new.corrected, "is needed, and may be null")

@@ -6,7 +6,7 @@ import server/http { Request, Response }
 import server/verbs { Verbs }
 import ./conflicts { Notice }
 import ./edition { View }
-import ./prose { NewWording }
+import ./prose { NonBlankWording }
 import ./roles { AnyMember, Desk }
 import ./state { database }
 import ./story { Edition, EditionName, Rewording, WordLimit }
@@ -67,7 +67,7 @@ fn delete(desk: Desk, request: Request, id: Str, name: Str) -> Response {
   })
 }
 
-data NewRewording is Json { revision: Int, text: NewWording, previous: Text? = none }
+data NewRewording is Json { revision: Int, text: NonBlankWording, previous: Text? = none }
 
 fn reword(
   desk: Desk,

@@ -1,18 +1,22 @@
 // The text that people write.
 import unicode
 
-// These two are what's saved. Older stories may hold invisible text, so they have to allow it.
-pub type Title = Text
-  where 1 <= it.size <= 500 and is_one_line(it),
-    "must be one line of at most 500 bytes, and not blank"
-
+// These are what's saved. Older stories may hold invisible text, so they have to allow it.
 pub type Wording = Text
-  where 1 <= it.size <= 2_000 and is_one_line(it),
+  where 1 <= it.size <= 2_000 and is_one_line_with_words(it),
     "must be one line of at most 2,000 bytes, and not blank"
 
-// These two are what may be written now.
-pub type NewTitle = Title where not is_blank(it), "can't be blank"
-pub type NewWording = Wording where not is_blank(it), "can't be blank"
+type ShortText = Text
+  where 1 <= it.size <= 500 and is_one_line_with_words(it),
+    "must be one line of at most 500 bytes, and not blank"
+
+pub type Title = ShortText
+pub type NoteText = ShortText
+
+// These are what may be written now.
+pub type NonBlankWording = Wording where not is_blank(it), "can't be blank"
+pub type NonBlankTitle = Title where not is_blank(it), "can't be blank"
+pub type NonBlankNoteText = NoteText where not is_blank(it), "can't be blank"
 
 fn is_blank(text: Str) -> Bool {
   for char in text.chars {
@@ -28,7 +32,7 @@ fn is_invisible(char: Char) -> Bool {
 }
 
 // Marks that set the direction of text are allowed, since Arabic and Hebrew copy needs them.
-fn is_one_line(text: Str) -> Bool {
+fn is_one_line_with_words(text: Str) -> Bool {
   for char in text.chars {
     if char is '\u{0}'..='\u{1f}' | '\u{7f}'..='\u{9f}' | '\u{2028}' | '\u{2029}' { return false }
   }
@@ -36,8 +40,8 @@ fn is_one_line(text: Str) -> Bool {
   not unicode.trim(text).is_empty()
 }
 
-expect is_one_line("Fire at the docks") and is_one_line("\u{200f}שלום")
-expect not is_one_line(each("", " \u{a0}", "a\nb", "a\u{2028}b", "\u{1b}[0m"))
+expect is_one_line_with_words("Fire at the docks") and is_one_line_with_words("\u{200f}שלום")
+expect not is_one_line_with_words(each("", " \u{a0}", "a\nb", "a\u{2028}b", "\u{1b}[0m"))
 
 // Unicode's White_Space characters, by code point.
 spec fn is_space(char: Int) -> Bool {

@@ -9,8 +9,9 @@ test "a character can be written alone just if it's neither a space nor invisibl
     char = Char.of(u32(code)) else continue
     text = "{char}"
     is_allowed = Wording.of(text) is not none and not invisible.contains(text)
-    expect (NewWording.of(text) is not none) == is_allowed
-    expect (NewTitle.of(text) is not none) == is_allowed
+    expect (NonBlankWording.of(text) is not none) == is_allowed
+    expect (NonBlankTitle.of(text) is not none) == is_allowed
+    expect (NonBlankNoteText.of(text) is not none) == is_allowed
   }
 }
 
@@ -19,9 +20,11 @@ test "no mix of spaces and invisible characters can be written, until it has a l
 ) {
   blanks = "{invisible} \u{a0}\u{3000}".char_list()
   parts = picks.first_items(100).map(pick => "{blanks[Int(pick) % blanks.size]}")
-  expect NewWording.of(parts.join("")) is none and NewTitle.of(parts.join("")) is none
+  expect NonBlankWording.of(parts.join("")) is none and NonBlankTitle.of(parts.join("")) is none
+  expect NonBlankNoteText.of(parts.join("")) is none
   for at in 0..=parts.size {
     text = parts[..at].join("") + "a" + parts[at..].join("")
-    expect NewWording.of(text) == text and NewTitle.of(text) == text
+    expect NonBlankWording.of(text) == text and NonBlankTitle.of(text) == text
+    expect NonBlankNoteText.of(text) == text
   }
 }

@@ -3,7 +3,7 @@
 // or has become a conflict.
 import json { Json }
 import server/store
-import ./prose { NewWording, Wording }
+import ./prose { NonBlankWording, Wording }
 import ./refusal { Refusal }
 
 // 1 is the most important.
@@ -13,7 +13,7 @@ pub type Priority = Int where 1 <= it <= 9
 pub type Needs = List<Int> where it.size <= 20, "can't list more than 20 sentences"
 
 pub data Draft is Json {
-  text: NewWording,
+  text: NonBlankWording,
   priority: Priority = 5,
   required: Bool = false,
   needs: Needs = [],
@@ -76,7 +76,7 @@ pub fn Sentence.new(id: Int, draft: Draft) -> Sentence {
 pub data Edit {
   revision: Int,
   replaces: Text? = none,
-  text: NewWording? = none,
+  text: NonBlankWording? = none,
   priority: Priority? = none,
   required: Bool? = none,
   needs: Needs? = none,
@@ -242,7 +242,7 @@ pub fn Sentence.reword(
   edit self,
   edition: Str,
   revision: Int,
-  text: NewWording,
+  text: NonBlankWording,
   previous: Str? = none,
 ) {
   // A rewording that was written before a correction can't arrive after it.

@@ -260,7 +260,7 @@ fn owing_correction() -> State {
   with_run(holding(corrected_to_four(with_brief("Three died.", none))), "Three died.")
 }
 
-fn with_note(before: State, master: Wording, note: prose.Title = "Page 2") -> State {
+fn with_note(before: State, master: Wording, note: prose.NoteText = "Page 2") -> State {
   var state = copy before
   answer = Answer { edition: "brief", sentence: 1, corrected: master, note }
   state.archive.add_note("fire", with_brief(master, none), answer, by_dee)

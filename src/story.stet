@@ -2,7 +2,7 @@
 import json { Json }
 import server/store
 import ./edition { is_essential, must_show }
-import ./prose { NewTitle, NewWording, Title, Wording }
+import ./prose { NonBlankTitle, NonBlankWording, Title, Wording }
 import ./refusal { Refusal }
 import ./sentence {
   Draft, Edit, Orphan, Sentence, conflicts_follow_text, is_cut_set, is_drafted, is_right_orphan,
@@ -107,7 +107,7 @@ spec fn same_apart_from_sentences(was: Story, now: Story) -> Bool {
 }
 
 // The sentences get the ids 1, 2, 3 and so on, which is how the drafts name each other.
-pub fn Story.new(title: NewTitle, drafts: [Draft]) -> Story {
+pub fn Story.new(title: NonBlankTitle, drafts: [Draft]) -> Story {
   claim succeeds
     == (drafts.size <= 1_000 and every draft in drafts {
       every need in draft.needs { 1 <= need <= drafts.size }
@@ -139,7 +139,7 @@ fn check_needs(needs: [Int], sentences: [Sentence]) {
   }
 }
 
-pub fn Story.retitle(edit self, title: NewTitle) {
+pub fn Story.retitle(edit self, title: NonBlankTitle) {
   claim @title == title
   claim identical(@sentences, old @sentences) and identical(@editions, old @editions)
   claim identical(@orphans, old @orphans)
@@ -204,7 +204,7 @@ pub fn Story.add(edit self, draft: Draft, before: Int? = none) -> Int {
 }
 
 // Whether this text is the shared sentence's already, while the edition has other words for it.
-spec fn Story.hides(self, edition: Str?, id: Int, text: NewWording?) -> Bool {
+spec fn Story.hides(self, edition: Str?, id: Int, text: NonBlankWording?) -> Bool {
   edition is some(name) and any sentence in @sentences {
     sentence.id == id
       and text == sentence.text
@@ -430,7 +430,7 @@ pub fn Story.reword(
   name: Str,
   id: Int,
   revision: Int,
-  text: NewWording,
+  text: NonBlankWording,
   previous: Str? = none,
 ) {
   claim loses_only_quoted(old self, self, previous)

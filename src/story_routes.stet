@@ -4,7 +4,7 @@ import json { Json }
 import server/http { Created, Reply, Request, Response }
 import server/verbs { Verbs }
 import ./paging { PageQuery }
-import ./prose { NewTitle }
+import ./prose { NonBlankTitle }
 import ./replies { StoryReply }
 import ./roles { AnyMember, Desk }
 import ./sentence { Draft }
@@ -43,7 +43,7 @@ fn show(_: AnyMember, request: Request, id: Str) -> StoryReply {
   database.read(request, state => state.read_story(id, story => StoryReply(id, story)))
 }
 
-data NewStory is Json { title: NewTitle, sentences: List<Draft> = [] }
+data NewStory is Json { title: NonBlankTitle, sentences: List<Draft> = [] }
 
 fn create(caller: AnyMember, request: Request, new: NewStory) -> Response {
   story = Story(new.title, new.sentences) catch refusal { fail refusal.to_error() }
@@ -54,7 +54,7 @@ fn create(caller: AnyMember, request: Request, new: NewStory) -> Response {
   })
 }
 
-data Retitling is Json { title: NewTitle }
+data Retitling is Json { title: NonBlankTitle }
 
 fn retitle(caller: AnyMember, request: Request, id: Str, new: Retitling) -> Response {
   database.write(request, caller, (state, _) => {
