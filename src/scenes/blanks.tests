@@ -3,8 +3,8 @@ import json
 import server/scenarios
 import /src/main
 import ./newsroom {
-  correction, file_live_story, hire, log_in, record_run, replacement, rewording_over, send_note,
-  with_corrected, with_server, with_updates,
+  correction, file_live_story, hire, log_in, record_run, rewording, send_note, with_corrected,
+  with_server, with_updates,
 }
 
 with scenarios
@@ -30,7 +30,7 @@ test "invisible text is refused as a sentence, a rewording, a title or a note" {
         expect dee.patch("{place}/sentences/1", correction(1, text)).status() == 400
       }
 
-      expect dee.put("{print}/rewordings/1", correction(1, text)).status() == 400
+      expect dee.put("{print}/rewordings/1", rewording(1, text)).status() == 400
       expect dee.post("/stories", title).status() == 400 and dee.patch(path, title).status() == 400
       expect dee.post("{path}/corrections", with_corrected(note, "It's over.")).status() == 400
     }
@@ -69,11 +69,12 @@ test "a story that was saved with blank text still opens, and that can be quoted
     expect desk.get("{path}/runs/2").text_at("notes.0.note") == blank
     expect record_run(desk, web, text, blank).int_at("number") == 3
     expect desk.patch("{path}/sentences/1", `{"revision":2,"priority":1}`).status() == 200
-    expect desk.put("{web}/rewordings/2", correction(1, blank)).status() == 400
+    expect desk.put("{web}/rewordings/2", rewording(1, blank)).status() == 400
 
     four = "A fire killed four people."
-    expect desk.patch("{path}/sentences/1", replacement(3, blank, four)).status() == 200
-    expect desk.put("{web}/rewordings/2", rewording_over(1, blank, "More online.")).status() == 204
+    expect desk.patch("{path}/sentences/1", correction(3, four, replaces: blank)).status() == 200
+    expect desk.put("{web}/rewordings/2", rewording(1, "More online.", previous: blank)).status()
+      == 204
     expect desk.delete("{print}/rewordings/1?previous=%EF%BB%BF").status() == 204
     expect desk.patch(path, `{"title":"Dock fire"}`).status() == 204
     expect send_note(desk, path, "web", 1, four).status() == 204

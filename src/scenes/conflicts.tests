@@ -1,6 +1,8 @@
 import json
 import server/scenarios { TestClient }
-import ./newsroom { correction, file_live_story, file_story, hire, set_edition, with_server }
+import ./newsroom {
+  correction, file_live_story, file_story, hire, rewording, set_edition, with_server,
+}
 
 with scenarios
 
@@ -8,7 +10,7 @@ with scenarios
 fn brief_in_conflict(dee: TestClient, word_limit: Int = 5) -> Text {
   path = file_story(dee)
   brief = set_edition(dee, path, "brief", word_limit)
-  _ = dee.put("{brief}/rewordings/1", correction(1, "Fire kills three."))
+  _ = dee.put("{brief}/rewordings/1", rewording(1, "Fire kills three."))
   expect dee.get(brief).json_at("conflicts") == "[]"
   corrected = dee.patch("{path}/sentences/1", correction(1, "A fire killed four people."))
   expect corrected.json_at("conflicts") == `["brief"]`
@@ -41,7 +43,7 @@ test "the desk settles a conflict by rewording again, or by taking the shared se
     expect later.contains(first_page.text_at("stories.0.id"))
     expect earlier.contains(second_page.text_at("stories.0.id"))
 
-    expect dee.put("{earlier}/rewordings/1", correction(2, "Fire kills four.")).status() == 204
+    expect dee.put("{earlier}/rewordings/1", rewording(2, "Fire kills four.")).status() == 204
     expect dee.delete("{later}/rewordings/1").status() == 204
     expect dee.get(earlier).text_at("text") == "Fire kills four."
     expect dee.get(later).text_at("text") == "A fire killed four people."
@@ -54,7 +56,7 @@ test "a sentence that's trimmed out still raises a conflict, which outlasts its 
     dee = hire("dee", "desk")
     path = file_story(dee)
     brief = set_edition(dee, path, "brief", 5)
-    _ = dee.put("{brief}/rewordings/4", correction(1, "Roads shut."))
+    _ = dee.put("{brief}/rewordings/4", rewording(1, "Roads shut."))
     _ = dee.patch("{path}/sentences/4", correction(1, "Roads have reopened."))
     expect dee.get(brief).json_at("omitted") == "[2,3,4]"
     expect dee.get(brief).int_at("conflicts.0.sentence") == 4
@@ -71,7 +73,7 @@ test "a story's conflicts are listed by edition, oldest first, whenever they wer
     dee = hire("dee", "desk")
     (path, print, web) = file_live_story(dee)
     for (edition, id) in [(print, 3), (print, 1), (web, 4), (web, 2)] {
-      expect dee.put("{edition}/rewordings/{id}", correction(1, "Reworded.")).status() == 204
+      expect dee.put("{edition}/rewordings/{id}", rewording(1, "Reworded.")).status() == 204
     }
 
     expect dee.delete("{path}/sentences/2?revision=1").status() == 204

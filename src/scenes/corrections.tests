@@ -4,8 +4,8 @@ import tasks
 import time
 import server/scenarios { TestClient, anonymous, kill, start, wait }
 import ./newsroom {
-  brief_text, correction, file_live_story, rewording_over, file_run_story, hire, lead, record_run,
-  refusal_of, send_note, web_text, with_corrected, with_server,
+  brief_text, correction, file_live_story, file_run_story, hire, lead, record_run, refusal_of,
+  rewording, send_note, web_text, with_corrected, with_server,
 }
 
 with scenarios
@@ -280,9 +280,9 @@ test "a wrong rewording that ran is never due, and can't be noted" {
   with_server(() => {
     dee = hire("dee", "desk")
     (path, print, _) = file_live_story(dee)
-    expect dee.put("{print}/rewordings/1", correction(1, "Fire kills thirty.")).status() == 204
+    expect dee.put("{print}/rewordings/1", rewording(1, "Fire kills thirty.")).status() == 204
     expect record_run(dee, print, dee.get(print).text_at("text")).int_at("number") == 1
-    mended = rewording_over(1, "Fire kills thirty.", "Fire kills three.")
+    mended = rewording(1, "Fire kills three.", previous: "Fire kills thirty.")
     expect dee.put("{print}/rewordings/1", mended).status() == 204
 
     expect dee.get("{path}/runs/1").text_at("text").starts_with("Fire kills thirty.")

@@ -2,8 +2,8 @@
 import tasks
 import server/scenarios { TestClient, anonymous, kill, start }
 import ./newsroom {
-  correction, file_live_story, file_story, hire, record_run, refusal_of, set_edition, with_road,
-  with_server, with_updates,
+  correction, file_live_story, file_story, hire, record_run, refusal_of, rewording, set_edition,
+  with_road, with_server, with_updates,
 }
 
 with scenarios
@@ -73,7 +73,7 @@ test "a cut keeps the rewording, which becomes a conflict as usual, and goes wit
   with_server(() => {
     dee = hire("dee", "desk")
     (path, print, _) = file_live_story(dee)
-    expect dee.put("{print}/rewordings/2", correction(1, "More online.")).status() == 204
+    expect dee.put("{print}/rewordings/2", rewording(1, "More online.")).status() == 204
     cut(dee, print, 2)
     expect dee.get(print).text_at("text") == with_road
     lift(dee, print, 2)
@@ -97,14 +97,14 @@ test "a cut settles no conflict, and settling one lifts no cut" {
   with_server(() => {
     dee = hire("dee", "desk")
     (path, print, _) = file_live_story(dee)
-    _ = dee.put("{print}/rewordings/2", correction(1, "More online."))
+    _ = dee.put("{print}/rewordings/2", rewording(1, "More online."))
     _ = dee.patch("{path}/sentences/2", correction(1, "Follow our live blog."))
     cut(dee, print, 2)
     lift(dee, print, 2)
     cut(dee, print, 2)
     expect dee.get(print).text_at("conflicts.0.rewording") == "More online."
 
-    expect dee.put("{print}/rewordings/2", correction(2, "See the blog.")).status() == 204
+    expect dee.put("{print}/rewordings/2", rewording(2, "See the blog.")).status() == 204
     expect left_out(dee, print) == ("[2,4]", "[2]")
     expect dee.delete("{print}/rewordings/2?previous=See%20the%20blog.").status() == 204
     expect left_out(dee, print) == ("[2,4]", "[2]")

@@ -1,7 +1,7 @@
 import json
 import server/scenarios
 import ./newsroom {
-  correction, file_live_story, refusal_of, file_story, hire, set_edition, with_server,
+  correction, file_live_story, file_story, hire, refusal_of, rewording, set_edition, with_server,
 }
 
 with scenarios
@@ -29,7 +29,7 @@ test "a line has the revision to edit it by, and says whether it's a rewording" 
     path = file_story(dee)
     brief = set_edition(dee, path, "brief", 5)
     expect dee.patch("{path}/sentences/1", correction(1, "Four died.")).status() == 200
-    expect dee.put("{brief}/rewordings/4", correction(1, "Roads shut.")).status() == 204
+    expect dee.put("{brief}/rewordings/4", rewording(1, "Roads shut.")).status() == 204
     corrected = `{"id":1,"revision":2,"text":"Four died.","words":2,"reworded":false}`
     reworded = `{"id":4,"revision":1,"text":"Roads shut.","words":2,"reworded":true,"source":"Roads stay shut."}`
     expect dee.get(brief).json_at("sentences") == "[{corrected},{reworded}]"

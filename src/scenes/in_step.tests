@@ -10,9 +10,7 @@ import /src/refusal { Refusal }
 import /src/run { Approval, Run, Signature }
 import /src/sentence { Draft, Edit }
 import /src/story { Edition, Story }
-import ./newsroom {
-  correction, log_in, record_run, replacement, rewording_over, send_note, with_server,
-}
+import ./newsroom { correction, log_in, record_run, rewording, send_note, with_server }
 
 with scenarios
 
@@ -44,7 +42,7 @@ fn send_change(desk: TestClient, path: Str, edit own: Story, edit rng: Rng) {
   made_in = if own.editions.has(name) and rng.below(2) == 0 { some(name) } else { none }
   place = if made_in is none { copy path } else { edition_path }
   fields = json.object().put("priority", priority).put("required", required).put("needs", needs)
-  current = own.rewordings(name).first_where(rewording => rewording.sentence == id)?.text
+  current = own.rewordings(name).first_where(listed => listed.sentence == id)?.text
   previous = [none, current, some(texts[rng.below(3)])][rng.below(3)]
   match rng.below(21) {
     0 => expect_outcome(
@@ -62,7 +60,7 @@ fn send_change(desk: TestClient, path: Str, edit own: Story, edit rng: Rng) {
     3 => {
       replaces = texts[rng.below(3)]
       expect_outcome(
-        desk.patch("{place}/sentences/{id}", replacement(revision, replaces, text)),
+        desk.patch("{place}/sentences/{id}", correction(revision, text, replaces: replaces)),
         200,
         () => own.apply(id, Edit { revision, replaces, text }, made_in),
       )
@@ -83,14 +81,7 @@ fn send_change(desk: TestClient, path: Str, edit own: Story, edit rng: Rng) {
       () => own.remove(id, revision),
     )
     7..=10 => expect_outcome(
-      desk.put(
-        "{edition_path}/rewordings/{id}",
-        if previous is some(quoted) {
-          rewording_over(revision, quoted, text)
-        } else {
-          correction(revision, text)
-        },
-      ),
+      desk.put("{edition_path}/rewordings/{id}", rewording(revision, text, previous)),
       204,
       () => own.reword(name, id, revision, text, previous),
     )

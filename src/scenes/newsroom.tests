@@ -36,19 +36,20 @@ pub fn file_story(reporter: TestClient) -> Text {
   "/stories/{reporter.post("/stories", story).text_at("id")}"
 }
 
-// The body of a request that gives a sentence new words.
-pub fn correction(revision: Int, text: Str) -> Text {
-  json.object().put("revision", revision).put("text", text).finish()
+// The body of a request that changes a shared sentence's text.
+pub fn correction(revision: Int, text: Str, replaces: Str? = none) -> Text {
+  new_text_body(revision, text, "replaces", replaces)
 }
 
-// The same, for a request that also quotes the shared sentence.
-pub fn replacement(revision: Int, replaces: Str, text: Str) -> Text {
-  json.object().put("revision", revision).put("replaces", replaces).put("text", text).finish()
+// The body of a request that rewords a sentence in one edition.
+pub fn rewording(revision: Int, text: Str, previous: Str? = none) -> Text {
+  new_text_body(revision, text, "previous", previous)
 }
 
-// The same, for a rewording that quotes the desk's earlier words.
-pub fn rewording_over(revision: Int, previous: Str, text: Str) -> Text {
-  json.object().put("revision", revision).put("previous", previous).put("text", text).finish()
+fn new_text_body(revision: Int, text: Str, quotation_field: Str, quotation: Str?) -> Text {
+  fields = json.object().put("revision", revision).put("text", text)
+  quoted = quotation else return fields.finish()
+  fields.put(quotation_field, quoted).finish()
 }
 
 // Returns the edition's path.
@@ -97,8 +98,8 @@ fn file_dockside_story(desk: TestClient) -> Text {
 pub fn file_reworded_story(desk: TestClient) -> (Text, Text, Text) {
   path = file_dockside_story(desk)
   (web, brief) = (set_edition(desk, path, "web", none), set_edition(desk, path, "brief", 10))
-  expect desk.put("{brief}/rewordings/1", correction(1, "Fire kils three.")).status() == 204
-  expect desk.put("{brief}/rewordings/2", correction(1, "Quay Road shut.")).status() == 204
+  expect desk.put("{brief}/rewordings/1", rewording(1, "Fire kils three.")).status() == 204
+  expect desk.put("{brief}/rewordings/2", rewording(1, "Quay Road shut.")).status() == 204
   (path, brief, web)
 }
 
@@ -114,7 +115,7 @@ pub fn record_run(desk: TestClient, edition: Str, text: Str, title: Str = "Dock 
 pub fn file_run_story(desk: TestClient) -> (Text, Text, Text) {
   path = file_dockside_story(desk)
   (web, brief) = (set_edition(desk, path, "web", none), set_edition(desk, path, "brief", 9))
-  expect desk.put("{brief}/rewordings/1", correction(1, "Fire kills three.")).status() == 204
+  expect desk.put("{brief}/rewordings/1", rewording(1, "Fire kills three.")).status() == 204
   expect record_run(desk, brief, brief_text).int_at("number") == 1
   expect record_run(desk, web, web_text).int_at("number") == 2
   (path, brief, web)

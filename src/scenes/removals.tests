@@ -3,7 +3,7 @@ import json
 import tasks
 import server/scenarios { kill, start }
 import ./newsroom {
-  correction, file_reworded_story, hire, lead, rewording_over, set_edition, with_server,
+  correction, file_reworded_story, hire, lead, rewording, set_edition, with_server,
 }
 
 with scenarios
@@ -48,7 +48,7 @@ test "only the desk settles a removed sentence's conflict, by deleting the rewor
 
     expect ann.delete("{brief}/rewordings/2").status() == 403
     expect dee.delete("{web}/rewordings/2").status() == 404
-    expect dee.put("{brief}/rewordings/2", correction(1, "Quay Road shut.")).status() == 404
+    expect dee.put("{brief}/rewordings/2", rewording(1, "Quay Road shut.")).status() == 404
     expect dee.delete("{brief}/rewordings/2").status() == 204
     expect dee.delete("{brief}/rewordings/2").status() == 404
     expect dee.get("/conflicts").json_at("stories") == "[]"
@@ -76,7 +76,7 @@ test "removed sentences' conflicts are listed by id, and go with their edition o
   with_server(() => {
     dee = hire("dee", "desk")
     (path, brief, web) = file_reworded_story(dee)
-    _ = dee.put("{web}/rewordings/2", correction(1, "Quay Road is shut."))
+    _ = dee.put("{web}/rewordings/2", rewording(1, "Quay Road is shut."))
     for id in [2, 1] { _ = dee.delete("{path}/sentences/{id}?revision=1") }
     shown = dee.get(brief)
     expect shown.int_at("conflicts.0.sentence") == 1 and shown.int_at("conflicts.1.sentence") == 2
@@ -96,7 +96,7 @@ test "when a rewording races a removal, the desk's words are kept or sent back" 
   with_server(() => {
     (ann, dee) = (hire("ann", "reporter"), hire("dee", "desk"))
     (path, brief, _) = file_reworded_story(dee)
-    shorter = rewording_over(1, "Quay Road shut.", "Road shut.")
+    shorter = rewording(1, "Road shut.", previous: "Quay Road shut.")
     (reworded, removed) = simulate(
       only: [],
       () => tasks.all(

@@ -1,9 +1,8 @@
 // Edits that are sent to a line whose shared sentence the edition doesn't show.
-import json
 import server/scenarios
 import ./newsroom {
-  correction, file_live_story, file_reworded_story, hire, lead, refusal_of, replacement,
-  set_edition, with_server,
+  correction, file_live_story, file_reworded_story, hire, lead, refusal_of, rewording, set_edition,
+  with_server,
 }
 
 with scenarios
@@ -59,7 +58,7 @@ test "sending a rewording back with its source leaves the master's text, which i
     (ann, dee) = (hire("ann", "reporter"), hire("dee", "desk"))
     (path, print, web) = file_live_story(dee)
     full = dee.get(web).text_at("text")
-    expect dee.put("{print}/rewordings/1", correction(1, "Three dead.")).status() == 204
+    expect dee.put("{print}/rewordings/1", rewording(1, "Three dead.")).status() == 204
     resent =
       `{"revision":1,"text":"Three dead.","priority":1,"replaces":"A fire killed three people."}`
     expect ann.patch("{print}/sentences/1", resent).status() == 200
@@ -84,7 +83,7 @@ test "an edit that quotes the shared sentence corrects it everywhere, and raises
   with_server(() => {
     ann = hire("ann", "reporter")
     (_, brief, web) = file_reworded_story(hire("dee", "desk"))
-    expect ann.patch("{brief}/sentences/1", replacement(1, lead, new_lead)).status() == 200
+    expect ann.patch("{brief}/sentences/1", correction(1, new_lead, replaces: lead)).status() == 200
 
     expect ann.get(web).text_at("text").starts_with(new_lead)
     shown = ann.get(brief)
@@ -100,13 +99,13 @@ test "a wrong quotation is refused, as is the shared sentence typed over a rewor
     (path, brief, _) = file_reworded_story(hire("dee", "desk"))
     before = (ann.get(path).body, ann.get(brief).body)
     for (place, body, code) in [
-      (brief, replacement(1, "Fire kils three.", new_lead), "wrong_source"),
-      (path, replacement(1, "Fire kils three.", new_lead), "wrong_source"),
-      (brief, replacement(1, "{lead} ", new_lead), "wrong_source"),
+      (brief, correction(1, new_lead, replaces: "Fire kils three."), "wrong_source"),
+      (path, correction(1, new_lead, replaces: "Fire kils three."), "wrong_source"),
+      (brief, correction(1, new_lead, replaces: "{lead} "), "wrong_source"),
       (path, `{"revision":1,"replaces":"","priority":2}`, "wrong_source"),
-      (brief, replacement(2, "Fire kils three.", new_lead), "stale_revision"),
-      (path, replacement(2, "Fire kils three.", new_lead), "stale_revision"),
-      (brief, replacement(1, lead, lead), "reworded"),
+      (brief, correction(2, new_lead, replaces: "Fire kils three."), "stale_revision"),
+      (path, correction(2, new_lead, replaces: "Fire kils three."), "stale_revision"),
+      (brief, correction(1, lead, replaces: lead), "reworded"),
     ] {
       reply = ann.patch("{place}/sentences/1", body)
       expect reply.status() == 409 and reply.text_at("error") == code
@@ -133,7 +132,7 @@ test "if the desk drops a rewording after it was read, only a quotation shows wh
     seen = ann.get(brief).text_at("sentences.0.text")
     expect dee.delete("{brief}/rewordings/1?previous={seen.percent_encode()}").status() == 204
 
-    quoting = ann.patch("{brief}/sentences/1", replacement(1, seen, "Fire kills three."))
+    quoting = ann.patch("{brief}/sentences/1", correction(1, "Fire kills three.", replaces: seen))
     expect quoting.text_at("error") == "wrong_source"
     expect ann.patch("{brief}/sentences/1", correction(1, "Fire kills three.")).status() == 200
     expect ann.get(web).text_at("sentences.0.text") == "Fire kills three."
@@ -151,9 +150,7 @@ test "a shared sentence is only replaced by someone who was shown it, or who quo
     typed = each(shared, reworded, "Quay Road open.")
     quoted = each(none, some(shared), some(reworded))
 
-    var body = json.object().put("revision", 1).put("text", typed)
-    if quoted is some(text) { body = body.put("replaces", text) }
-    _ = dee.patch("{place}/sentences/2", body.finish())
+    _ = dee.patch("{place}/sentences/2", correction(1, typed, replaces: quoted))
 
     knows_it = if quoted is none { place != brief } else { quoted == shared }
     is_resent = place == brief and typed == reworded

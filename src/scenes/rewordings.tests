@@ -1,7 +1,7 @@
 import tasks
 import server/scenarios
 import ./newsroom {
-  correction, file_live_story, file_story, hire, replacement, set_edition, with_server,
+  correction, file_live_story, file_story, hire, rewording, set_edition, with_server,
 }
 
 with scenarios
@@ -11,8 +11,8 @@ test "a rewording stays in its edition, and counts toward its limit" {
     (ann, dee) = (hire("ann", "reporter"), hire("dee", "desk"))
     path = file_story(ann)
     (brief, alert) = (set_edition(dee, path, "brief", 6), set_edition(dee, path, "alert", 6))
-    expect ann.put("{brief}/rewordings/1", correction(1, "Fire kills three.")).status() == 403
-    expect dee.put("{brief}/rewordings/1", correction(1, "Fire kills three.")).status() == 204
+    expect ann.put("{brief}/rewordings/1", rewording(1, "Fire kills three.")).status() == 403
+    expect dee.put("{brief}/rewordings/1", rewording(1, "Fire kills three.")).status() == 204
 
     expect ann.get(brief).text_at("text") == "Fire kills three. Roads stay shut."
     expect ann.get(brief).json_at("sentences.0.reworded") == "true"
@@ -32,15 +32,14 @@ test "a correction replaces a rewording, wherever it's made and however the rewo
     dee = hire("dee", "desk")
     path = file_story(dee)
     (brief, web) = (set_edition(dee, path, "brief", 6), set_edition(dee, path, "web", none))
-    (rewording, keyed) =
-      (correction(1, "Fire kills three."), dee.with_header("idempotency-key", "k"))
-    expect keyed.put("{brief}/rewordings/1", rewording).status() == 204
+    (body, keyed) = (rewording(1, "Fire kills three."), dee.with_header("idempotency-key", "k"))
+    expect keyed.put("{brief}/rewordings/1", body).status() == 204
 
     place = [path, web, brief][each(0..3)]
-    four = replacement(1, "A fire killed three people.", "A fire killed four people.")
+    four = correction(1, "A fire killed four people.", replaces: "A fire killed three people.")
     expect dee.patch("{place}/sentences/1", four).status() == 200
-    expect keyed.put("{brief}/rewordings/1", rewording).body == ""
-    expect dee.put("{brief}/rewordings/1", rewording).text_at("error") == "stale_revision"
+    expect keyed.put("{brief}/rewordings/1", body).body == ""
+    expect dee.put("{brief}/rewordings/1", body).text_at("error") == "stale_revision"
 
     shown = dee.get(brief)
     expect shown.text_at("text") == "A fire killed four people."
@@ -53,7 +52,7 @@ test "typing the shared sentence over a rewording is refused, since the edition 
   with_server(() => {
     (ann, dee) = (hire("ann", "reporter"), hire("dee", "desk"))
     brief = set_edition(dee, file_story(ann), "brief", 5)
-    expect dee.put("{brief}/rewordings/1", correction(1, "Fire kills thirty.")).status() == 204
+    expect dee.put("{brief}/rewordings/1", rewording(1, "Fire kills thirty.")).status() == 204
 
     reply = ann.patch("{brief}/sentences/1", correction(1, "A fire killed three people."))
     expect reply.status() == 409 and reply.text_at("error") == "reworded"
@@ -70,11 +69,11 @@ test "wherever an edit is accepted, that place then shows what was typed" {
     path = file_story(dee)
     (brief, web) = (set_edition(dee, path, "brief", 5), set_edition(dee, path, "web", none))
     texts = ["A fire killed three people.", "Fire kills three.", "Fire kills four."]
-    _ = dee.put("{brief}/rewordings/1", correction(1, texts[each(0..2)]))
+    _ = dee.put("{brief}/rewordings/1", rewording(1, texts[each(0..2)]))
 
     (place, typed) = ([path, web, brief][each(0..3)], texts[each(0..3)])
     before = dee.get(place).body
-    if dee.patch("{place}/sentences/1", replacement(1, texts[0], typed)).status() == 200 {
+    if dee.patch("{place}/sentences/1", correction(1, typed, replaces: texts[0])).status() == 200 {
       expect dee.get(place).text_at("sentences.0.text") == typed
     } else {
       expect place == brief and typed == texts[0] and dee.get(place).body == before
@@ -90,7 +89,7 @@ test "when a rewording races a correction, the correction is what's shown" {
     (reworded, corrected) = simulate(
       only: [],
       () => tasks.all(
-        () => dee.put("{brief}/rewordings/1", correction(1, "Fire kills three.")),
+        () => dee.put("{brief}/rewordings/1", rewording(1, "Fire kills three.")),
         () => ann.patch("{path}/sentences/1", correction(1, "A fire killed four people.")),
       ),
     )
@@ -113,11 +112,11 @@ test "a deleted edition's rewordings don't come back with its name" {
     dee = hire("dee", "desk")
     path = file_story(dee)
     brief = set_edition(dee, path, "brief", 5)
-    _ = dee.put("{brief}/rewordings/1", correction(1, "Fire kills three."))
+    _ = dee.put("{brief}/rewordings/1", rewording(1, "Fire kills three."))
     expect dee.get(set_edition(dee, path, "brief", 3)).text_at("text") == "Fire kills three."
 
     _ = dee.delete(brief)
-    expect dee.put("{brief}/rewordings/1", correction(1, "Fire kills three.")).status() == 404
+    expect dee.put("{brief}/rewordings/1", rewording(1, "Fire kills three.")).status() == 404
     expect dee.get(set_edition(dee, path, "brief", 5)).text_at("text")
       == "A fire killed three people."
   })
@@ -127,8 +126,8 @@ test "an edition lists its current rewordings in the master's order, even those 
   with_server(() => {
     dee = hire("dee", "desk")
     (path, print, web) = file_live_story(dee)
-    expect dee.put("{print}/rewordings/4", correction(1, "Police probe.")).status() == 204
-    expect dee.put("{print}/rewordings/3", correction(1, "Road shut.")).status() == 204
+    expect dee.put("{print}/rewordings/4", rewording(1, "Police probe.")).status() == 204
+    expect dee.put("{print}/rewordings/3", rewording(1, "Road shut.")).status() == 204
     expect dee.put("{print}/cuts/3", "").status() == 204
     both = `[{"sentence":3,"text":"Road shut."},{"sentence":4,"text":"Police probe."}]`
     expect dee.get(print).json_at("rewordings") == both
@@ -151,7 +150,7 @@ test "a rewording stays current when a sentence that it needs is corrected" {
     (path, _, web) = file_live_story(dee)
     (road, police) = ("Quay Road stays shut until Friday.", "Police will be there until Monday.")
     expect dee.patch("{path}/sentences/4", `{"revision":1,"needs":[3]}`).status() == 200
-    expect dee.put("{web}/rewordings/4", correction(2, police)).status() == 204
+    expect dee.put("{web}/rewordings/4", rewording(2, police)).status() == 204
     expect dee.patch("{path}/sentences/3", correction(1, road)).status() == 200
 
     shown = dee.get(web)

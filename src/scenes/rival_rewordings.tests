@@ -1,7 +1,7 @@
 // The desk's editors replace and delete each other's rewordings only by quoting them.
 import tasks
 import server/scenarios
-import ./newsroom { correction, file_live_story, hire, refusal_of, rewording_over, with_server }
+import ./newsroom { correction, file_live_story, hire, refusal_of, rewording, with_server }
 
 with scenarios
 
@@ -9,32 +9,32 @@ test "a rewording is only replaced by someone who quotes it" {
   with_server(() => {
     (dee, eve) = (hire("dee", "desk"), hire("eve", "desk"))
     (_, print, _) = file_live_story(dee)
-    lead = "{print}/rewordings/1"
-    expect dee.put(lead, correction(1, "Fire kills three.")).status() == 204
+    rewording_path = "{print}/rewordings/1"
+    expect dee.put(rewording_path, rewording(1, "Fire kills three.")).status() == 204
     before = dee.get(print).body
     for (body, code) in [
-      (correction(1, "Three dead."), "rewording_changed"),
+      (rewording(1, "Three dead."), "rewording_changed"),
       (`{"revision":1,"text":"Three dead.","previous":null}`, "rewording_changed"),
-      (rewording_over(1, "Fire kills two.", "Three dead."), "rewording_changed"),
-      (rewording_over(1, "Fire kills three. ", "Three dead."), "rewording_changed"),
-      (correction(9, "Three dead."), "stale_revision"),
-      (correction(9, "Fire kills three."), "stale_revision"),
+      (rewording(1, "Three dead.", previous: "Fire kills two."), "rewording_changed"),
+      (rewording(1, "Three dead.", previous: "Fire kills three. "), "rewording_changed"),
+      (rewording(9, "Three dead."), "stale_revision"),
+      (rewording(9, "Fire kills three."), "stale_revision"),
     ] {
-      expect refusal_of(eve.put(lead, body)) == code and dee.get(print).body == before
+      expect refusal_of(eve.put(rewording_path, body)) == code and dee.get(print).body == before
     }
 
-    quoting = rewording_over(1, "Fire kills three.", "Three dead.")
+    quoting = rewording(1, "Three dead.", previous: "Fire kills three.")
     for body in [
       quoting,
       quoting,
-      correction(1, "Three dead."),
-      rewording_over(1, "", "Three dead."),
+      rewording(1, "Three dead."),
+      rewording(1, "Three dead.", previous: ""),
     ] {
-      expect eve.put(lead, body).status() == 204
+      expect eve.put(rewording_path, body).status() == 204
       expect dee.get(print).text_at("text").starts_with("Three dead. Follow")
     }
 
-    first = rewording_over(1, "More online.", "See the web.")
+    first = rewording(1, "See the web.", previous: "More online.")
     expect refusal_of(eve.put("{print}/rewordings/2", first)) == "rewording_changed"
     expect eve.put("{print}/rewordings/9", first).status() == 404
   })
@@ -44,21 +44,21 @@ test "settling a conflict late doesn't delete the rewording that has settled it"
   with_server(() => {
     (dee, eve) = (hire("dee", "desk"), hire("eve", "desk"))
     (path, print, _) = file_live_story(dee)
-    lead = "{print}/rewordings/1"
-    expect dee.put(lead, correction(1, "Three dead.")).status() == 204
+    rewording_path = "{print}/rewordings/1"
+    expect dee.put(rewording_path, rewording(1, "Three dead.")).status() == 204
     expect dee.patch("{path}/sentences/1", correction(1, "A fire killed four people.")).status()
       == 200
     expect eve.get(print).int_at("conflicts.size") == 1
       and eve.get(print).json_at("rewordings") == "[]"
 
-    expect dee.put(lead, correction(2, "Four dead.")).status() == 204
+    expect dee.put(rewording_path, rewording(2, "Four dead.")).status() == 204
     for query in ["", "?previous=Three%20dead."] {
-      expect refusal_of(eve.delete("{lead}{query}")) == "rewording_changed"
+      expect refusal_of(eve.delete("{rewording_path}{query}")) == "rewording_changed"
     }
 
     expect dee.get(print).text_at("text").starts_with("Four dead. Follow")
     for status in [204, 404] {
-      expect eve.delete("{lead}?previous=Four%20dead.").status() == status
+      expect eve.delete("{rewording_path}?previous=Four%20dead.").status() == status
     }
   })
 }
@@ -68,7 +68,7 @@ test "a conflict is settled with no quotation or the right one, even if its sent
     dee = hire("dee", "desk")
     (path, print, _) = file_live_story(dee)
     for (id, words) in [(4, "Police probe."), (3, "Road shut.")] {
-      expect dee.put("{print}/rewordings/{id}", correction(1, words)).status() == 204
+      expect dee.put("{print}/rewordings/{id}", rewording(1, words)).status() == 204
       expect dee.patch("{path}/sentences/{id}", correction(1, "It's over.")).status() == 200
     }
 
@@ -80,7 +80,7 @@ test "a conflict is settled with no quotation or the right one, even if its sent
       expect refusal_of(dee.delete("{print}/rewordings/4?previous={wrong}")) == "rewording_changed"
     }
 
-    same_words = rewording_over(2, "Police probe.", "Road shut.")
+    same_words = rewording(2, "Road shut.", previous: "Police probe.")
     expect refusal_of(dee.put("{print}/rewordings/3", same_words)) == "rewording_changed"
     expect dee.get(print).int_at("conflicts.size") == 2
 
@@ -95,7 +95,7 @@ test "any rewording can be quoted in a query, however long it is and whatever it
     dee = hire("dee", "desk")
     (_, print, _) = file_live_story(dee)
     for words in [" 1+1 & 50% = “a/../b”; #2? ", "é".repeat(1_000)] {
-      expect dee.put("{print}/rewordings/1", correction(1, words)).status() == 204
+      expect dee.put("{print}/rewordings/1", rewording(1, words)).status() == 204
       expect dee.delete("{print}/rewordings/1?previous={words.percent_encode()}").status() == 204
     }
   })
@@ -106,7 +106,7 @@ test "of three editors who reword one sentence at once, one wins and the others 
     editors = ["dee", "eve", "flo"].map(name => hire(name, "desk"))
     (_, print, _) = file_live_story(editors[0])
     statuses = simulate(only: [], () => tasks.map_index(3, i => {
-      editors[i].put("{print}/rewordings/1", correction(1, "Version {i}.")).status()
+      editors[i].put("{print}/rewordings/1", rewording(1, "Version {i}.")).status()
     }))
 
     expect statuses.sorted() == [204, 409, 409]
@@ -119,15 +119,15 @@ test "when two editors settle one conflict at once, the new words are kept" {
   with_server(() => {
     (dee, eve) = (hire("dee", "desk"), hire("eve", "desk"))
     (path, print, _) = file_live_story(dee)
-    lead = "{print}/rewordings/1"
-    expect dee.put(lead, correction(1, "Three dead.")).status() == 204
+    rewording_path = "{print}/rewordings/1"
+    expect dee.put(rewording_path, rewording(1, "Three dead.")).status() == 204
     expect dee.patch("{path}/sentences/1", correction(1, "A fire killed four people.")).status()
       == 200
     statuses = simulate(
       only: [],
       () => tasks.all(
-        () => dee.put(lead, correction(2, "Four dead.")).status(),
-        () => eve.delete(lead).status(),
+        () => dee.put(rewording_path, rewording(2, "Four dead.")).status(),
+        () => eve.delete(rewording_path).status(),
       ),
     )
 

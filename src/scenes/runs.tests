@@ -5,7 +5,7 @@ import time
 import server/scenarios { kill, start }
 import ./newsroom {
   add_member, brief_text, correction, file_live_story, file_run_story, hire, lead, log_in,
-  record_run, refusal_of, rewording_over, with_server,
+  record_run, refusal_of, rewording, with_server,
 }
 
 with scenarios
@@ -56,7 +56,7 @@ test "runs read as they did, whatever else changes" {
     expect dee.put("{path}/sentences/3/position", `{"before":1}`).status() == 204
     expect dee.patch(path, `{"title":"Blaze"}`).status() == 204
     expect dee.post("{path}/sentences", `{"text":"Two are missing."}`).status() == 201
-    reworded = rewording_over(1, "Fire kills three.", "Three die in fire.")
+    reworded = rewording(1, "Three die in fire.", previous: "Fire kills three.")
     expect dee.put("{brief}/rewordings/1", reworded).status() == 204
     expect [1, 2].map(number => dee.get("{path}/runs/{number}").body) == before
   })

@@ -2,7 +2,7 @@ import json
 import tasks
 import server/scenarios
 import ./newsroom {
-  correction, file_live_story, refusal_of, file_story, hire, set_edition, with_server,
+  correction, file_live_story, file_story, hire, refusal_of, rewording, set_edition, with_server,
 }
 
 with scenarios
@@ -48,7 +48,7 @@ test "changes to different parts of a story at once are all kept" {
     statuses = simulate(only: [], () => tasks.map_index(4, i => match i {
       0 => ann.patch("{path}/sentences/1", correction(1, "Four died.")).status()
       1 => bo.delete("{web}/sentences/3?revision=1").status()
-      2 => dee.put("{web}/rewordings/2", correction(1, "Okoro spoke.")).status()
+      2 => dee.put("{web}/rewordings/2", rewording(1, "Okoro spoke.")).status()
       else => bo.post("{path}/sentences", `{"text":"Crews remain."}`).status()
     }))
 

@@ -6,8 +6,8 @@ import server/request_search
 import server/scenarios { Reply, TestClient, anonymous }
 import server/two_worlds
 import ./newsroom {
-  add_member, correction, file_run_story, file_story, hire, log_in, record_run, replacement,
-  rewording_over, send_note, set_edition, web_text, with_server,
+  add_member, correction, file_run_story, file_story, hire, log_in, record_run, rewording,
+  send_note, set_edition, web_text, with_server,
 }
 
 with scenarios
@@ -29,16 +29,23 @@ fn set_up_newsroom(name: Str) -> Customer {
   path = file_story(reporter)
   _ = reporter.patch(path, json.object().put("title", "Fire, by {name}").finish())
   brief = set_edition(desk, path, "brief", 9)
-  _ = desk.put("{brief}/rewordings/1", correction(1, "{name} saw a fire."))
-  _ = desk.put("{brief}/rewordings/4", correction(1, "Roads shut."))
-  _ = desk.put("{brief}/rewordings/2", correction(1, "Ada spoke."))
-  expect desk.put("{brief}/rewordings/2", rewording_over(1, "Ada spoke.", "Ada said.")).status()
+  _ = desk.put("{brief}/rewordings/1", rewording(1, "{name} saw a fire."))
+  _ = desk.put("{brief}/rewordings/4", rewording(1, "Roads shut."))
+  _ = desk.put("{brief}/rewordings/2", rewording(1, "Ada spoke."))
+  expect desk.put("{brief}/rewordings/2", rewording(1, "Ada said.", previous: "Ada spoke."))
+      .status()
     == 204
   expect desk.delete("{brief}/rewordings/2?previous=Ada%20said.").status() == 204
   expect desk.put("{brief}/cuts/3", "").status() == 204
   expect record_run(desk, brief, desk.get(brief).text_at("text"), "Fire, by {name}").status() == 201
-  _ = reporter.patch("{brief}/sentences/1", replacement(1, lead, "Four died, {name} says."))
-  _ = reporter.patch("{path}/sentences/2", replacement(1, "Chief Ada Okoro spoke.", "Okoro spoke."))
+  _ = reporter.patch(
+    "{brief}/sentences/1",
+    correction(1, "Four died, {name} says.", replaces: lead),
+  )
+  _ = reporter.patch(
+    "{path}/sentences/2",
+    correction(1, "Okoro spoke.", replaces: "Chief Ada Okoro spoke."),
+  )
   expect send_note(desk, path, "brief", 1, "Four died, {name} says.").status() == 204
   _ = reporter.patch("{path}/sentences/4", correction(1, "Roads have reopened."))
   Customer {
@@ -84,11 +91,11 @@ test "someone who has left can't tell that a story they knew was corrected" {
     lee = log_in("lee")
     path = file_story(lee)
     brief = set_edition(lee, path, "brief", 9)
-    expect lee.put("{brief}/rewordings/1", correction(1, "Fire kills three.")).status() == 204
+    expect lee.put("{brief}/rewordings/1", rewording(1, "Fire kills three.")).status() == 204
     expect record_run(lee, brief, lee.get(brief).text_at("text")).status() == 201
     expect log_in("chief").delete("/members/{leaver_id}").status() == 204
     _ = worlds.secretly(owner: dee, outsiders: [lee, anonymous()], () => {
-      dee.patch("{brief}/sentences/1", replacement(1, lead, "It was arson."))
+      dee.patch("{brief}/sentences/1", correction(1, "It was arson.", replaces: lead))
     })
 
     for outsider in [lee, anonymous()] {
@@ -105,7 +112,7 @@ test "no sequence of requests breaks a rule or gets a 500" (seed: request_search
 fn send_edit(ann: TestClient, brief: Str, which: Int) -> Reply {
   keyed = ann.with_header("idempotency-key", "key-{which}")
   if which == 0 {
-    keyed.patch("{brief}/sentences/1", replacement(1, lead, "A fire killed four people."))
+    keyed.patch("{brief}/sentences/1", correction(1, "A fire killed four people.", replaces: lead))
   } else {
     keyed.post("{brief}/sentences", `{"text":"Two are missing."}`)
   }
@@ -117,7 +124,7 @@ test "whatever fails, a correction is saved with its conflict or not at all, and
     dee = hire("dee", "desk")
     path = file_story(dee)
     brief = set_edition(dee, path, "brief", 5)
-    _ = dee.put("{brief}/rewordings/1", correction(1, "Fire kills three."))
+    _ = dee.put("{brief}/rewordings/1", rewording(1, "Fire kills three."))
     replies = simulate(() => tasks.map_index(2, which => send_edit(dee, brief, which)))
 
     is_corrected = dee.get(path).text_at("sentences.0.text") == "A fire killed four people."
