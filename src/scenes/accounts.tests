@@ -2,7 +2,8 @@ import json
 import tasks
 import server/scenarios { TestClient, anonymous, as_user, count_writes_containing, start }
 import /src/roles { Role }
-import ./newsroom { add_member, file_story, hire, log_in, with_server }
+import ./newsroom { add_member, hire, log_in, with_server }
+import ./samples/fire_chief
 
 with scenarios
 
@@ -35,7 +36,7 @@ test "an admin who has left is removed, and reads no more stories" {
     id = add_member("lee", "admin")
     (chief, lee) = (log_in("chief"), log_in("lee"))
     expect chief.delete("/members/{id}").status() == 204
-    expect lee.get(file_story(chief)).status() == 401
+    expect lee.get(fire_chief.file(chief)).status() == 401
   })
 }
 
@@ -44,7 +45,7 @@ test "whatever role a member has, an admin can give them any other, or remove th
     (was, now) = (each(Role.all), each(Role.all))
     id = add_member("lee", was.name)
     (chief, lee) = (log_in("chief"), log_in("lee"))
-    story = file_story(chief)
+    story = fire_chief.file(chief)
     expect chief.put("/members/{id}/role", json.object().put("role", now).finish()).status() == 204
     expect lee.get("/members").status() == if now == :admin { 200 } else { 403 }
     expect chief.delete("/members/{id}").status() == 204

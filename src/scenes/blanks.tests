@@ -3,9 +3,9 @@ import json
 import server/scenarios
 import /src/main
 import ./newsroom {
-  correction, file_live_story, hire, log_in, record_run, rewording, send_note, with_corrected,
-  with_server, with_updates,
+  correction, hire, log_in, record_run, rewording, send_note, with_corrected, with_server,
 }
+import ./samples/dock_fire
 
 with scenarios
 
@@ -14,8 +14,8 @@ const blank = "\u{200b}"
 test "invisible text is refused as a sentence, a rewording, a title or a note" {
   with_server(() => {
     dee = hire("dee", "desk")
-    (path, print, _) = file_live_story(dee)
-    expect record_run(dee, print, with_updates).status() == 201
+    (path, print, _) = dock_fire.file_with_editions(dee)
+    expect record_run(dee, print, dock_fire.print_text, dock_fire.title).status() == 201
     expect dee.patch("{path}/sentences/4", correction(1, "It's over.")).status() == 200
     places = ["/stories", path, print, "{path}/runs/1"]
     before = places.map(place => dee.get(place).body)
@@ -42,7 +42,7 @@ test "invisible text is refused as a sentence, a rewording, a title or a note" {
 test "an invisible character among others is kept, and doesn't part words" {
   with_server(() => {
     dee = hire("dee", "desk")
-    (path, _, web) = file_live_story(dee)
+    (path, _, web) = dock_fire.file_with_editions(dee)
     expect dee.post("{path}/sentences", `{"text":"Fire\u200bkills"}`).status() == 201
     shown = dee.get(web)
     expect shown.text_at("sentences.4.text") == "Fire\u{200b}kills"
@@ -50,7 +50,7 @@ test "an invisible character among others is kept, and doesn't part words" {
   })
 }
 
-// The store's log as commit 62fc8a2 wrote it, with `file_live_story`'s story. Its title, sentence 1
+// The store's log as commit 62fc8a2 wrote it, with the dock fire story. Its title, sentence 1
 // and web's rewording of 2 are each `blank`. So are a line of run 1, which is print's, and a note
 // on run 2, which is web's. Print has a conflict on 1, whose words are U+FEFF.
 const saved_blanks: [u8] = embed "saved_blanks.bin"

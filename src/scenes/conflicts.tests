@@ -1,14 +1,14 @@
 import json
 import server/scenarios { TestClient }
-import ./newsroom {
-  correction, file_live_story, file_story, hire, rewording, set_edition, with_server,
-}
+import ./newsroom { correction, hire, rewording, set_edition, with_server }
+import ./samples/dock_fire
+import ./samples/fire_chief
 
 with scenarios
 
 // Returns the path of a brief whose rewording of the lead is in conflict.
 fn brief_in_conflict(dee: TestClient, word_limit: Int = 5) -> Text {
-  path = file_story(dee)
+  path = fire_chief.file(dee)
   brief = set_edition(dee, path, "brief", word_limit)
   _ = dee.put("{brief}/rewordings/1", rewording(1, "Fire kills three."))
   expect dee.get(brief).json_at("conflicts") == "[]"
@@ -54,7 +54,7 @@ test "the desk settles a conflict by rewording again, or by taking the shared se
 test "a sentence that's trimmed out still raises a conflict, which outlasts its removal" {
   with_server(() => {
     dee = hire("dee", "desk")
-    path = file_story(dee)
+    path = fire_chief.file(dee)
     brief = set_edition(dee, path, "brief", 5)
     _ = dee.put("{brief}/rewordings/4", rewording(1, "Roads shut."))
     _ = dee.patch("{path}/sentences/4", correction(1, "Roads have reopened."))
@@ -71,7 +71,7 @@ test "a sentence that's trimmed out still raises a conflict, which outlasts its 
 test "a story's conflicts are listed by edition, oldest first, whenever they were raised" {
   with_server(() => {
     dee = hire("dee", "desk")
-    (path, print, web) = file_live_story(dee)
+    (path, print, web) = dock_fire.file_with_editions(dee)
     for (edition, id) in [(print, 3), (print, 1), (web, 4), (web, 2)] {
       expect dee.put("{edition}/rewordings/{id}", rewording(1, "Reworded.")).status() == 204
     }

@@ -4,9 +4,10 @@ import tasks
 import time
 import server/scenarios { TestClient, anonymous, kill, start, wait }
 import ./newsroom {
-  brief_text, correction, file_live_story, file_run_story, hire, lead, record_run, refusal_of,
-  rewording, send_note, web_text, with_corrected, with_server,
+  correction, hire, record_run, refusal_of, rewording, send_note, with_corrected, with_server,
 }
+import ./samples/dock_fire
+import ./samples/warehouse
 
 with scenarios
 
@@ -44,14 +45,16 @@ fn expect_due(member: TestClient, path: Str, by_run: [List<Text>]) {
 test "a correction is due on the runs that had the sentence, and a later run doesn't clear it" {
   with_server(() => {
     (ann, dee) = (hire("ann", "reporter"), hire("dee", "desk"))
-    (path, _, web) = file_run_story(dee)
+    (path, _, web) = warehouse.file_with_runs(dee)
     expect_due(ann, path, [[], []])
     correct(dee, path, 3, 1, "Police suspect arson.")
     owed = due(2, "web", 3, "Police are investigating.", "Police suspect arson.")
     expect_due(ann, path, [[], [owed]])
 
-    expect refusal_of(record_run(dee, web, web_text)) == "edition_changed"
-    expect record_run(dee, web, "{lead} {monday} Police suspect arson.").body == `{"number":3}`
+    expect refusal_of(record_run(dee, web, warehouse.web_text, warehouse.title))
+      == "edition_changed"
+    text = "{warehouse.lead} {monday} Police suspect arson."
+    expect record_run(dee, web, text, warehouse.title).body == `{"number":3}`
     expect_due(ann, path, [[], [owed], []])
   })
 }
@@ -59,10 +62,10 @@ test "a correction is due on the runs that had the sentence, and a later run doe
 test "a correction outlasts its conflict and its edition, and keeps the story from being deleted" {
   with_server(() => {
     dee = hire("dee", "desk")
-    (path, brief, _) = file_run_story(dee)
+    (path, brief, _) = warehouse.file_with_runs(dee)
     correct(dee, path, 1, 1, four_died)
     on_brief = due(1, "brief", 1, "Fire kills three.", four_died)
-    on_web = due(2, "web", 1, lead, four_died)
+    on_web = due(2, "web", 1, warehouse.lead, four_died)
     expect_due(dee, path, [[on_brief], [on_web]])
 
     for place in ["{brief}/rewordings/1", brief] {
@@ -70,7 +73,7 @@ test "a correction outlasts its conflict and its edition, and keeps the story fr
       expect_due(dee, path, [[on_brief], [on_web]])
     }
 
-    expect dee.get("{path}/runs/1").text_at("text") == brief_text
+    expect dee.get("{path}/runs/1").text_at("text") == warehouse.brief_text
     expect refusal_of(dee.delete(path)) == "corrections_due"
     expect send_note(dee, path, "brief", 1, four_died).status() == 204
     expect refusal_of(dee.delete(path)) == "corrections_due"
@@ -82,10 +85,10 @@ test "a correction outlasts its conflict and its edition, and keeps the story fr
 test "a line isn't due while the master has its text or its source" {
   with_server(() => {
     dee = hire("dee", "desk")
-    (path, _, _) = file_run_story(dee)
+    (path, _, _) = warehouse.file_with_runs(dee)
     correct(dee, path, 1, 1, "Fire kills three.")
-    expect_due(dee, path, [[], [due(2, "web", 1, lead, "Fire kills three.")]])
-    correct(dee, path, 1, 2, lead)
+    expect_due(dee, path, [[], [due(2, "web", 1, warehouse.lead, "Fire kills three.")]])
+    correct(dee, path, 1, 2, warehouse.lead)
     expect_due(dee, path, [[], []])
     expect dee.delete(path).status() == 204
   })
@@ -94,7 +97,7 @@ test "a line isn't due while the master has its text or its source" {
 test "a reporter's changes in an edition are due too, in the order that each run had" {
   with_server(() => {
     ann = hire("ann", "reporter")
-    (path, brief, web) = file_run_story(hire("dee", "desk"))
+    (path, brief, web) = warehouse.file_with_runs(hire("dee", "desk"))
     expect ann.put("{path}/sentences/3/position", `{"before":1}`).status() == 204
     correct(ann, brief, 3, 1, "Police suspect arson.")
     expect ann.delete("{web}/sentences/2?revision=1").status() == 204
@@ -110,10 +113,13 @@ test "a reporter's changes in an edition are due too, in the order that each run
 test "a run that races a correction is refused, or has that correction due" {
   with_server(() => {
     (ann, dee) = (hire("ann", "reporter"), hire("dee", "desk"))
-    (path, _, web) = file_run_story(dee)
+    (path, _, web) = warehouse.file_with_runs(dee)
     (recorded, _) = simulate(
       only: [],
-      () => tasks.all(() => record_run(dee, web, web_text), () => correct(ann, path, 2, 1, friday)),
+      () => tasks.all(
+        () => record_run(dee, web, warehouse.web_text, warehouse.title),
+        () => correct(ann, path, 2, 1, friday),
+      ),
     )
 
     owed =
@@ -130,7 +136,7 @@ test "a run that races a correction is refused, or has that correction due" {
 test "the stories that have corrections due are listed newest first, a page at a time" {
   with_server(() => {
     dee = hire("dee", "desk")
-    paths = List.filled_by(5, _ => file_run_story(dee).0)
+    paths = List.filled_by(5, _ => warehouse.file_with_runs(dee).0)
     for at in [3, 1] { correct(dee, paths[at], 2, 1, friday) }
     expect dee.patch(paths[1], `{"title":"Blaze"}`).status() == 204
 
@@ -152,8 +158,8 @@ fn noted(member: TestClient, path: Str, number: Int) -> List<Text> {
 test "one note answers its edition's runs, until the master changes again" {
   with_server(() => {
     dee = hire("dee", "desk")
-    (path, _, web) = file_run_story(dee)
-    expect record_run(dee, web, web_text).int_at("number") == 3
+    (path, _, web) = warehouse.file_with_runs(dee)
+    expect record_run(dee, web, warehouse.web_text, warehouse.title).int_at("number") == 3
     correct(dee, path, 2, 1, friday)
     correct(dee, path, 2, 2, saturday)
     expect refusal_of(send_note(dee, path, "web", 2, friday)) == "wrong_source"
@@ -178,10 +184,11 @@ test "one note answers its edition's runs, until the master changes again" {
 test "a note leaves out a run that had it right, and answers an earlier edition of its name" {
   with_server(() => {
     dee = hire("dee", "desk")
-    (path, _, web) = file_run_story(dee)
+    (path, _, web) = warehouse.file_with_runs(dee)
     correct(dee, path, 2, 1, friday)
     expect dee.delete(web).status() == 204 and dee.put(web, `{"word_limit":99}`).status() == 204
-    expect record_run(dee, web, web_text.replace(monday, friday)).status() == 201
+    text = warehouse.web_text.replace(monday, friday)
+    expect record_run(dee, web, text, warehouse.title).status() == 201
     expect send_note(dee, path, "web", 2, friday).status() == 204
     expect noted(dee, path, 2) == [friday] and noted(dee, path, 3).is_empty()
   })
@@ -190,7 +197,7 @@ test "a note leaves out a run that had it right, and answers an earlier edition 
 test "a removal is noted with null, and the note outlasts a restart" {
   with_server(() => {
     dee = hire("dee", "desk")
-    (path, _, _) = file_run_story(dee)
+    (path, _, _) = warehouse.file_with_runs(dee)
     correct(dee, path, 2, 1, friday)
     expect dee.delete("{path}/sentences/2?revision=2").status() == 204
     expect_due(dee, path, [[due(1, "brief", 2, monday, none)], [due(2, "web", 2, monday, none)]])
@@ -216,7 +223,7 @@ test "a removal is noted with null, and the note outlasts a restart" {
 test "a note that's refused changes nothing, and one that's accepted changes only its runs" {
   with_server(() => {
     (ann, dee) = (hire("ann", "reporter"), hire("dee", "desk"))
-    (path, brief, _) = file_run_story(dee)
+    (path, brief, _) = warehouse.file_with_runs(dee)
     correct(dee, path, 1, 1, four_died)
     places = [path, brief, "/conflicts", "{path}/runs/2", "{path}/runs/1"]
     before = places.map(place => dee.get(place).body)
@@ -227,7 +234,7 @@ test "a note that's refused changes nothing, and one that's accepted changes onl
       expect refusal_of(send_note(dee, path, name, sentence, "Wrong too.")) == "nothing_due"
     }
 
-    for quoted in [none, some(""), some(lead)] {
+    for quoted in [none, some(""), some(warehouse.lead)] {
       expect refusal_of(send_note(dee, path, "brief", 1, quoted)) == "wrong_source"
     }
 
@@ -245,20 +252,20 @@ test "a note that's refused changes nothing, and one that's accepted changes onl
 
 test "someone who isn't signed in can't read or record any of it" {
   with_server(() => {
-    (path, brief, _) = file_run_story(hire("dee", "desk"))
+    (path, brief, _) = warehouse.file_with_runs(hire("dee", "desk"))
     for place in ["{path}/runs", "{path}/runs/1", "/corrections"] {
       expect anonymous().get(place).status() == 401
     }
 
-    expect record_run(anonymous(), brief, brief_text).status() == 401
-    expect send_note(anonymous(), path, "brief", 1, lead).status() == 401
+    expect record_run(anonymous(), brief, warehouse.brief_text, warehouse.title).status() == 401
+    expect send_note(anonymous(), path, "brief", 1, warehouse.lead).status() == 401
   })
 }
 
 test "notes that race a further correction never hide it, and aren't kept twice" {
   with_server(() => {
     (ann, dee) = (hire("ann", "reporter"), hire("dee", "desk"))
-    (path, _, _) = file_run_story(dee)
+    (path, _, _) = warehouse.file_with_runs(dee)
     correct(ann, path, 2, 1, friday)
     (statuses, _) = simulate(
       only: [],
@@ -279,9 +286,10 @@ test "notes that race a further correction never hide it, and aren't kept twice"
 test "a wrong rewording that ran is never due, and can't be noted" {
   with_server(() => {
     dee = hire("dee", "desk")
-    (path, print, _) = file_live_story(dee)
+    (path, print, _) = dock_fire.file_with_editions(dee)
     expect dee.put("{print}/rewordings/1", rewording(1, "Fire kills thirty.")).status() == 204
-    expect record_run(dee, print, dee.get(print).text_at("text")).int_at("number") == 1
+    text = dee.get(print).text_at("text")
+    expect record_run(dee, print, text, dock_fire.title).int_at("number") == 1
     mended = rewording(1, "Fire kills three.", previous: "Fire kills thirty.")
     expect dee.put("{print}/rewordings/1", mended).status() == 204
 

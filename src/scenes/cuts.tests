@@ -1,10 +1,9 @@
 // The desk cuts a sentence from one edition.
 import tasks
 import server/scenarios { TestClient, anonymous, kill, start }
-import ./newsroom {
-  correction, file_live_story, file_story, hire, record_run, refusal_of, rewording, set_edition,
-  with_road, with_server, with_updates,
-}
+import ./newsroom { correction, hire, record_run, refusal_of, rewording, set_edition, with_server }
+import ./samples/dock_fire
+import ./samples/fire_chief
 
 with scenarios
 
@@ -25,13 +24,14 @@ fn left_out(reader: TestClient, edition: Str) -> (Text, Text) {
 test "a cut gives its room to other sentences, in that edition alone, until it's lifted" {
   with_server(() => {
     dee = hire("dee", "desk")
-    (path, print, web) = file_live_story(dee)
+    (path, print, web) = dock_fire.file_with_editions(dee)
     (master, full, uncut) = (dee.get(path), dee.get(web), dee.get(print))
-    expect uncut.text_at("text") == with_updates and uncut.int_at("words") == 13
+    expect uncut.text_at("text") == dock_fire.print_text and uncut.int_at("words") == 13
     expect full.int_at("words") == 19 and full.json_at("cuts") == "[]"
     for _ in 0..2 {
       cut(dee, print, 2)
-      expect dee.get(print).text_at("text") == with_road and dee.get(print).int_at("words") == 11
+      expect dee.get(print).text_at("text") == dock_fire.cut_print_text
+        and dee.get(print).int_at("words") == 11
       expect left_out(dee, print) == ("[2,4]", "[2]")
       expect dee.get(web).body == full.body and dee.get(path).body == master.body
     }
@@ -46,7 +46,7 @@ test "a cut gives its room to other sentences, in that edition alone, until it's
 test "an edition with no limit leaves its cuts out, and lists them in the master's order" {
   with_server(() => {
     dee = hire("dee", "desk")
-    (path, print, web) = file_live_story(dee)
+    (path, print, web) = dock_fire.file_with_editions(dee)
     for id in [4, 2] { cut(dee, web, id) }
     expect dee.get(web).int_at("words") == 11 and left_out(dee, web) == ("[2,4]", "[2,4]")
 
@@ -58,10 +58,11 @@ test "an edition with no limit leaves its cuts out, and lists them in the master
 test "a sentence that's trimmed out can be cut, and stays cut whatever the limit becomes" {
   with_server(() => {
     dee = hire("dee", "desk")
-    (path, print, _) = file_live_story(dee)
+    (path, print, _) = dock_fire.file_with_editions(dee)
     cut(dee, print, 3)
-    expect dee.get(print).text_at("text") == with_updates and left_out(dee, print) == ("[3]", "[3]")
-    expect dee.get(set_edition(dee, path, "print", 19)).text_at("text") == with_updates
+    expect dee.get(print).text_at("text") == dock_fire.print_text
+      and left_out(dee, print) == ("[3]", "[3]")
+    expect dee.get(set_edition(dee, path, "print", 19)).text_at("text") == dock_fire.print_text
 
     report = dee.get(set_edition(dee, path, "print", 4))
     expect report.text_at("status") == "too_long" and report.int_at("required_words") == 5
@@ -72,10 +73,10 @@ test "a sentence that's trimmed out can be cut, and stays cut whatever the limit
 test "a cut keeps the rewording, which becomes a conflict as usual, and goes with its sentence" {
   with_server(() => {
     dee = hire("dee", "desk")
-    (path, print, _) = file_live_story(dee)
+    (path, print, _) = dock_fire.file_with_editions(dee)
     expect dee.put("{print}/rewordings/2", rewording(1, "More online.")).status() == 204
     cut(dee, print, 2)
-    expect dee.get(print).text_at("text") == with_road
+    expect dee.get(print).text_at("text") == dock_fire.cut_print_text
     lift(dee, print, 2)
     expect dee.get(print).text_at("text")
       == "A fire killed three people. More online. Quay Road stays shut until Monday."
@@ -83,7 +84,8 @@ test "a cut keeps the rewording, which becomes a conflict as usual, and goes wit
     cut(dee, print, 2)
     expect dee.patch("{path}/sentences/2", correction(1, "Follow our live blog.")).status() == 200
     corrected = dee.get(print)
-    expect corrected.text_at("text") == with_road and corrected.json_at("cuts") == "[2]"
+    expect corrected.text_at("text") == dock_fire.cut_print_text
+      and corrected.json_at("cuts") == "[2]"
     expect corrected.text_at("conflicts.0.rewording") == "More online."
 
     expect dee.delete("{path}/sentences/2?revision=2").status() == 204
@@ -96,7 +98,7 @@ test "a cut keeps the rewording, which becomes a conflict as usual, and goes wit
 test "a cut settles no conflict, and settling one lifts no cut" {
   with_server(() => {
     dee = hire("dee", "desk")
-    (path, print, _) = file_live_story(dee)
+    (path, print, _) = dock_fire.file_with_editions(dee)
     _ = dee.put("{print}/rewordings/2", rewording(1, "More online."))
     _ = dee.patch("{path}/sentences/2", correction(1, "Follow our live blog."))
     cut(dee, print, 2)
@@ -114,13 +116,14 @@ test "a cut settles no conflict, and settling one lifts no cut" {
 test "a cut leaves earlier runs alone, and neither makes a correction due nor clears one" {
   with_server(() => {
     dee = hire("dee", "desk")
-    (path, print, web) = file_live_story(dee)
-    expect record_run(dee, print, with_updates).int_at("number") == 1
+    (path, print, web) = dock_fire.file_with_editions(dee)
+    expect record_run(dee, print, dock_fire.print_text, dock_fire.title).int_at("number") == 1
     cut(dee, print, 2)
     expect dee.get("{path}/runs/1").int_at("words") == 13
     expect dee.get("/corrections").json_at("stories") == "[]"
-    expect refusal_of(record_run(dee, print, with_updates)) == "edition_changed"
-    expect record_run(dee, print, with_road).int_at("number") == 2
+    expect refusal_of(record_run(dee, print, dock_fire.print_text, dock_fire.title))
+      == "edition_changed"
+    expect record_run(dee, print, dock_fire.cut_print_text, dock_fire.title).int_at("number") == 2
 
     expect dee.patch("{path}/sentences/2", correction(1, "Follow our live blog.")).status() == 200
     owed = dee.get("/corrections")
@@ -136,7 +139,7 @@ test "a cut leaves earlier runs alone, and neither makes a correction due nor cl
 test "only the desk makes or lifts a cut, and only of something that exists" {
   with_server(() => {
     (ann, dee) = (hire("ann", "reporter"), hire("dee", "desk"))
-    (path, print, _) = file_live_story(dee)
+    (path, print, _) = dock_fire.file_with_editions(dee)
     cut(dee, print, 2)
     for unknown in [
       "{print}/cuts/9",
@@ -158,7 +161,7 @@ test "only the desk makes or lifts a cut, and only of something that exists" {
 test "a cut outlasts a restart, but not its edition" {
   with_server(() => {
     dee = hire("dee", "desk")
-    (path, print, web) = file_live_story(dee)
+    (path, print, web) = dock_fire.file_with_editions(dee)
     uncut = dee.get(print)
     for edition in [print, web] { cut(dee, edition, 2) }
     kill()
@@ -174,7 +177,7 @@ test "a cut outlasts a restart, but not its edition" {
 test "a quotation goes when its speaker is cut, but the speaker stays when it's cut" {
   with_server(() => {
     dee = hire("dee", "desk")
-    web = set_edition(dee, file_story(dee), "web", none)
+    web = set_edition(dee, fire_chief.file(dee), "web", none)
     cut(dee, web, 2)
     expect left_out(dee, web) == ("[2,3]", "[2]")
     expect dee.delete("{web}/cuts/3").status() == 404
@@ -188,7 +191,7 @@ test "a quotation goes when its speaker is cut, but the speaker stays when it's 
 test "a required sentence can't be cut, and nor can one that it depends on, however indirectly" {
   with_server(() => {
     dee = hire("dee", "desk")
-    path = file_story(dee)
+    path = fire_chief.file(dee)
     expect dee.patch("{path}/sentences/1", `{"revision":1,"needs":[3]}`).status() == 200
     for edition in [set_edition(dee, path, "web", none), set_edition(dee, path, "alert", 1)] {
       uncut = dee.get(edition)
@@ -205,7 +208,7 @@ test "a required sentence can't be cut, and nor can one that it depends on, howe
 test "a cut gives way while its sentence is required or needed by one that is, and then applies again" {
   with_server(() => {
     (ann, dee) = (hire("ann", "reporter"), hire("dee", "desk"))
-    (path, print, _) = file_live_story(dee)
+    (path, print, _) = dock_fire.file_with_editions(dee)
     cut(dee, print, 2)
     (id, change, undo) = each(
       (2, `{"revision":1,"required":true}`, `{"revision":2,"required":false}`),
@@ -213,7 +216,8 @@ test "a cut gives way while its sentence is required or needed by one that is, a
     )
     expect ann.patch("{path}/sentences/{id}", change).status() == 200
     expect refusal_of(dee.put("{print}/cuts/2", "")) == "required"
-    expect dee.get(print).text_at("text") == with_updates and left_out(dee, print) == ("[3]", "[2]")
+    expect dee.get(print).text_at("text") == dock_fire.print_text
+      and left_out(dee, print) == ("[3]", "[2]")
     expect dee.get(set_edition(dee, path, "print", 9)).int_at("required_words") == 10
 
     expect ann.patch("{path}/sentences/{id}", undo).status() == 200
@@ -224,15 +228,15 @@ test "a cut gives way while its sentence is required or needed by one that is, a
 test "cutting a sentence again is refused while it has to show, and the earlier cut stays" {
   with_server(() => {
     (ann, dee) = (hire("ann", "reporter"), hire("dee", "desk"))
-    (path, print, _) = file_live_story(dee)
+    (path, print, _) = dock_fire.file_with_editions(dee)
     cut(dee, print, 2)
     expect ann.patch("{path}/sentences/1", `{"revision":1,"needs":[2]}`).status() == 200
-    expect dee.get(print).text_at("text") == with_updates
+    expect dee.get(print).text_at("text") == dock_fire.print_text
     expect refusal_of(dee.put("{print}/cuts/2", "")) == "required"
     expect dee.get(print).json_at("cuts") == "[2]"
 
     expect ann.patch("{path}/sentences/1", `{"revision":2,"needs":[]}`).status() == 200
-    expect dee.get(print).text_at("text") == with_road
+    expect dee.get(print).text_at("text") == dock_fire.cut_print_text
     cut(dee, print, 2)
   })
 }
@@ -240,11 +244,11 @@ test "cutting a sentence again is refused while it has to show, and the earlier 
 test "correcting a sentence's text, wherever it's done, doesn't bring it back" {
   with_server(() => {
     (ann, dee) = (hire("ann", "reporter"), hire("dee", "desk"))
-    (path, print, web) = file_live_story(dee)
+    (path, print, web) = dock_fire.file_with_editions(dee)
     cut(dee, print, 2)
     for at, place in [path, print, web] {
       expect ann.patch("{place}/sentences/2", correction(at + 1, "Live {at}.")).status() == 200
-      expect dee.get(print).text_at("text") == with_road
+      expect dee.get(print).text_at("text") == dock_fire.cut_print_text
       expect dee.get(web).text_at("sentences.1.text") == "Live {at}."
     }
   })
@@ -253,7 +257,7 @@ test "correcting a sentence's text, wherever it's done, doesn't bring it back" {
 test "when a cut races an edit that requires its sentence, the edit is kept and the sentence shows" {
   with_server(() => {
     (ann, dee) = (hire("ann", "reporter"), hire("dee", "desk"))
-    (path, print, web) = file_live_story(dee)
+    (path, print, web) = dock_fire.file_with_editions(dee)
     (in_print, edited, in_web) = simulate(
       only: [],
       () => tasks.all(
@@ -263,7 +267,7 @@ test "when a cut races an edit that requires its sentence, the edit is kept and 
       ),
     )
 
-    expect edited == 200 and dee.get(print).text_at("text") == with_updates
+    expect edited == 200 and dee.get(print).text_at("text") == dock_fire.print_text
     cuts = dee.get(print).json_at("cuts")
     expect (in_print, cuts) == (204, "[2]") or (in_print, cuts) == (409, "[]")
     expect in_web == 204 and left_out(dee, web) == ("[4]", "[4]")
@@ -273,7 +277,7 @@ test "when a cut races an edit that requires its sentence, the edit is kept and 
 test "a reporter who makes a sentence need a cut one takes it out of that edition too" {
   with_server(() => {
     (ann, dee) = (hire("ann", "reporter"), hire("dee", "desk"))
-    (path, _, web) = file_live_story(dee)
+    (path, _, web) = dock_fire.file_with_editions(dee)
     cut(dee, web, 2)
     expect ann.patch("{path}/sentences/3", `{"revision":1,"needs":[2]}`).status() == 200
     expect dee.get(web).text_at("text") == "A fire killed three people. Police are investigating."

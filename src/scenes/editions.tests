@@ -1,15 +1,15 @@
 import json
 import server/scenarios
-import ./newsroom {
-  correction, file_live_story, file_story, hire, refusal_of, rewording, set_edition, with_server,
-}
+import ./newsroom { correction, hire, refusal_of, rewording, set_edition, with_server }
+import ./samples/dock_fire
+import ./samples/fire_chief
 
 with scenarios
 
 test "each edition is trimmed to its own limit" {
   with_server(() => {
     dee = hire("dee", "desk")
-    path = file_story(dee)
+    path = fire_chief.file(dee)
     full = dee.get(set_edition(dee, path, "web", none))
     expect full.int_at("words") == 16 and full.json_at("omitted") == "[]"
     expect dee.get(set_edition(dee, path, "print", 13)).text_at("text")
@@ -26,7 +26,7 @@ test "each edition is trimmed to its own limit" {
 test "a line has the revision to edit it by, and says whether it's a rewording" {
   with_server(() => {
     dee = hire("dee", "desk")
-    path = file_story(dee)
+    path = fire_chief.file(dee)
     brief = set_edition(dee, path, "brief", 5)
     expect dee.patch("{path}/sentences/1", correction(1, "Four died.")).status() == 200
     expect dee.put("{brief}/rewordings/4", rewording(1, "Roads shut.")).status() == 204
@@ -39,7 +39,7 @@ test "a line has the revision to edit it by, and says whether it's a rewording" 
 test "a correction that makes an edition too long is kept, and the edition reports it" {
   with_server(() => {
     dee = hire("dee", "desk")
-    path = file_story(dee)
+    path = fire_chief.file(dee)
     alert = set_edition(dee, path, "alert", 5)
     expect dee.get(alert).text_at("text") == "A fire killed three people."
 
@@ -57,7 +57,7 @@ test "a correction that makes an edition too long is kept, and the edition repor
 test "only the desk sets and deletes editions" {
   with_server(() => {
     (ann, dee) = (hire("ann", "reporter"), hire("dee", "desk"))
-    brief = set_edition(dee, file_story(ann), "brief", 12)
+    brief = set_edition(dee, fire_chief.file(ann), "brief", 12)
     expect ann.put(brief, `{"word_limit":99}`).status() == 403 and ann.delete(brief).status() == 403
     expect ann.get(brief).int_at("word_limit") == 12
     expect dee.delete(brief).status() == 204
@@ -68,7 +68,7 @@ test "only the desk sets and deletes editions" {
 test "an edition needs a plain name, and a limit that's positive or null" {
   with_server(() => {
     dee = hire("dee", "desk")
-    path = file_story(dee)
+    path = fire_chief.file(dee)
     expect dee.put("{path}/editions/Late%20City", `{"word_limit":9}`).status() == 400
     expect dee.put("{path}/editions/late", `{"word_limit":0}`).status() == 400
     expect dee.put("{path}/editions/late", `{}`).status() == 400
@@ -78,7 +78,7 @@ test "an edition needs a plain name, and a limit that's positive or null" {
 test "edits made in one edition reach the master and the other editions" {
   with_server(() => {
     (ann, dee) = (hire("ann", "reporter"), hire("dee", "desk"))
-    path = file_story(ann)
+    path = fire_chief.file(ann)
     (brief, web) = (set_edition(dee, path, "brief", 11), set_edition(dee, path, "web", none))
 
     expect ann.patch("{brief}/sentences/1", correction(1, "A fire killed four.")).status() == 200
@@ -97,7 +97,7 @@ test "edits made in one edition reach the master and the other editions" {
 test "an edit in an edition that doesn't exist changes nothing" {
   with_server(() => {
     ann = hire("ann", "reporter")
-    path = file_story(ann)
+    path = fire_chief.file(ann)
     expect ann.patch("{path}/editions/late/sentences/1", correction(1, "No.")).status() == 404
     expect ann.get(path).int_at("sentences.0.revision") == 1
   })
@@ -106,7 +106,7 @@ test "an edit in an edition that doesn't exist changes nothing" {
 test "a sentence that's added in an edition needs only what exists, and is trimmed like any other" {
   with_server(() => {
     dee = hire("dee", "desk")
-    (_, print, web) = file_live_story(dee)
+    (_, print, web) = dock_fire.file_with_editions(dee)
     place = "{print}/sentences"
     expect dee.post(place, `{"text":"Two are missing.","before":9,"needs":[9]}`).status() == 404
     expect refusal_of(dee.post(place, `{"text":"Two are missing.","needs":[5]}`)) == "unknown_need"

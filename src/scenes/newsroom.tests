@@ -1,4 +1,5 @@
-// Helpers for the scenes, which run the real server on a simulated network, disk and clock.
+// Helpers for the scenes, which run the real server on a simulated network, disk and clock. The
+// stories that they start from are in samples/.
 import json
 import server/scenarios { Reply, TestClient, anonymous, as_user }
 import /src/main
@@ -23,17 +24,10 @@ pub fn hire(name: Str, role: Str) -> TestClient {
   log_in(name)
 }
 
-// Files a story whose sentences have 5, 4, 4 and 3 words, and returns its path.
-pub fn file_story(reporter: TestClient) -> Text {
-  story = `
-    {"title": "Dock fire", "sentences": [
-      {"text": "A fire killed three people.", "required": true},
-      {"text": "Chief Ada Okoro spoke.", "priority": 7},
-      {"text": "“It's out,” she said.", "priority": 2, "needs": [2]},
-      {"text": "Roads stay shut.", "priority": 4}
-    ]}
-    `
-  "/stories/{reporter.post("/stories", story).text_at("id")}"
+// `sentences` is a JSON list. Returns the story's path.
+pub fn file_story(member: TestClient, title: Str, sentences: Str) -> Text {
+  body = `{"title":` + json.encode(title) + `,"sentences":` + sentences + `}`
+  "/stories/{member.post("/stories", body).text_at("id")}"
 }
 
 // The body of a request that changes a shared sentence's text.
@@ -59,66 +53,8 @@ pub fn set_edition(desk: TestClient, story: Str, name: Str, word_limit: Int?) ->
   path
 }
 
-pub const with_updates =
-  "A fire killed three people. Follow our live updates below. Police are investigating."
-
-pub const with_road = "A fire killed three people. Quay Road stays shut until Monday."
-
-// Returns the paths of the story, its print edition, which has no room for sentence 3, and its web
-// edition, which is made first.
-pub fn file_live_story(desk: TestClient) -> (Text, Text, Text) {
-  story = `
-    {"title": "Dock fire", "sentences": [
-      {"text": "A fire killed three people.", "required": true},
-      {"text": "Follow our live updates below.", "priority": 2},
-      {"text": "Quay Road stays shut until Monday.", "priority": 5},
-      {"text": "Police are investigating.", "priority": 7}
-    ]}
-    `
-  path = "/stories/{desk.post("/stories", story).text_at("id")}"
-  web = set_edition(desk, path, "web", none)
-  (path, set_edition(desk, path, "print", 13), web)
-}
-
-pub const lead = "A fire at a dockside warehouse killed three people."
-
-fn file_dockside_story(desk: TestClient) -> Text {
-  story = `
-    {"title": "Dock fire", "sentences": [
-      {"text": "A fire at a dockside warehouse killed three people.", "required": true},
-      {"text": "Quay Road stays shut until Monday."},
-      {"text": "Police are investigating."}
-    ]}
-    `
-  "/stories/{desk.post("/stories", story).text_at("id")}"
-}
-
-// Files a story whose brief has reworded the first two of its three sentences, with a typo in the
-// lead. Returns the paths of the story, the brief and the full edition.
-pub fn file_reworded_story(desk: TestClient) -> (Text, Text, Text) {
-  path = file_dockside_story(desk)
-  (web, brief) = (set_edition(desk, path, "web", none), set_edition(desk, path, "brief", 10))
-  expect desk.put("{brief}/rewordings/1", rewording(1, "Fire kils three.")).status() == 204
-  expect desk.put("{brief}/rewordings/2", rewording(1, "Quay Road shut.")).status() == 204
-  (path, brief, web)
-}
-
-pub const brief_text = "Fire kills three. Quay Road stays shut until Monday."
-pub const web_text = "{lead} Quay Road stays shut until Monday. Police are investigating."
-
-pub fn record_run(desk: TestClient, edition: Str, text: Str, title: Str = "Dock fire") -> Reply {
+pub fn record_run(desk: TestClient, edition: Str, text: Str, title: Str) -> Reply {
   desk.post("{edition}/runs", json.object().put("title", title).put("text", text).finish())
-}
-
-// Files a story whose brief has reworded the lead, and has no room for the third sentence. The
-// brief is run 1, and the full edition is run 2. Returns the same paths as `file_reworded_story`.
-pub fn file_run_story(desk: TestClient) -> (Text, Text, Text) {
-  path = file_dockside_story(desk)
-  (web, brief) = (set_edition(desk, path, "web", none), set_edition(desk, path, "brief", 9))
-  expect desk.put("{brief}/rewordings/1", rewording(1, "Fire kills three.")).status() == 204
-  expect record_run(desk, brief, brief_text).int_at("number") == 1
-  expect record_run(desk, web, web_text).int_at("number") == 2
-  (path, brief, web)
 }
 
 // The code of a 409.

@@ -2,16 +2,15 @@
 import json
 import tasks
 import server/scenarios { kill, start }
-import ./newsroom {
-  correction, file_reworded_story, hire, lead, rewording, set_edition, with_server,
-}
+import ./newsroom { correction, hire, rewording, set_edition, with_server }
+import ./samples/warehouse
 
 with scenarios
 
 test "a removed sentence's rewording becomes a conflict, which outlasts new sentences and a restart" {
   with_server(() => {
     (ann, dee) = (hire("ann", "reporter"), hire("dee", "desk"))
-    (path, brief, web) = file_reworded_story(dee)
+    (path, brief, web) = warehouse.file_with_rewordings(dee)
     (remover, place) = ([ann, dee][each(0..2)], [path, brief, web][each(0..3)])
     expect remover.delete("{place}/sentences/2?revision=1").status() == 204
     expect ann.get(brief).text_at("text") == "Fire kils three. Police are investigating."
@@ -43,7 +42,7 @@ test "a removed sentence's rewording becomes a conflict, which outlasts new sent
 test "only the desk settles a removed sentence's conflict, by deleting the rewording" {
   with_server(() => {
     (ann, dee) = (hire("ann", "reporter"), hire("dee", "desk"))
-    (path, brief, web) = file_reworded_story(dee)
+    (path, brief, web) = warehouse.file_with_rewordings(dee)
     expect ann.delete("{path}/sentences/2?revision=1").status() == 204
 
     expect ann.delete("{brief}/rewordings/2").status() == 403
@@ -58,7 +57,7 @@ test "only the desk settles a removed sentence's conflict, by deleting the rewor
 test "a removed sentence keeps the conflict that it had, which is listed after the others" {
   with_server(() => {
     ann = hire("ann", "reporter")
-    (path, brief, _) = file_reworded_story(hire("dee", "desk"))
+    (path, brief, _) = warehouse.file_with_rewordings(hire("dee", "desk"))
     _ = ann.patch("{path}/sentences/1", correction(1, "A fire killed four people."))
     expect ann.delete("{path}/sentences/1?revision=2").status() == 204
     _ = ann.patch("{path}/sentences/2", correction(1, "Quay Road stays shut until Friday."))
@@ -67,7 +66,7 @@ test "a removed sentence keeps the conflict that it had, which is listed after t
     expect shown.int_at("conflicts.size") == 2 and shown.int_at("conflicts.0.sentence") == 2
     expect shown.int_at("conflicts.1.sentence") == 1 and shown.int_at("conflicts.1.revision") == 2
     expect shown.text_at("conflicts.1.rewording") == "Fire kils three."
-    expect shown.text_at("conflicts.1.source") == lead
+    expect shown.text_at("conflicts.1.source") == warehouse.lead
     expect shown.json_at("conflicts.1.corrected") == "null"
   })
 }
@@ -75,7 +74,7 @@ test "a removed sentence keeps the conflict that it had, which is listed after t
 test "removed sentences' conflicts are listed by id, and go with their edition or their story" {
   with_server(() => {
     dee = hire("dee", "desk")
-    (path, brief, web) = file_reworded_story(dee)
+    (path, brief, web) = warehouse.file_with_rewordings(dee)
     _ = dee.put("{web}/rewordings/2", rewording(1, "Quay Road is shut."))
     for id in [2, 1] { _ = dee.delete("{path}/sentences/{id}?revision=1") }
     shown = dee.get(brief)
@@ -95,7 +94,7 @@ test "removed sentences' conflicts are listed by id, and go with their edition o
 test "when a rewording races a removal, the desk's words are kept or sent back" {
   with_server(() => {
     (ann, dee) = (hire("ann", "reporter"), hire("dee", "desk"))
-    (path, brief, _) = file_reworded_story(dee)
+    (path, brief, _) = warehouse.file_with_rewordings(dee)
     shorter = rewording(1, "Road shut.", previous: "Quay Road shut.")
     (reworded, removed) = simulate(
       only: [],

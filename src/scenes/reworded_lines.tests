@@ -1,30 +1,29 @@
 // Edits that are sent to a line whose shared sentence the edition doesn't show.
 import server/scenarios
-import ./newsroom {
-  correction, file_live_story, file_reworded_story, hire, lead, refusal_of, rewording, set_edition,
-  with_server,
-}
+import ./newsroom { correction, hire, refusal_of, rewording, set_edition, with_server }
+import ./samples/dock_fire
+import ./samples/warehouse
 
 with scenarios
 
 test "only a reworded line has a source, which is the master's text" {
   with_server(() => {
     dee = hire("dee", "desk")
-    (path, brief, web) = file_reworded_story(dee)
+    (path, brief, web) = warehouse.file_with_rewordings(dee)
     shown = dee.get(brief)
-    expect shown.text_at("sentences.0.source") == lead
+    expect shown.text_at("sentences.0.source") == warehouse.lead
     expect not shown.json_at("sentences.2").contains("source")
     expect not dee.get(web).body.contains("source")
 
     too_long = dee.get(set_edition(dee, path, "brief", 2))
-    expect too_long.text_at("required_sentences.0.source") == lead
+    expect too_long.text_at("required_sentences.0.source") == warehouse.lead
   })
 }
 
 test "mending a typo in a rewording is refused, and the master keeps its lead" {
   with_server(() => {
     (ann, dee) = (hire("ann", "reporter"), hire("dee", "desk"))
-    (path, brief, _) = file_reworded_story(dee)
+    (path, brief, _) = warehouse.file_with_rewordings(dee)
     for member in [ann, dee] {
       reply = member.patch("{brief}/sentences/1", correction(1, "Fire kills three."))
       expect reply.status() == 409 and reply.text_at("error") == "reworded"
@@ -32,7 +31,8 @@ test "mending a typo in a rewording is refused, and the master keeps its lead" {
     }
 
     master = ann.get(path)
-    expect master.text_at("sentences.0.text") == lead and master.int_at("sentences.0.revision") == 1
+    expect master.text_at("sentences.0.text") == warehouse.lead
+      and master.int_at("sentences.0.revision") == 1
     expect ann.get("/conflicts").json_at("stories") == "[]"
   })
 }
@@ -40,7 +40,7 @@ test "mending a typo in a rewording is refused, and the master keeps its lead" {
 test "a rewording that's sent back with a new priority changes only the priority" {
   with_server(() => {
     ann = hire("ann", "reporter")
-    (path, brief, _) = file_reworded_story(hire("dee", "desk"))
+    (path, brief, _) = warehouse.file_with_rewordings(hire("dee", "desk"))
     resent = `{"revision":1,"text":"Quay Road shut.","priority":2}`
     expect ann.patch("{brief}/sentences/2", resent).status() == 200
 
@@ -56,7 +56,7 @@ test "a rewording that's sent back with a new priority changes only the priority
 test "sending a rewording back with its source leaves the master's text, which is edited directly" {
   with_server(() => {
     (ann, dee) = (hire("ann", "reporter"), hire("dee", "desk"))
-    (path, print, web) = file_live_story(dee)
+    (path, print, web) = dock_fire.file_with_editions(dee)
     full = dee.get(web).text_at("text")
     expect dee.put("{print}/rewordings/1", rewording(1, "Three dead.")).status() == 204
     resent =
@@ -82,8 +82,9 @@ const new_lead = "A fire at a dockside warehouse killed four people."
 test "an edit that quotes the shared sentence corrects it everywhere, and raises a conflict" {
   with_server(() => {
     ann = hire("ann", "reporter")
-    (_, brief, web) = file_reworded_story(hire("dee", "desk"))
-    expect ann.patch("{brief}/sentences/1", correction(1, new_lead, replaces: lead)).status() == 200
+    (_, brief, web) = warehouse.file_with_rewordings(hire("dee", "desk"))
+    quoting = correction(1, new_lead, replaces: warehouse.lead)
+    expect ann.patch("{brief}/sentences/1", quoting).status() == 200
 
     expect ann.get(web).text_at("text").starts_with(new_lead)
     shown = ann.get(brief)
@@ -96,16 +97,16 @@ test "an edit that quotes the shared sentence corrects it everywhere, and raises
 test "a wrong quotation is refused, as is the shared sentence typed over a rewording" {
   with_server(() => {
     ann = hire("ann", "reporter")
-    (path, brief, _) = file_reworded_story(hire("dee", "desk"))
+    (path, brief, _) = warehouse.file_with_rewordings(hire("dee", "desk"))
     before = (ann.get(path).body, ann.get(brief).body)
     for (place, body, code) in [
       (brief, correction(1, new_lead, replaces: "Fire kils three."), "wrong_source"),
       (path, correction(1, new_lead, replaces: "Fire kils three."), "wrong_source"),
-      (brief, correction(1, new_lead, replaces: "{lead} "), "wrong_source"),
+      (brief, correction(1, new_lead, replaces: "{warehouse.lead} "), "wrong_source"),
       (path, `{"revision":1,"replaces":"","priority":2}`, "wrong_source"),
       (brief, correction(2, new_lead, replaces: "Fire kils three."), "stale_revision"),
       (path, correction(2, new_lead, replaces: "Fire kils three."), "stale_revision"),
-      (brief, correction(1, lead, replaces: lead), "reworded"),
+      (brief, correction(1, warehouse.lead, replaces: warehouse.lead), "reworded"),
     ] {
       reply = ann.patch("{place}/sentences/1", body)
       expect reply.status() == 409 and reply.text_at("error") == code
@@ -117,7 +118,7 @@ test "a wrong quotation is refused, as is the shared sentence typed over a rewor
 test "a line that isn't reworded is corrected with no quotation, and removed with no conflict" {
   with_server(() => {
     ann = hire("ann", "reporter")
-    (_, brief, web) = file_reworded_story(hire("dee", "desk"))
+    (_, brief, web) = warehouse.file_with_rewordings(hire("dee", "desk"))
     expect ann.patch("{brief}/sentences/3", correction(1, "Police suspect arson.")).status() == 200
     expect ann.get(web).text_at("text").ends_with("Police suspect arson.")
     expect ann.delete("{brief}/sentences/3?revision=2").status() == 204
@@ -128,7 +129,7 @@ test "a line that isn't reworded is corrected with no quotation, and removed wit
 test "if the desk drops a rewording after it was read, only a quotation shows what was seen" {
   with_server(() => {
     (ann, dee) = (hire("ann", "reporter"), hire("dee", "desk"))
-    (_, brief, web) = file_reworded_story(dee)
+    (_, brief, web) = warehouse.file_with_rewordings(dee)
     seen = ann.get(brief).text_at("sentences.0.text")
     expect dee.delete("{brief}/rewordings/1?previous={seen.percent_encode()}").status() == 204
 
@@ -143,7 +144,7 @@ test "if the desk drops a rewording after it was read, only a quotation shows wh
 test "a shared sentence is only replaced by someone who was shown it, or who quotes it" {
   with_server(() => {
     dee = hire("dee", "desk")
-    (path, brief, web) = file_reworded_story(dee)
+    (path, brief, web) = warehouse.file_with_rewordings(dee)
     _ = set_edition(dee, path, "brief", each(10, 3))
     (shared, reworded) = ("Quay Road stays shut until Monday.", "Quay Road shut.")
     place = [path, web, brief][each(0..3)]

@@ -1,15 +1,15 @@
 import tasks
 import server/scenarios
-import ./newsroom {
-  correction, file_live_story, file_story, hire, rewording, set_edition, with_server,
-}
+import ./newsroom { correction, hire, rewording, set_edition, with_server }
+import ./samples/dock_fire
+import ./samples/fire_chief
 
 with scenarios
 
 test "a rewording stays in its edition, and counts toward its limit" {
   with_server(() => {
     (ann, dee) = (hire("ann", "reporter"), hire("dee", "desk"))
-    path = file_story(ann)
+    path = fire_chief.file(ann)
     (brief, alert) = (set_edition(dee, path, "brief", 6), set_edition(dee, path, "alert", 6))
     expect ann.put("{brief}/rewordings/1", rewording(1, "Fire kills three.")).status() == 403
     expect dee.put("{brief}/rewordings/1", rewording(1, "Fire kills three.")).status() == 204
@@ -30,7 +30,7 @@ test "a rewording stays in its edition, and counts toward its limit" {
 test "a correction replaces a rewording, wherever it's made and however the rewording is resent" {
   with_server(() => {
     dee = hire("dee", "desk")
-    path = file_story(dee)
+    path = fire_chief.file(dee)
     (brief, web) = (set_edition(dee, path, "brief", 6), set_edition(dee, path, "web", none))
     (body, keyed) = (rewording(1, "Fire kills three."), dee.with_header("idempotency-key", "k"))
     expect keyed.put("{brief}/rewordings/1", body).status() == 204
@@ -51,7 +51,7 @@ test "a correction replaces a rewording, wherever it's made and however the rewo
 test "typing the shared sentence over a rewording is refused, since the edition wouldn't show it" {
   with_server(() => {
     (ann, dee) = (hire("ann", "reporter"), hire("dee", "desk"))
-    brief = set_edition(dee, file_story(ann), "brief", 5)
+    brief = set_edition(dee, fire_chief.file(ann), "brief", 5)
     expect dee.put("{brief}/rewordings/1", rewording(1, "Fire kills thirty.")).status() == 204
 
     reply = ann.patch("{brief}/sentences/1", correction(1, "A fire killed three people."))
@@ -66,7 +66,7 @@ test "typing the shared sentence over a rewording is refused, since the edition 
 test "wherever an edit is accepted, that place then shows what was typed" {
   with_server(() => {
     dee = hire("dee", "desk")
-    path = file_story(dee)
+    path = fire_chief.file(dee)
     (brief, web) = (set_edition(dee, path, "brief", 5), set_edition(dee, path, "web", none))
     texts = ["A fire killed three people.", "Fire kills three.", "Fire kills four."]
     _ = dee.put("{brief}/rewordings/1", rewording(1, texts[each(0..2)]))
@@ -84,7 +84,7 @@ test "wherever an edit is accepted, that place then shows what was typed" {
 test "when a rewording races a correction, the correction is what's shown" {
   with_server(() => {
     (ann, dee) = (hire("ann", "reporter"), hire("dee", "desk"))
-    path = file_story(ann)
+    path = fire_chief.file(ann)
     brief = set_edition(dee, path, "brief", 5)
     (reworded, corrected) = simulate(
       only: [],
@@ -110,7 +110,7 @@ test "when a rewording races a correction, the correction is what's shown" {
 test "a deleted edition's rewordings don't come back with its name" {
   with_server(() => {
     dee = hire("dee", "desk")
-    path = file_story(dee)
+    path = fire_chief.file(dee)
     brief = set_edition(dee, path, "brief", 5)
     _ = dee.put("{brief}/rewordings/1", rewording(1, "Fire kills three."))
     expect dee.get(set_edition(dee, path, "brief", 3)).text_at("text") == "Fire kills three."
@@ -125,7 +125,7 @@ test "a deleted edition's rewordings don't come back with its name" {
 test "an edition lists its current rewordings in the master's order, even those that it doesn't show" {
   with_server(() => {
     dee = hire("dee", "desk")
-    (path, print, web) = file_live_story(dee)
+    (path, print, web) = dock_fire.file_with_editions(dee)
     expect dee.put("{print}/rewordings/4", rewording(1, "Police probe.")).status() == 204
     expect dee.put("{print}/rewordings/3", rewording(1, "Road shut.")).status() == 204
     expect dee.put("{print}/cuts/3", "").status() == 204
@@ -147,7 +147,7 @@ test "an edition lists its current rewordings in the master's order, even those 
 test "a rewording stays current when a sentence that it needs is corrected" {
   with_server(() => {
     dee = hire("dee", "desk")
-    (path, _, web) = file_live_story(dee)
+    (path, _, web) = dock_fire.file_with_editions(dee)
     (road, police) = ("Quay Road stays shut until Friday.", "Police will be there until Monday.")
     expect dee.patch("{path}/sentences/4", `{"revision":1,"needs":[3]}`).status() == 200
     expect dee.put("{web}/rewordings/4", rewording(2, police)).status() == 204

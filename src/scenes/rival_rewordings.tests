@@ -1,14 +1,15 @@
 // The desk's editors replace and delete each other's rewordings only by quoting them.
 import tasks
 import server/scenarios
-import ./newsroom { correction, file_live_story, hire, refusal_of, rewording, with_server }
+import ./newsroom { correction, hire, refusal_of, rewording, with_server }
+import ./samples/dock_fire
 
 with scenarios
 
 test "a rewording is only replaced by someone who quotes it" {
   with_server(() => {
     (dee, eve) = (hire("dee", "desk"), hire("eve", "desk"))
-    (_, print, _) = file_live_story(dee)
+    (_, print, _) = dock_fire.file_with_editions(dee)
     rewording_path = "{print}/rewordings/1"
     expect dee.put(rewording_path, rewording(1, "Fire kills three.")).status() == 204
     before = dee.get(print).body
@@ -43,7 +44,7 @@ test "a rewording is only replaced by someone who quotes it" {
 test "settling a conflict late doesn't delete the rewording that has settled it" {
   with_server(() => {
     (dee, eve) = (hire("dee", "desk"), hire("eve", "desk"))
-    (path, print, _) = file_live_story(dee)
+    (path, print, _) = dock_fire.file_with_editions(dee)
     rewording_path = "{print}/rewordings/1"
     expect dee.put(rewording_path, rewording(1, "Three dead.")).status() == 204
     expect dee.patch("{path}/sentences/1", correction(1, "A fire killed four people.")).status()
@@ -66,7 +67,7 @@ test "settling a conflict late doesn't delete the rewording that has settled it"
 test "a conflict is settled with no quotation or the right one, even if its sentence is removed" {
   with_server(() => {
     dee = hire("dee", "desk")
-    (path, print, _) = file_live_story(dee)
+    (path, print, _) = dock_fire.file_with_editions(dee)
     for (id, words) in [(4, "Police probe."), (3, "Road shut.")] {
       expect dee.put("{print}/rewordings/{id}", rewording(1, words)).status() == 204
       expect dee.patch("{path}/sentences/{id}", correction(1, "It's over.")).status() == 200
@@ -93,7 +94,7 @@ test "a conflict is settled with no quotation or the right one, even if its sent
 test "any rewording can be quoted in a query, however long it is and whatever it has" {
   with_server(() => {
     dee = hire("dee", "desk")
-    (_, print, _) = file_live_story(dee)
+    (_, print, _) = dock_fire.file_with_editions(dee)
     for words in [" 1+1 & 50% = “a/../b”; #2? ", "é".repeat(1_000)] {
       expect dee.put("{print}/rewordings/1", rewording(1, words)).status() == 204
       expect dee.delete("{print}/rewordings/1?previous={words.percent_encode()}").status() == 204
@@ -104,7 +105,7 @@ test "any rewording can be quoted in a query, however long it is and whatever it
 test "of three editors who reword one sentence at once, one wins and the others are told" {
   with_server(() => {
     editors = ["dee", "eve", "flo"].map(name => hire(name, "desk"))
-    (_, print, _) = file_live_story(editors[0])
+    (_, print, _) = dock_fire.file_with_editions(editors[0])
     statuses = simulate(only: [], () => tasks.map_index(3, i => {
       editors[i].put("{print}/rewordings/1", rewording(1, "Version {i}.")).status()
     }))
@@ -118,7 +119,7 @@ test "of three editors who reword one sentence at once, one wins and the others 
 test "when two editors settle one conflict at once, the new words are kept" {
   with_server(() => {
     (dee, eve) = (hire("dee", "desk"), hire("eve", "desk"))
-    (path, print, _) = file_live_story(dee)
+    (path, print, _) = dock_fire.file_with_editions(dee)
     rewording_path = "{print}/rewordings/1"
     expect dee.put(rewording_path, rewording(1, "Three dead.")).status() == 204
     expect dee.patch("{path}/sentences/1", correction(1, "A fire killed four people.")).status()

@@ -1,16 +1,16 @@
 import json
 import tasks
 import server/scenarios
-import ./newsroom {
-  correction, file_live_story, file_story, hire, refusal_of, rewording, set_edition, with_server,
-}
+import ./newsroom { correction, hire, refusal_of, rewording, set_edition, with_server }
+import ./samples/dock_fire
+import ./samples/fire_chief
 
 with scenarios
 
 test "a reporter adds, corrects, moves and removes sentences" {
   with_server(() => {
     ann = hire("ann", "reporter")
-    path = file_story(ann)
+    path = fire_chief.file(ann)
     added = ann.post("{path}/sentences", `{"text":"Two are missing.","needs":[1],"before":2}`)
     expect added.status() == 201 and added.int_at("id") == 5
     expect ann.patch("{path}/sentences/5", correction(1, "One is missing.")).int_at("revision") == 2
@@ -28,7 +28,7 @@ test "a reporter adds, corrects, moves and removes sentences" {
 test "when three reporters correct one sentence at once, one wins and the others are told" {
   with_server(() => {
     reporters = ["ann", "bo", "cy"].map(name => hire(name, "reporter"))
-    path = file_story(reporters[0])
+    path = fire_chief.file(reporters[0])
     statuses = simulate(only: [], () => tasks.map_index(3, i => {
       reporters[i].patch("{path}/sentences/1", correction(1, "Version {i}.")).status()
     }))
@@ -43,7 +43,7 @@ test "when three reporters correct one sentence at once, one wins and the others
 test "changes to different parts of a story at once are all kept" {
   with_server(() => {
     (ann, bo, dee) = (hire("ann", "reporter"), hire("bo", "reporter"), hire("dee", "desk"))
-    path = file_story(ann)
+    path = fire_chief.file(ann)
     web = set_edition(dee, path, "web", none)
     statuses = simulate(only: [], () => tasks.map_index(4, i => match i {
       0 => ann.patch("{path}/sentences/1", correction(1, "Four died.")).status()
@@ -60,7 +60,7 @@ test "changes to different parts of a story at once are all kept" {
 test "when a removal races a correction, only one of them is accepted" {
   with_server(() => {
     (ann, bo) = (hire("ann", "reporter"), hire("bo", "reporter"))
-    path = file_story(ann)
+    path = fire_chief.file(ann)
     statuses = simulate(
       only: [],
       () => tasks.all(
@@ -81,7 +81,7 @@ test "when a removal races a correction, only one of them is accepted" {
 test "a removal needs the latest revision, and then that no other sentence needs it" {
   with_server(() => {
     dee = hire("dee", "desk")
-    (path, _, _) = file_live_story(dee)
+    (path, _, _) = dock_fire.file_with_editions(dee)
     expect dee.patch("{path}/sentences/4", `{"revision":1,"needs":[3,4]}`).status() == 200
     expect refusal_of(dee.delete("{path}/sentences/3?revision=9")) == "stale_revision"
     expect refusal_of(dee.delete("{path}/sentences/3?revision=1")) == "still_needed"
@@ -93,7 +93,7 @@ test "a removal needs the latest revision, and then that no other sentence needs
 test "sentences and titles are limited by their bytes, and text with no spaces is one word" {
   with_server(() => {
     dee = hire("dee", "desk")
-    (path, _, web) = file_live_story(dee)
+    (path, _, web) = dock_fire.file_with_editions(dee)
     expect dee.post("{path}/sentences", json.object().put("text", "火".repeat(600)).finish())
         .status()
       == 201

@@ -6,13 +6,12 @@ import server/request_search
 import server/scenarios { Reply, TestClient, anonymous }
 import server/two_worlds
 import ./newsroom {
-  add_member, correction, file_run_story, file_story, hire, log_in, record_run, rewording,
-  send_note, set_edition, web_text, with_server,
+  add_member, correction, hire, log_in, record_run, rewording, send_note, set_edition, with_server,
 }
+import ./samples/fire_chief
+import ./samples/warehouse
 
 with scenarios
-
-const lead = "A fire killed three people."
 
 // The set-up passes through a rewording, a cut, a run, a conflict and a note, so that generated
 // requests can reach them.
@@ -26,7 +25,7 @@ fn set_up_newsroom(name: Str) -> Customer {
     .put("new_password", "another password")
   _ = hire("{name}-spare", "reporter").put("/me/password", passwords.finish())
 
-  path = file_story(reporter)
+  path = fire_chief.file(reporter)
   _ = reporter.patch(path, json.object().put("title", "Fire, by {name}").finish())
   brief = set_edition(desk, path, "brief", 9)
   _ = desk.put("{brief}/rewordings/1", rewording(1, "{name} saw a fire."))
@@ -40,7 +39,7 @@ fn set_up_newsroom(name: Str) -> Customer {
   expect record_run(desk, brief, desk.get(brief).text_at("text"), "Fire, by {name}").status() == 201
   _ = reporter.patch(
     "{brief}/sentences/1",
-    correction(1, "Four died, {name} says.", replaces: lead),
+    correction(1, "Four died, {name} says.", replaces: fire_chief.lead),
   )
   _ = reporter.patch(
     "{path}/sentences/2",
@@ -75,10 +74,10 @@ test "neither a stranger nor someone who has left can tell that a story was file
     (dee, leaver_id) = (hire("dee", "desk"), add_member("lee", "desk"))
     outsiders = [log_in("lee"), anonymous()]
     expect log_in("chief").delete("/members/{leaver_id}").status() == 204
-    path = file_story(dee)
+    path = fire_chief.file(dee)
     _ = worlds.secretly(owner: dee, outsiders, () => dee.post("/stories", `{"title":"Scoop"}`))
     for outsider in outsiders {
-      _ = record_run(outsider, "{path}/editions/brief", lead, "Scoop")
+      _ = record_run(outsider, "{path}/editions/brief", fire_chief.lead, "Scoop")
       _ = send_note(outsider, path, "brief", 1, "Scoop")
     }
   })
@@ -89,13 +88,13 @@ test "someone who has left can't tell that a story they knew was corrected" {
   two_worlds.run(with_server, worlds => {
     (dee, leaver_id) = (hire("dee", "desk"), add_member("lee", "desk"))
     lee = log_in("lee")
-    path = file_story(lee)
+    path = fire_chief.file(lee)
     brief = set_edition(lee, path, "brief", 9)
     expect lee.put("{brief}/rewordings/1", rewording(1, "Fire kills three.")).status() == 204
-    expect record_run(lee, brief, lee.get(brief).text_at("text")).status() == 201
+    expect record_run(lee, brief, lee.get(brief).text_at("text"), fire_chief.title).status() == 201
     expect log_in("chief").delete("/members/{leaver_id}").status() == 204
     _ = worlds.secretly(owner: dee, outsiders: [lee, anonymous()], () => {
-      dee.patch("{brief}/sentences/1", correction(1, "It was arson.", replaces: lead))
+      dee.patch("{brief}/sentences/1", correction(1, "It was arson.", replaces: fire_chief.lead))
     })
 
     for outsider in [lee, anonymous()] {
@@ -112,7 +111,10 @@ test "no sequence of requests breaks a rule or gets a 500" (seed: request_search
 fn send_edit(ann: TestClient, brief: Str, which: Int) -> Reply {
   keyed = ann.with_header("idempotency-key", "key-{which}")
   if which == 0 {
-    keyed.patch("{brief}/sentences/1", correction(1, "A fire killed four people.", replaces: lead))
+    keyed.patch(
+      "{brief}/sentences/1",
+      correction(1, "A fire killed four people.", replaces: fire_chief.lead),
+    )
   } else {
     keyed.post("{brief}/sentences", `{"text":"Two are missing."}`)
   }
@@ -122,7 +124,7 @@ fn send_edit(ann: TestClient, brief: Str, which: Int) -> Reply {
 test "whatever fails, a correction is saved with its conflict or not at all, and only once" {
   with_server(() => {
     dee = hire("dee", "desk")
-    path = file_story(dee)
+    path = fire_chief.file(dee)
     brief = set_edition(dee, path, "brief", 5)
     _ = dee.put("{brief}/rewordings/1", rewording(1, "Fire kills three."))
     replies = simulate(() => tasks.map_index(2, which => send_edit(dee, brief, which)))
@@ -143,13 +145,16 @@ test "whatever fails, a correction is saved with its conflict or not at all, and
 test "whatever fails, a run and a note are each saved whole or not at all, and only once" {
   with_server(() => {
     dee = hire("dee", "desk")
-    (path, _, web) = file_run_story(dee)
+    (path, _, web) = warehouse.file_with_runs(dee)
     expect dee.delete("{path}/sentences/3?revision=1").status() == 204
-    text = web_text.trim_suffix(" Police are investigating.")
+    text = warehouse.web_text.trim_suffix(" Police are investigating.")
     (runner, noter) =
       (dee.with_header("idempotency-key", "run"), dee.with_header("idempotency-key", "note"))
     (ran, noted) = simulate(() => {
-      tasks.all(() => record_run(runner, web, text), () => send_note(noter, path, "web", 3, none))
+      tasks.all(
+        () => record_run(runner, web, text, warehouse.title),
+        () => send_note(noter, path, "web", 3, none),
+      )
     })
 
     if ran.end is :status(201) { expect dee.get("{path}/runs/3").text_at("text") == text }
@@ -158,7 +163,7 @@ test "whatever fails, a run and a note are each saved whole or not at all, and o
     expect dee.get("{path}/runs/2").int_at("due.size") == 1 - notes
     expect dee.get("/corrections").int_at("stories.size") == 1 - notes
 
-    expect record_run(runner, web, text).int_at("number") == 3
+    expect record_run(runner, web, text, warehouse.title).int_at("number") == 3
     expect send_note(noter, path, "web", 3, none).status() == 204
     expect dee.get("{path}/runs").int_at("runs.size") == 3
     expect dee.get("{path}/runs/2").int_at("notes.size") == 1
@@ -168,7 +173,7 @@ test "whatever fails, a run and a note are each saved whole or not at all, and o
 test "whatever fails, a cut that's acknowledged stays made, and one that's lifted stays lifted" {
   with_server(() => {
     dee = hire("dee", "desk")
-    path = file_story(dee)
+    path = fire_chief.file(dee)
     (print, web) = (set_edition(dee, path, "print", 16), set_edition(dee, path, "web", none))
     expect dee.put("{web}/cuts/4", "").status() == 204
     (made, lifted) = simulate(
