@@ -215,6 +215,9 @@ test "a cut gives way while its sentence is required or needed by one that is, a
       (1, `{"revision":1,"needs":[2]}`, `{"revision":2,"needs":[]}`),
     )
     expect ann.patch("{path}/sentences/{id}", change).status() == 200
+    expect dee.get(print).text_at("text") == dock_fire.print_text
+
+    // Cutting it again is refused while it has to show, and the earlier cut stays.
     expect refusal_of(dee.put("{print}/cuts/2", "")) == "required"
     expect dee.get(print).text_at("text") == dock_fire.print_text
       and left_out(dee, print) == ("[3]", "[2]")
@@ -222,20 +225,6 @@ test "a cut gives way while its sentence is required or needed by one that is, a
 
     expect ann.patch("{path}/sentences/{id}", undo).status() == 200
     expect left_out(dee, set_edition(dee, path, "print", 13)) == ("[2,4]", "[2]")
-  })
-}
-
-test "cutting a sentence again is refused while it has to show, and the earlier cut stays" {
-  with_server(() => {
-    (ann, dee) = (hire("ann", "reporter"), hire("dee", "desk"))
-    (path, print, _) = dock_fire.file_with_editions(dee)
-    cut(dee, print, 2)
-    expect ann.patch("{path}/sentences/1", `{"revision":1,"needs":[2]}`).status() == 200
-    expect dee.get(print).text_at("text") == dock_fire.print_text
-    expect refusal_of(dee.put("{print}/cuts/2", "")) == "required"
-    expect dee.get(print).json_at("cuts") == "[2]"
-
-    expect ann.patch("{path}/sentences/1", `{"revision":2,"needs":[]}`).status() == 200
     expect dee.get(print).text_at("text") == dock_fire.cut_print_text
     cut(dee, print, 2)
   })

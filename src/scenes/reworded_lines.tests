@@ -2,6 +2,7 @@
 import server/scenarios
 import ./newsroom { correction, hire, refusal_of, rewording, set_edition, with_server }
 import ./samples/dock_fire
+import ./samples/fire_chief
 import ./samples/warehouse
 
 with scenarios
@@ -26,7 +27,7 @@ test "mending a typo in a rewording is refused, and the master keeps its lead" {
     (path, brief, _) = warehouse.file_with_rewordings(dee)
     for member in [ann, dee] {
       reply = member.patch("{brief}/sentences/1", correction(1, "Fire kills three."))
-      expect reply.status() == 409 and reply.text_at("error") == "reworded"
+      expect refusal_of(reply) == "reworded"
       expect reply.text_at("message").contains("replaces")
     }
 
@@ -94,7 +95,49 @@ test "an edit that quotes the shared sentence corrects it everywhere, and raises
   })
 }
 
-test "a wrong quotation is refused, as is the shared sentence typed over a rewording" {
+test "a correction replaces a rewording, wherever it's made and however the rewording is resent" {
+  with_server(() => {
+    dee = hire("dee", "desk")
+    path = fire_chief.file(dee)
+    (brief, web) = (set_edition(dee, path, "brief", 6), set_edition(dee, path, "web", none))
+    (body, keyed) = (rewording(1, "Fire kills three."), dee.with_header("idempotency-key", "k"))
+    expect keyed.put("{brief}/rewordings/1", body).status() == 204
+
+    place = [path, web, brief][each(0..3)]
+    four = correction(1, "A fire killed four people.", replaces: fire_chief.lead)
+    expect dee.patch("{place}/sentences/1", four).status() == 200
+    expect keyed.put("{brief}/rewordings/1", body).body == ""
+    expect refusal_of(dee.put("{brief}/rewordings/1", body)) == "stale_revision"
+
+    shown = dee.get(brief)
+    expect shown.text_at("text") == "A fire killed four people."
+    expect shown.json_at("sentences.0.reworded") == "false"
+    expect shown.header("cache-control") == "no-store"
+  })
+}
+
+test "typing the shared sentence over a rewording is refused, since the edition wouldn't show it" {
+  with_server(() => {
+    (ann, dee) = (hire("ann", "reporter"), hire("dee", "desk"))
+    path = fire_chief.file(ann)
+    brief = set_edition(dee, path, "brief", 5)
+    expect dee.put("{brief}/rewordings/1", rewording(1, "Fire kills thirty.")).status() == 204
+
+    before = (ann.get(path).body, ann.get(brief).body)
+    for quoted in [none, some(fire_chief.lead)] {
+      typed = correction(1, fire_chief.lead, replaces: quoted)
+      expect refusal_of(ann.patch("{brief}/sentences/1", typed)) == "reworded"
+      expect (ann.get(path).body, ann.get(brief).body) == before
+    }
+
+    expect ann.get(brief).int_at("sentences.0.revision") == 1
+
+    expect dee.delete("{brief}/rewordings/1?previous=Fire%20kills%20thirty.").status() == 204
+    expect ann.get(brief).text_at("text") == fire_chief.lead
+  })
+}
+
+test "a wrong quotation is refused, and changes nothing" {
   with_server(() => {
     ann = hire("ann", "reporter")
     (path, brief, _) = warehouse.file_with_rewordings(hire("dee", "desk"))
@@ -106,10 +149,8 @@ test "a wrong quotation is refused, as is the shared sentence typed over a rewor
       (path, `{"revision":1,"replaces":"","priority":2}`, "wrong_source"),
       (brief, correction(2, new_lead, replaces: "Fire kils three."), "stale_revision"),
       (path, correction(2, new_lead, replaces: "Fire kils three."), "stale_revision"),
-      (brief, correction(1, warehouse.lead, replaces: warehouse.lead), "reworded"),
     ] {
-      reply = ann.patch("{place}/sentences/1", body)
-      expect reply.status() == 409 and reply.text_at("error") == code
+      expect refusal_of(ann.patch("{place}/sentences/1", body)) == code
       expect (ann.get(path).body, ann.get(brief).body) == before
     }
   })
@@ -134,9 +175,27 @@ test "if the desk drops a rewording after it was read, only a quotation shows wh
     expect dee.delete("{brief}/rewordings/1?previous={seen.percent_encode()}").status() == 204
 
     quoting = ann.patch("{brief}/sentences/1", correction(1, "Fire kills three.", replaces: seen))
-    expect quoting.text_at("error") == "wrong_source"
+    expect refusal_of(quoting) == "wrong_source"
     expect ann.patch("{brief}/sentences/1", correction(1, "Fire kills three.")).status() == 200
     expect ann.get(web).text_at("sentences.0.text") == "Fire kills three."
+  })
+}
+
+test "wherever an edit is accepted, that place then shows what was typed" {
+  with_server(() => {
+    dee = hire("dee", "desk")
+    path = fire_chief.file(dee)
+    (brief, web) = (set_edition(dee, path, "brief", 5), set_edition(dee, path, "web", none))
+    texts = [fire_chief.lead, "Fire kills three.", "Fire kills four."]
+    _ = dee.put("{brief}/rewordings/1", rewording(1, texts[each(0..2)]))
+
+    (place, typed) = ([path, web, brief][each(0..3)], texts[each(0..3)])
+    before = dee.get(place).body
+    if dee.patch("{place}/sentences/1", correction(1, typed, replaces: texts[0])).status() == 200 {
+      expect dee.get(place).text_at("sentences.0.text") == typed
+    } else {
+      expect place == brief and typed == texts[0] and dee.get(place).body == before
+    }
   })
 }
 

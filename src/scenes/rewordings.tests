@@ -1,6 +1,7 @@
+// The desk rewords a sentence for one edition. Edits to such a line are in reworded_lines.tests.
 import tasks
 import server/scenarios
-import ./newsroom { correction, hire, rewording, set_edition, with_server }
+import ./newsroom { correction, hire, refusal_of, rewording, set_edition, with_server }
 import ./samples/dock_fire
 import ./samples/fire_chief
 
@@ -27,60 +28,6 @@ test "a rewording stays in its edition, and counts toward its limit" {
   })
 }
 
-test "a correction replaces a rewording, wherever it's made and however the rewording is resent" {
-  with_server(() => {
-    dee = hire("dee", "desk")
-    path = fire_chief.file(dee)
-    (brief, web) = (set_edition(dee, path, "brief", 6), set_edition(dee, path, "web", none))
-    (body, keyed) = (rewording(1, "Fire kills three."), dee.with_header("idempotency-key", "k"))
-    expect keyed.put("{brief}/rewordings/1", body).status() == 204
-
-    place = [path, web, brief][each(0..3)]
-    four = correction(1, "A fire killed four people.", replaces: "A fire killed three people.")
-    expect dee.patch("{place}/sentences/1", four).status() == 200
-    expect keyed.put("{brief}/rewordings/1", body).body == ""
-    expect dee.put("{brief}/rewordings/1", body).text_at("error") == "stale_revision"
-
-    shown = dee.get(brief)
-    expect shown.text_at("text") == "A fire killed four people."
-    expect shown.json_at("sentences.0.reworded") == "false"
-    expect shown.header("cache-control") == "no-store"
-  })
-}
-
-test "typing the shared sentence over a rewording is refused, since the edition wouldn't show it" {
-  with_server(() => {
-    (ann, dee) = (hire("ann", "reporter"), hire("dee", "desk"))
-    brief = set_edition(dee, fire_chief.file(ann), "brief", 5)
-    expect dee.put("{brief}/rewordings/1", rewording(1, "Fire kills thirty.")).status() == 204
-
-    reply = ann.patch("{brief}/sentences/1", correction(1, "A fire killed three people."))
-    expect reply.status() == 409 and reply.text_at("error") == "reworded"
-    expect ann.get(brief).int_at("sentences.0.revision") == 1
-
-    expect dee.delete("{brief}/rewordings/1?previous=Fire%20kills%20thirty.").status() == 204
-    expect ann.get(brief).text_at("text") == "A fire killed three people."
-  })
-}
-
-test "wherever an edit is accepted, that place then shows what was typed" {
-  with_server(() => {
-    dee = hire("dee", "desk")
-    path = fire_chief.file(dee)
-    (brief, web) = (set_edition(dee, path, "brief", 5), set_edition(dee, path, "web", none))
-    texts = ["A fire killed three people.", "Fire kills three.", "Fire kills four."]
-    _ = dee.put("{brief}/rewordings/1", rewording(1, texts[each(0..2)]))
-
-    (place, typed) = ([path, web, brief][each(0..3)], texts[each(0..3)])
-    before = dee.get(place).body
-    if dee.patch("{place}/sentences/1", correction(1, typed, replaces: texts[0])).status() == 200 {
-      expect dee.get(place).text_at("sentences.0.text") == typed
-    } else {
-      expect place == brief and typed == texts[0] and dee.get(place).body == before
-    }
-  })
-}
-
 test "when a rewording races a correction, the correction is what's shown" {
   with_server(() => {
     (ann, dee) = (hire("ann", "reporter"), hire("dee", "desk"))
@@ -102,7 +49,7 @@ test "when a rewording races a correction, the correction is what's shown" {
     if reworded.status() == 204 {
       expect shown.text_at("conflicts.0.rewording") == "Fire kills three."
     } else {
-      expect reworded.text_at("error") == "stale_revision" and shown.json_at("conflicts") == "[]"
+      expect refusal_of(reworded) == "stale_revision" and shown.json_at("conflicts") == "[]"
     }
   })
 }

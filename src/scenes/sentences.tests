@@ -15,7 +15,7 @@ test "a reporter adds, corrects, moves and removes sentences" {
     expect added.status() == 201 and added.int_at("id") == 5
     expect ann.patch("{path}/sentences/5", correction(1, "One is missing.")).int_at("revision") == 2
     expect ann.put("{path}/sentences/1/position", "\{}").status() == 204
-    expect ann.delete("{path}/sentences/2?revision=1").text_at("error") == "still_needed"
+    expect refusal_of(ann.delete("{path}/sentences/2?revision=1")) == "still_needed"
     expect ann.delete("{path}/sentences/4?revision=1").status() == 204
     expect ann.patch("{path}/sentences/4", correction(1, "Gone.")).status() == 404
 
