@@ -27,8 +27,14 @@ spec fn shows(lines: [Line], id: Int) -> Bool {
   any shown in lines { shown.id == id }
 }
 
+spec fn ids_of(lines: [Line]) -> SpecSet<Int> {
+  claim every id: Int { result.has(id) == shows(lines, id) }
+
+  SpecSet.of(lines.map(line => line.id))
+}
+
 // Whether these ids include the required sentences, and all that any of them depends on.
-spec fn is_complete(story: Story, ids: Set<Int>) -> Bool {
+spec fn is_complete(story: Story, ids: SpecSet<Int>) -> Bool {
   every sentence in story.sentences {
     if ids.has(sentence.id) {
       every need in sentence.needs { ids.has(need) }
@@ -38,25 +44,14 @@ spec fn is_complete(story: Story, ids: Set<Int>) -> Bool {
   }
 }
 
-// The same, for the lines that an edition might show.
-spec fn has_all_it_needs(story: Story, lines: [Line]) -> Bool {
-  every sentence in story.sentences {
-    if shows(lines, sentence.id) {
-      every need in sentence.needs { shows(lines, need) }
-    } else {
-      not sentence.required
-    }
-  }
-}
-
 // Whether no edition can do without this sentence.
 pub spec fn is_essential(story: Story, id: Int) -> Bool {
-  every lines: List<Line> {
-    if has_all_it_needs(story, lines) { shows(lines, id) }
+  every ids: SpecSet<Int> {
+    if is_complete(story, ids) { ids.has(id) }
   }
 }
 
-spec fn words_in(lines: [Line], ids: Set<Int>) -> Int {
+spec fn words_in(lines: [Line], ids: SpecSet<Int>) -> Int {
   lines.sum(line => if ids.has(line.id) { line.words } else { 0 })
 }
 
@@ -69,7 +64,7 @@ spec fn lines_in(view: View) -> [Line] {
 
 // Whether these ids include the sentence at this position, and each shown one that ranks ahead of
 // it, by being more important, or as important and nearer the top.
-spec fn adds_to_those_ahead(story: Story, ids: Set<Int>, shown: [Line], at: Int) -> Bool {
+spec fn adds_to_those_ahead(story: Story, ids: SpecSet<Int>, shown: [Line], at: Int) -> Bool {
   story.sentences.get(at) is some(added)
     and ids.has(added.id)
     and every other_at, other in story.sentences {
@@ -80,7 +75,7 @@ spec fn adds_to_those_ahead(story: Story, ids: Set<Int>, shown: [Line], at: Int)
 }
 
 // Whether these ids include a sentence that the desk has cut, and that the edition leaves out.
-spec fn undoes_cut(story: Story, name: Str, ids: Set<Int>, shown: [Line]) -> Bool {
+spec fn undoes_cut(story: Story, name: Str, ids: SpecSet<Int>, shown: [Line]) -> Bool {
   any sentence in story.sentences {
     sentence.cut_from.has(name) and ids.has(sentence.id) and not shows(shown, sentence.id)
   }
@@ -90,7 +85,7 @@ pub fn view(story: Story, name: Str) -> View {
   claim succeeds == story.editions.has(name)
 
   // It has the required sentences, and no sentence without those that it depends on.
-  claim if succeeds { has_all_it_needs(story, lines_in(result)) }
+  claim if succeeds { is_complete(story, ids_of(lines_in(result))) }
 
   // It leaves out what the desk has cut, unless no choice can do without it.
   claim if succeeds {
@@ -109,7 +104,7 @@ pub fn view(story: Story, name: Str) -> View {
 
   // It's only too long if every complete choice of sentences is.
   claim if succeeds and result is :too_long(_) {
-    story.editions[name].word_limit is some(most) and every ids: Set<Int> {
+    story.editions[name].word_limit is some(most) and every ids: SpecSet<Int> {
       if is_complete(story, ids) { words_in(all_lines(story, name), ids) > most }
     }
   }
@@ -120,7 +115,7 @@ pub fn view(story: Story, name: Str) -> View {
     report.required_words == report.required_sentences.sum(line => line.words)
       and story.editions[name].word_limit is some(most)
       and report.required_words > most
-      and every ids: Set<Int> {
+      and every ids: SpecSet<Int> {
         if is_complete(story, ids) {
           every line in report.required_sentences { ids.has(line.id) }
         }
@@ -131,7 +126,7 @@ pub fn view(story: Story, name: Str) -> View {
   // keeping it would undo a cut.
   claim if succeeds and result is :fits(fitted) and story.editions[name].word_limit is some(most) {
     every at, sentence in story.sentences {
-      shows(fitted.sentences, sentence.id) or every ids: Set<Int> {
+      shows(fitted.sentences, sentence.id) or every ids: SpecSet<Int> {
         if is_complete(story, ids) and adds_to_those_ahead(story, ids, fitted.sentences, at) {
           words_in(all_lines(story, name), ids) > most
             or undoes_cut(story, name, ids, fitted.sentences)
@@ -149,7 +144,7 @@ pub fn view(story: Story, name: Str) -> View {
       result is :fits(fitted)
         and (fitted.sentences == all
           or story.sentences.any(sentence => sentence.cut_from.has(name)))
-        and every ids: Set<Int> {
+        and every ids: SpecSet<Int> {
           if is_complete(story, ids) and not undoes_cut(story, name, ids, fitted.sentences) {
             every line in all { shows(fitted.sentences, line.id) or not ids.has(line.id) }
           }
@@ -184,17 +179,18 @@ pub fn view(story: Story, name: Str) -> View {
 
   // Keeping every sentence is one of the choices, so if that fits and none is cut, all are kept.
   prove if lines.sum(line => line.words) <= limit and not pieces.any(piece => piece.is_cut) {
-    every is_kept in kept { is_kept }
+    sentences == lines
   } by {
     whole_is_a_choice(lines, pieces)
+    prove every is_kept in kept { is_kept }
   }
 
-  prove has_all_it_needs(story, sentences)
+  prove is_complete(story, ids_of(sentences))
   proof kept_by_every_choice(story, pieces)
 
   words = sentences.sum(line => line.words)
   if words > limit {
-    prove every ids: Set<Int> {
+    prove every ids: SpecSet<Int> {
       if is_complete(story, ids) {
         words_in(lines, ids) > limit and every line in sentences { ids.has(line.id) }
       }
@@ -207,7 +203,7 @@ pub fn view(story: Story, name: Str) -> View {
 
   // What trimming had no room for, no set of ids has room for.
   prove every at, is_kept in kept {
-    every ids: Set<Int> {
+    every ids: SpecSet<Int> {
       if not is_kept
           and is_complete(story, ids)
           and adds_to_those_ahead(story, ids, sentences, at) {
@@ -221,7 +217,7 @@ pub fn view(story: Story, name: Str) -> View {
   }
 
   // If there's room for everything, it kept every choice that undoes no cut.
-  prove every ids: Set<Int> {
+  prove every ids: SpecSet<Int> {
     if lines.sum(line => line.words) <= limit
         and is_complete(story, ids)
         and not undoes_cut(story, name, ids, sentences) {
@@ -257,7 +253,7 @@ pub fn must_show(story: Story, name: Str, at: Size) -> Bool {
   proof kept_by_every_choice(story, pieces)
   spec least = kept_lines(lines, kept)
   prove every place, line in lines { kept[place] == shows(least, line.id) }
-  prove has_all_it_needs(story, least)
+  prove is_complete(story, ids_of(least))
 
   kept[at]
 }
@@ -357,10 +353,12 @@ fn kept_lines(lines: [Line], kept: [Bool]) -> List<Line> {
   shown
 }
 
-spec fn choice_of(lines: [Line], ids: Set<Int>) -> [Bool] { lines.map(line => ids.has(line.id)) }
+spec fn choice_of(lines: [Line], ids: SpecSet<Int>) -> [Bool] {
+  lines.map(line => ids.has(line.id))
+}
 
 // This carries what's proved of trimming, which works by position, over to ids.
-proof fn ids_are_a_choice(story: Story, lines: [Line], pieces: [Piece], ids: Set<Int>) {
+proof fn ids_are_a_choice(story: Story, lines: [Line], pieces: [Piece], ids: SpecSet<Int>) {
   require is_complete(story, ids), lines.size == story.sentences.size, pieces.size == lines.size
   require every at, sentence in story.sentences {
     lines[at].id == sentence.id
@@ -386,9 +384,9 @@ proof fn kept_by_every_choice(story: Story, pieces: [Piece]) {
       or any other: List<Bool> { trim.is_printable(pieces, other) and not other[at] }
   }
 
-  prove every lines: List<Line> {
-    if has_all_it_needs(story, lines) {
-      trim.is_printable(pieces, story.sentences.map(sentence => shows(lines, sentence.id)))
+  prove every ids: SpecSet<Int> {
+    if is_complete(story, ids) {
+      trim.is_printable(pieces, story.sentences.map(sentence => ids.has(sentence.id)))
     }
   }
 }
@@ -401,7 +399,7 @@ proof fn cuts_by_id(
   pieces: [Piece],
   kept: [Bool],
   shown: [Line],
-  ids: Set<Int>,
+  ids: SpecSet<Int>,
 ) {
   require lines.size == story.sentences.size, pieces.size == lines.size, kept.size == lines.size
   require every at, sentence in story.sentences {
@@ -437,7 +435,7 @@ pub fn correction_leaves_cut_out(
   before = view(story, name)
   spec was_out = story.has_cut(name, id) and not shows(lines_in(before), id)
   story.apply(corrected, change, made_in)
-  prove has_all_it_needs(story, lines_in(before))
+  prove is_complete(story, ids_of(lines_in(before)))
   after = view(story, name)
   proof_only(not was_out or not shows(lines_in(after), id))
 }
@@ -449,9 +447,7 @@ pub fn accepted_cut_is_left_out(take story: Story, name: Str, id: Int) -> ProofO
 
   spec uncut = story
   story.cut(name, id)
-  prove every lines: List<Line> {
-    has_all_it_needs(story, lines) == has_all_it_needs(uncut, lines)
-  }
+  prove every ids: SpecSet<Int> { is_complete(story, ids) == is_complete(uncut, ids) }
 
   after = view(story, name)
   proof_only(not shows(lines_in(after), id))
