@@ -2,7 +2,7 @@
 import json { Json }
 import ./prose { word_count, words_in_text }
 import ./sentence { Edit, Sentence }
-import ./story { Story }
+import ./story { Story, kept_by_every_choice }
 import ./trim { Piece }
 
 // A sentence as an edition shows it. An edit to it sends back its `id` and `revision`.
@@ -31,24 +31,6 @@ spec fn ids_of(lines: [Line]) -> SpecSet<Int> {
   claim every id: Int { result.has(id) == shows(lines, id) }
 
   SpecSet.of(lines.map(line => line.id))
-}
-
-// Whether these ids include the required sentences, and all that any of them depends on.
-spec fn is_complete(story: Story, ids: SpecSet<Int>) -> Bool {
-  every sentence in story.sentences {
-    if ids.has(sentence.id) {
-      every need in sentence.needs { ids.has(need) }
-    } else {
-      not sentence.required
-    }
-  }
-}
-
-// Whether no edition can do without this sentence.
-pub spec fn is_essential(story: Story, id: Int) -> Bool {
-  every ids: SpecSet<Int> {
-    if is_complete(story, ids) { ids.has(id) }
-  }
 }
 
 spec fn words_in(lines: [Line], ids: SpecSet<Int>) -> Int {
@@ -85,13 +67,13 @@ pub fn view(story: Story, name: Str) -> View {
   claim succeeds == story.editions.has(name)
 
   // It has the required sentences, and no sentence without those that it depends on.
-  claim if succeeds { is_complete(story, ids_of(lines_in(result))) }
+  claim if succeeds { story.is_complete(ids_of(lines_in(result))) }
 
   // It leaves out what the desk has cut, unless no choice can do without it.
   claim if succeeds {
     every sentence in story.sentences {
       if sentence.cut_from.has(name) and shows(lines_in(result), sentence.id) {
-        is_essential(story, sentence.id)
+        story.is_essential(sentence.id)
       }
     }
   }
@@ -105,7 +87,7 @@ pub fn view(story: Story, name: Str) -> View {
   // It's only too long if every complete choice of sentences is.
   claim if succeeds and result is :too_long(_) {
     story.editions[name].word_limit is some(most) and every ids: SpecSet<Int> {
-      if is_complete(story, ids) { words_in(all_lines(story, name), ids) > most }
+      if story.is_complete(ids) { words_in(all_lines(story, name), ids) > most }
     }
   }
 
@@ -116,7 +98,7 @@ pub fn view(story: Story, name: Str) -> View {
       and story.editions[name].word_limit is some(most)
       and report.required_words > most
       and every ids: SpecSet<Int> {
-        if is_complete(story, ids) {
+        if story.is_complete(ids) {
           every line in report.required_sentences { ids.has(line.id) }
         }
       }
@@ -127,7 +109,7 @@ pub fn view(story: Story, name: Str) -> View {
   claim if succeeds and result is :fits(fitted) and story.editions[name].word_limit is some(most) {
     every at, sentence in story.sentences {
       shows(fitted.sentences, sentence.id) or every ids: SpecSet<Int> {
-        if is_complete(story, ids) and adds_to_those_ahead(story, ids, fitted.sentences, at) {
+        if story.is_complete(ids) and adds_to_those_ahead(story, ids, fitted.sentences, at) {
           words_in(all_lines(story, name), ids) > most
             or undoes_cut(story, name, ids, fitted.sentences)
         }
@@ -145,7 +127,7 @@ pub fn view(story: Story, name: Str) -> View {
         and (fitted.sentences == all
           or story.sentences.any(sentence => sentence.cut_from.has(name)))
         and every ids: SpecSet<Int> {
-          if is_complete(story, ids) and not undoes_cut(story, name, ids, fitted.sentences) {
+          if story.is_complete(ids) and not undoes_cut(story, name, ids, fitted.sentences) {
             every line in all { shows(fitted.sentences, line.id) or not ids.has(line.id) }
           }
         }
@@ -185,17 +167,17 @@ pub fn view(story: Story, name: Str) -> View {
     prove every is_kept in kept { is_kept }
   }
 
-  prove is_complete(story, ids_of(sentences))
+  prove story.is_complete(ids_of(sentences))
   proof kept_by_every_choice(story, pieces)
 
   words = sentences.sum(line => line.words)
   if words > limit {
     prove every ids: SpecSet<Int> {
-      if is_complete(story, ids) {
+      if story.is_complete(ids) {
         words_in(lines, ids) > limit and every line in sentences { ids.has(line.id) }
       }
     } by {
-      if is_complete(story, ids) { ids_are_a_choice(story, lines, pieces, ids) }
+      if story.is_complete(ids) { ids_are_a_choice(story, lines, pieces, ids) }
     }
 
     return :too_long(TooLong { required_words: words, required_sentences: sentences })
@@ -204,9 +186,7 @@ pub fn view(story: Story, name: Str) -> View {
   // What trimming had no room for, no set of ids has room for.
   prove every at, is_kept in kept {
     every ids: SpecSet<Int> {
-      if not is_kept
-          and is_complete(story, ids)
-          and adds_to_those_ahead(story, ids, sentences, at) {
+      if not is_kept and story.is_complete(ids) and adds_to_those_ahead(story, ids, sentences, at) {
         words_in(lines, ids) > limit or undoes_cut(story, name, ids, sentences)
       }
     }
@@ -219,7 +199,7 @@ pub fn view(story: Story, name: Str) -> View {
   // If there's room for everything, it kept every choice that undoes no cut.
   prove every ids: SpecSet<Int> {
     if lines.sum(line => line.words) <= limit
-        and is_complete(story, ids)
+        and story.is_complete(ids)
         and not undoes_cut(story, name, ids, sentences) {
       every at, line in lines { kept[at] or not ids.has(line.id) }
     }
@@ -238,24 +218,6 @@ pub fn view(story: Story, name: Str) -> View {
 
   omitted = kept_lines(lines, kept.map(is_kept => not is_kept)).map(line => line.id)
   :fits(Fitted { words, text: sentences.map(line => line.text).join(" "), sentences, omitted })
-}
-
-// Whether the sentence at this position is required, or a required one depends on it.
-pub fn must_show(story: Story, name: Str, at: Size) -> Bool {
-  require at < story.sentences.size
-  claim result == is_essential(story, story.sentences[at].id)
-
-  lines = all_lines(story, name)
-  pieces = pieces_of(story, name, lines)
-  kept = trim.required_choice(pieces)
-
-  // Every choice has what's kept here, and what's kept here is one of the choices.
-  proof kept_by_every_choice(story, pieces)
-  spec least = kept_lines(lines, kept)
-  prove every place, line in lines { kept[place] == shows(least, line.id) }
-  prove is_complete(story, ids_of(least))
-
-  kept[at]
 }
 
 // Every sentence of the story, in this edition's words.
@@ -298,24 +260,14 @@ fn pieces_of(story: Story, name: Str, lines: [Line]) -> List<Piece> {
       and result[at].required == sentence.required
       and result[at].priority == sentence.priority
       and result[at].is_cut == sentence.cut_from.has(name)
-      and are_positions(story, result[at].needs, sentence.needs)
+      and story.are_positions(result[at].needs, sentence.needs)
   }
 
   List.filled_by(lines.size, at => {
     Sentence { priority, required, needs, .. } = story.sentences[at]
     is_cut = story.sentences[at].cut_from.has(name)
-    Piece { words: lines[at].words, priority, required, needs: positions(story, needs), is_cut }
+    Piece { words: lines[at].words, priority, required, needs: story.positions(needs), is_cut }
   })
-}
-
-spec fn are_positions(story: Story, places: [Size], ids: [Int]) -> Bool {
-  places.size == ids.size and every i, id in ids { story.sentences.get(places[i])?.id == id }
-}
-
-fn positions(story: Story, ids: [Int]) -> List<Size> {
-  claim are_positions(story, result, ids)
-
-  ids.map(id => story.find(id) else panic("a story has all that its sentences need"))
 }
 
 // The lines at the kept positions, in order.
@@ -359,36 +311,16 @@ spec fn choice_of(lines: [Line], ids: SpecSet<Int>) -> [Bool] {
 
 // This carries what's proved of trimming, which works by position, over to ids.
 proof fn ids_are_a_choice(story: Story, lines: [Line], pieces: [Piece], ids: SpecSet<Int>) {
-  require is_complete(story, ids), lines.size == story.sentences.size, pieces.size == lines.size
+  require story.is_complete(ids), lines.size == story.sentences.size, pieces.size == lines.size
   require every at, sentence in story.sentences {
     lines[at].id == sentence.id
       and pieces[at].words == lines[at].words
       and pieces[at].required == sentence.required
-      and are_positions(story, pieces[at].needs, sentence.needs)
+      and story.are_positions(pieces[at].needs, sentence.needs)
   }
 
   claim trim.is_printable(pieces, choice_of(lines, ids))
   claim trim.length(pieces, choice_of(lines, ids)) == words_in(lines, ids)
-}
-
-// A sentence that trimming can't leave out is one that no edition can.
-proof fn kept_by_every_choice(story: Story, pieces: [Piece]) {
-  require pieces.size == story.sentences.size
-  require every at, sentence in story.sentences {
-    pieces[at].required == sentence.required
-      and are_positions(story, pieces[at].needs, sentence.needs)
-  }
-
-  claim every at, sentence in story.sentences {
-    is_essential(story, sentence.id)
-      or any other: List<Bool> { trim.is_printable(pieces, other) and not other[at] }
-  }
-
-  prove every ids: SpecSet<Int> {
-    if is_complete(story, ids) {
-      trim.is_printable(pieces, story.sentences.map(sentence => ids.has(sentence.id)))
-    }
-  }
 }
 
 // Undoing a cut means the same by position as by id.
@@ -435,7 +367,7 @@ pub fn correction_leaves_cut_out(
   before = view(story, name)
   spec was_out = story.has_cut(name, id) and not shows(lines_in(before), id)
   story.apply(corrected, change, made_in)
-  prove is_complete(story, ids_of(lines_in(before)))
+  prove story.is_complete(ids_of(lines_in(before)))
   after = view(story, name)
   proof_only(not was_out or not shows(lines_in(after), id))
 }
@@ -447,7 +379,7 @@ pub fn accepted_cut_is_left_out(take story: Story, name: Str, id: Int) -> ProofO
 
   spec uncut = story
   story.cut(name, id)
-  prove every ids: SpecSet<Int> { is_complete(story, ids) == is_complete(uncut, ids) }
+  prove every ids: SpecSet<Int> { story.is_complete(ids) == uncut.is_complete(ids) }
 
   after = view(story, name)
   proof_only(not shows(lines_in(after), id))

@@ -1,13 +1,15 @@
 // A story, and the changes that can be made to it.
+part story/needs
+
 import json { Json }
 import server/store
-import ./edition { is_essential, must_show }
 import ./prose { NonBlankTitle, NonBlankWording, Title, Wording }
 import ./refusal { Refusal }
 import ./sentence {
   Draft, Edit, Orphan, Sentence, conflicts_follow_text, is_cut_set, is_drafted, is_right_orphan,
   is_edited, is_settled, knows_desk_words, same_other_cuts,
 }
+import ./trim { Piece }
 
 const max_sentences = 1_000
 const max_editions = 20
@@ -533,13 +535,13 @@ spec fn cuts_only(was: Story, now: Story, name: Str, id: Int, is_cut: Bool) -> B
 
 pub fn Story.cut(edit self, name: Str, id: Int) {
   // Even a repeated cut is refused if the edition would have to go on showing the sentence.
-  spec is_possible = not is_essential(old self, id)
+  spec is_possible = not (old self).is_essential(id)
   claim succeeds == ((old @editions).has(name) and (old self).has(id) and is_possible)
   claim if succeeds { cuts_only(old self, self, name, id, true) } else { identical(self, old self) }
 
   _ = @edition(name)
   at = @position(id)
-  if must_show(self, name, at) { fail Refusal.required }
+  if @must_show(at) { fail Refusal.required }
   @sentences[at].cut(name)
 }
 
