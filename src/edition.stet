@@ -1,4 +1,7 @@
 // Works out what an edition shows. That's never stored, so it can't fall behind the master.
+// The code is all in this file. Its parts hold the terms that the claims use, and the proofs.
+part edition/specs, edition/lemmas, edition/cut_proofs
+
 import json { Json }
 import ./prose { word_count, words_in_text }
 import ./sentence { Edit, Sentence }
@@ -22,46 +25,6 @@ pub data TooLong { required_words: Int, required_sentences: List<Line> }
 
 pub type View = fits(Fitted) | too_long(TooLong)
 pub View is Json { tag = :member("status") }
-
-spec fn shows(lines: [Line], id: Int) -> Bool {
-  any shown in lines { shown.id == id }
-}
-
-spec fn ids_of(lines: [Line]) -> SpecSet<Int> {
-  claim every id: Int { result.has(id) == shows(lines, id) }
-
-  SpecSet.of(lines.map(line => line.id))
-}
-
-spec fn words_in(lines: [Line], ids: SpecSet<Int>) -> Int {
-  lines.sum(line => if ids.has(line.id) { line.words } else { 0 })
-}
-
-spec fn lines_in(view: View) -> [Line] {
-  match view {
-    :fits(fitted) => fitted.sentences
-    :too_long(report) => report.required_sentences
-  }
-}
-
-// Whether these ids include the sentence at this position, and each shown one that ranks ahead of
-// it, by being more important, or as important and nearer the top.
-spec fn adds_to_those_ahead(story: Story, ids: SpecSet<Int>, shown: [Line], at: Int) -> Bool {
-  story.sentences.get(at) is some(added)
-    and ids.has(added.id)
-    and every other_at, other in story.sentences {
-      is_ahead =
-        other.priority < added.priority or (other.priority == added.priority and other_at < at)
-      if is_ahead and shows(shown, other.id) { ids.has(other.id) }
-    }
-}
-
-// Whether these ids include a sentence that the desk has cut, and that the edition leaves out.
-spec fn undoes_cut(story: Story, name: Str, ids: SpecSet<Int>, shown: [Line]) -> Bool {
-  any sentence in story.sentences {
-    sentence.cut_from.has(name) and ids.has(sentence.id) and not shows(shown, sentence.id)
-  }
-}
 
 pub fn view(story: Story, name: Str) -> View {
   claim succeeds == story.editions.has(name)
@@ -270,19 +233,6 @@ fn pieces_of(story: Story, name: Str, lines: [Line]) -> List<Piece> {
   })
 }
 
-// The lines at the kept positions, in order.
-spec fn picked(lines: [Line], kept: [Bool]) -> [Line] {
-  last = lines.last() else return []
-  picked(lines[..lines.size - 1], kept) + if kept.get(lines.size - 1) == true { [last] } else { [] }
-}
-
-proof fn picked_by_id(lines: [Line], kept: [Bool], is_wanted: fn(Int) -> Bool) {
-  require every at, line in lines { kept.get(at) == is_wanted(line.id) }
-  claim picked(lines, kept) == lines.filter(line => is_wanted(line.id))
-  claim picked(lines, kept).map(line => line.id)
-    == lines.map(line => line.id).filter(id => is_wanted(id))
-}
-
 fn kept_lines(lines: [Line], kept: [Bool]) -> List<Line> {
   require kept.size == lines.size
   claim result == picked(lines, kept)
@@ -303,84 +253,4 @@ fn kept_lines(lines: [Line], kept: [Bool]) -> List<Line> {
   }
 
   shown
-}
-
-spec fn choice_of(lines: [Line], ids: SpecSet<Int>) -> [Bool] {
-  lines.map(line => ids.has(line.id))
-}
-
-// This carries what's proved of trimming, which works by position, over to ids.
-proof fn ids_are_a_choice(story: Story, lines: [Line], pieces: [Piece], ids: SpecSet<Int>) {
-  require story.is_complete(ids), lines.size == story.sentences.size, pieces.size == lines.size
-  require every at, sentence in story.sentences {
-    lines[at].id == sentence.id
-      and pieces[at].words == lines[at].words
-      and pieces[at].required == sentence.required
-      and story.are_positions(pieces[at].needs, sentence.needs)
-  }
-
-  claim trim.is_printable(pieces, choice_of(lines, ids))
-  claim trim.length(pieces, choice_of(lines, ids)) == words_in(lines, ids)
-}
-
-// Undoing a cut means the same by position as by id.
-proof fn cuts_by_id(
-  story: Story,
-  name: Str,
-  lines: [Line],
-  pieces: [Piece],
-  kept: [Bool],
-  shown: [Line],
-  ids: SpecSet<Int>,
-) {
-  require lines.size == story.sentences.size, pieces.size == lines.size, kept.size == lines.size
-  require every at, sentence in story.sentences {
-    lines[at].id == sentence.id
-      and pieces[at].is_cut == sentence.cut_from.has(name)
-      and kept[at] == shows(shown, sentence.id)
-  }
-
-  claim trim.undoes_cut(pieces, choice_of(lines, ids), kept) == undoes_cut(story, name, ids, shown)
-}
-
-proof fn whole_is_a_choice(lines: [Line], pieces: [Piece]) {
-  require trim.needs_exist(pieces), pieces.size == lines.size
-  require every at, line in lines { pieces[at].words == line.words }
-
-  claim trim.is_printable(pieces, lines.map(_ => true))
-  claim trim.length(pieces, lines.map(_ => true)) == lines.sum(line => line.words)
-}
-
-// No edit that leaves `required` and `needs` alone brings a cut sentence back, whichever sentence
-// it corrects. This is only here to be proved.
-pub fn correction_leaves_cut_out(
-  take story: Story,
-  name: Str,
-  id: Int,
-  corrected: Int,
-  change: Edit,
-  made_in: Str?,
-) -> ProofOnly<Bool> {
-  require change.required is none and change.needs is none
-  claim if succeeds { result }
-
-  before = view(story, name)
-  spec was_out = story.has_cut(name, id) and not shows(lines_in(before), id)
-  story.apply(corrected, change, made_in)
-  prove story.is_complete(ids_of(lines_in(before)))
-  after = view(story, name)
-  proof_only(not was_out or not shows(lines_in(after), id))
-}
-
-// Whenever a cut is accepted, the edition then leaves its sentence out. This is only here to be
-// proved.
-pub fn accepted_cut_is_left_out(take story: Story, name: Str, id: Int) -> ProofOnly<Bool> {
-  claim if succeeds { result }
-
-  spec uncut = story
-  story.cut(name, id)
-  prove every ids: SpecSet<Int> { story.is_complete(ids) == uncut.is_complete(ids) }
-
-  after = view(story, name)
-  proof_only(not shows(lines_in(after), id))
 }
