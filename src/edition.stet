@@ -117,69 +117,15 @@ pub fn view(story: Story, name: Str) -> View {
   pieces = pieces_of(story, name, lines)
   kept = trim.trim(pieces, limit)
   sentences = kept_lines(lines, kept)
-
-  // Trimming's claims are about positions. No two lines share an id, so they hold of ids too.
-  prove every at, line in lines { kept[at] == shows(sentences, line.id) }
-  proof picked_by_id(lines, kept, id => shows(sentences, id))
-
-  // Keeping every sentence is one of the choices, so if that fits and none is cut, all are kept.
-  prove if lines.sum(line => line.words) <= limit and not pieces.any(piece => piece.is_cut) {
-    sentences == lines
-  } by {
-    whole_is_a_choice(lines, pieces)
-    prove every is_kept in kept { is_kept }
-  }
-
-  prove story.is_complete(ids_of(sentences))
-  proof kept_by_every_choice(story, pieces)
+  proof trimming_holds_by_id(story, name, lines, pieces, limit, kept, sentences)
 
   words = sentences.sum(line => line.words)
   if words > limit {
-    prove every ids: SpecSet<Int> {
-      if story.is_complete(ids) {
-        words_in(lines, ids) > limit and every line in sentences { ids.has(line.id) }
-      }
-    } by {
-      if story.is_complete(ids) { ids_are_a_choice(story, lines, pieces, ids) }
-    }
-
     return :too_long(TooLong { required_words: words, required_sentences: sentences })
   }
 
-  // What trimming had no room for, no set of ids has room for.
-  prove every at, is_kept in kept {
-    every ids: SpecSet<Int> {
-      if not is_kept and story.is_complete(ids) and adds_to_those_ahead(story, ids, sentences, at) {
-        words_in(lines, ids) > limit or undoes_cut(story, name, ids, sentences)
-      }
-    }
-  } by {
-    ids_are_a_choice(story, lines, pieces, ids)
-    cuts_by_id(story, name, lines, pieces, kept, sentences, ids)
-    prove trim.keeps_those_ahead(pieces, choice_of(lines, ids), kept, pieces[at].priority, at)
-  }
-
-  // If there's room for everything, it kept every choice that undoes no cut.
-  prove every ids: SpecSet<Int> {
-    if lines.sum(line => line.words) <= limit
-        and story.is_complete(ids)
-        and not undoes_cut(story, name, ids, sentences) {
-      every at, line in lines { kept[at] or not ids.has(line.id) }
-    }
-  } by {
-    ids_are_a_choice(story, lines, pieces, ids)
-    whole_is_a_choice(lines, pieces)
-    cuts_by_id(story, name, lines, pieces, kept, sentences, ids)
-    trim.room_for_all(pieces, kept, choice_of(lines, ids), limit)
-  }
-
-  // The first two steps are for `omitted`, and the other two for the words in `text`.
-  proof picked_by_id(lines, kept.map(is_kept => not is_kept), id => not shows(sentences, id))
-  prove lines.map(line => line.id) == story.sentences.map(sentence => sentence.id)
-  proof prose.joining_keeps_words(sentences.map(line => line.text))
-  prove every line in sentences { line.words == words_in_text(line.text) }
-
   omitted = kept_lines(lines, kept.map(is_kept => not is_kept)).map(line => line.id)
+  proof text_and_omitted_follow(story, lines, kept, sentences)
   :fits(Fitted { words, text: sentences.map(line => line.text).join(" "), sentences, omitted })
 }
 
@@ -217,14 +163,7 @@ fn all_lines(story: Story, name: Str) -> List<Line> {
 
 fn pieces_of(story: Story, name: Str, lines: [Line]) -> List<Piece> {
   require lines.size == story.sentences.size
-  claim result.size == lines.size
-  claim every at, sentence in story.sentences {
-    result[at].words == lines[at].words
-      and result[at].required == sentence.required
-      and result[at].priority == sentence.priority
-      and result[at].is_cut == sentence.cut_from.has(name)
-      and story.are_positions(result[at].needs, sentence.needs)
-  }
+  claim are_pieces_of(story, name, lines, result)
 
   List.filled_by(lines.size, at => {
     Sentence { priority, required, needs, .. } = story.sentences[at]

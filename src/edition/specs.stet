@@ -41,6 +41,17 @@ spec fn undoes_cut(story: Story, name: Str, ids: SpecSet<Int>, shown: [Line]) ->
   }
 }
 
+// Whether trimming is told of each sentence as it is in this edition.
+spec fn are_pieces_of(story: Story, name: Str, lines: [Line], pieces: [Piece]) -> Bool {
+  lines.size == story.sentences.size
+    and story.has_same_needs(pieces)
+    and every at, sentence in story.sentences {
+      pieces[at].words == lines[at].words
+        and pieces[at].priority == sentence.priority
+        and pieces[at].is_cut == sentence.cut_from.has(name)
+    }
+}
+
 // The lines at the kept positions, in order.
 spec fn picked(lines: [Line], kept: [Bool]) -> [Line] {
   last = lines.last() else return []
