@@ -26,6 +26,8 @@ pub data TooLong { required_words: Int, required_sentences: List<Line> }
 pub type View = fits(Fitted) | too_long(TooLong)
 pub View is Json { tag = :member("status") }
 
+pub data Rewording is Json { sentence: Int, text: Text }
+
 pub fn view(story: Story, name: Str) -> View {
   claim succeeds == story.editions.has(name)
 
@@ -192,4 +194,18 @@ fn kept_lines(lines: [Line], kept: [Bool]) -> List<Line> {
   }
 
   shown
+}
+
+// The edition's current rewordings, whether or not it shows their sentences, in the master's order.
+pub fn rewordings(story: Story, name: Str) -> List<Rewording> {
+  spec reworded = story.sentences.filter(sentence => sentence.rewordings.has(name))
+  claim result.size == reworded.size
+  claim every at, listed in result {
+    listed.sentence == reworded[at].id and reworded[at].rewordings.get(name) == listed.text
+  }
+
+  story.sentences.filter_map(sentence => Rewording {
+    sentence: sentence.id,
+    text: try sentence.rewordings.get(name),
+  })
 }

@@ -5,11 +5,11 @@ import json { Json }
 import server/http { Request, Response }
 import server/verbs { Verbs }
 import ./conflicts { Notice }
-import ./edition { View }
+import ./edition { Rewording, View }
 import ./prose { NonBlankWording }
 import ./roles { AnyMember, Desk }
 import ./state { database }
-import ./story { Edition, EditionName, Rewording, WordLimit }
+import ./story { Edition, EditionName, WordLimit }
 
 // No write replies with an edition's text. A reply is sent again to a request that repeats its
 // idempotency key, and could then show a rewording whose source has since been corrected.
@@ -41,7 +41,7 @@ fn show(_: AnyMember, request: Request, id: Str, name: Str) -> EditionReply {
     title: story.title,
     word_limit: story.edition(name).word_limit,
     view: format.Flat { value: edition.view(story, name) },
-    rewordings: story.rewordings(name),
+    rewordings: edition.rewordings(story, name),
     conflicts: conflicts.in_edition(story, name),
     cuts: story.cuts(name),
   }))

@@ -3,10 +3,10 @@
 import random { Rng }
 import ./archive { Archive }
 import ./conflicts
-import ./edition
+import ./edition { Rewording }
 import ./run { Approval, Run, Signature }
 import ./sentence { Draft, Edit }
-import ./story { Edition, Rewording, Story }
+import ./story { Edition, Story }
 
 data Shared {
   id: Int,
@@ -244,7 +244,7 @@ test "editions and conflicts agree with the model after every step" (seed: u64) 
       }
 
       expect printed == model.printed(name) and real.cuts(name) == model.cuts_in(name)
-      expect real.rewordings(name) == model.master.filter_map(one => Rewording {
+      expect edition.rewordings(real, name) == model.master.filter_map(one => Rewording {
         sentence: one.id,
         text: try model.current(name, one),
       })

@@ -42,7 +42,7 @@ fn send_change(desk: TestClient, path: Str, edit own: Story, edit rng: Rng) {
   made_in = if own.editions.has(name) and rng.below(2) == 0 { some(name) } else { none }
   place = if made_in is none { copy path } else { edition_path }
   fields = json.object().put("priority", priority).put("required", required).put("needs", needs)
-  current = own.rewordings(name).first_where(listed => listed.sentence == id)?.text
+  current = edition.rewordings(own, name).first_where(listed => listed.sentence == id)?.text
   previous = [none, current, some(texts[rng.below(3)])][rng.below(3)]
   match rng.below(21) {
     0 => expect_outcome(
@@ -157,7 +157,7 @@ fn expect_same_master(shown: Reply, own: Story) {
 
 fn expect_same_edition(shown: Reply, own: Story, name: Str) {
   expect shown.json_at("word_limit") == json.encode(own.edition(name).word_limit)
-  expect shown.json_at("rewordings") == json.encode(own.rewordings(name))
+  expect shown.json_at("rewordings") == json.encode(edition.rewordings(own, name))
   expect shown.json_at("conflicts") == json.encode(conflicts.in_edition(own, name))
   expect shown.json_at("cuts") == json.encode(own.cuts(name))
   expect json.decode<edition.View>(shown.body) == edition.view(own, name)
