@@ -1,6 +1,4 @@
 // One sentence of a story's master text, with the editions' rewordings, conflicts and cuts of it.
-// "The desk's words" are what the desk wrote for one edition, whether that's a current rewording
-// or has become a conflict.
 import json { Json }
 import server/store
 import ./prose { NonBlankWording, Wording }
@@ -22,13 +20,26 @@ pub data Draft is Json {
 // A rewording that has been set aside, with the shared text that it was written for.
 pub data Conflict { rewording: Wording, source: Wording }
 
-// Settling a conflict needs no quotation, but one that's sent has to be right.
-pub fn Conflict.check_previous(self, previous: Str?) {
-  if previous is some(quoted) and quoted != @rewording { fail Refusal.rewording_changed }
-}
-
 // A conflict whose sentence has been removed, with that sentence's last revision.
 pub data Orphan { conflict: Conflict, revision: Int }
+
+// What the desk wrote for a sentence in one edition: a current rewording, or one in a conflict.
+pub data DeskWords { text: Wording, is_current: Bool }
+
+pub fn Conflict.desk_words(self) -> DeskWords { DeskWords { text: @rewording, is_current: false } }
+
+// Whether `previous` quotes the desk's words, given an edition's rewording and conflict. It may be
+// left out unless they're current.
+pub spec fn knows_desk_words(previous: Str?, rewording: Wording?, conflict: Conflict?) -> Bool {
+  quoted = previous else return rewording is none
+  rewording == quoted or conflict?.rewording == quoted
+}
+
+// Only a current rewording has to be quoted, but a quotation that's sent has to be right.
+pub fn check_previous(previous: Str?, words: DeskWords?) {
+  has_to_match = previous is not none or words?.is_current == true
+  if has_to_match and previous != words?.text { fail Refusal.rewording_changed }
+}
 
 // An edition has a rewording of a sentence, a conflict, or neither. Both are keyed by its name.
 pub type Sentence {
@@ -192,6 +203,11 @@ pub fn Sentence.has_desk_words(self, edition: Str) -> Bool {
   @rewordings.has(edition) or @conflicts.has(edition)
 }
 
+pub fn Sentence.desk_words(self, edition: Str) -> DeskWords? {
+  if @rewordings.get(edition) is some(text) { return DeskWords { text, is_current: true } }
+  @conflicts.get(edition)?.desk_words()
+}
+
 spec fn same_shared(was: Sentence, now: Sentence) -> Bool {
   (now.id, now.revision, now.text) == (was.id, was.revision, was.text)
     and (now.priority, now.required, now.needs) == (was.priority, was.required, was.needs)
@@ -222,20 +238,6 @@ pub spec fn may_become(was: Sentence, now: Sentence) -> Bool {
     and every edition, conflict in now.conflicts { was.conflicts.get(edition) == conflict }
 }
 
-// Whether `previous` quotes the words that the desk has for this edition, whether they're current
-// or in a conflict. It may be left out unless they're current.
-pub spec fn knows_desk_words(sentence: Sentence, edition: Str, previous: Str?) -> Bool {
-  quoted = previous else return not sentence.rewordings.has(edition)
-  sentence.rewordings.get(edition) == quoted or sentence.conflicts.get(edition)?.rewording == quoted
-}
-
-pub fn Sentence.check_previous(self, edition: Str, previous: Str?) {
-  claim succeeds == knows_desk_words(self, edition, previous)
-
-  if @conflicts.get(edition) is some(conflict) { return conflict.check_previous(previous) }
-  if previous != @rewordings.get(edition) { fail Refusal.rewording_changed }
-}
-
 // This also settles the edition's conflict. It leaves the revision alone, so that the desk's work
 // never holds up a correction.
 pub fn Sentence.reword(
@@ -246,14 +248,14 @@ pub fn Sentence.reword(
   previous: Str? = none,
 ) {
   // A rewording that was written before a correction can't arrive after it.
-  claim succeeds
-    == (revision == old @revision
-      and (knows_desk_words(old self, edition, previous) or (old @rewordings).get(edition) == text))
+  spec current = (old @rewordings).get(edition)
+  spec is_informed = knows_desk_words(previous, current, (old @conflicts).get(edition))
+  claim succeeds == (revision == old @revision and (is_informed or current == text))
   claim if succeeds { is_settled(old self, self, edition, text) } else { identical(self, old self) }
   claim identical(@cut_from, old @cut_from)
 
   @check_revision(revision)
-  if @rewordings.get(edition) != text { @check_previous(edition, previous) }
+  if @rewordings.get(edition) != text { check_previous(previous, @desk_words(edition)) }
   _ = @conflicts.swap_remove(edition)
   @rewordings[edition] = text
 }

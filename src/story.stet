@@ -6,8 +6,8 @@ import server/store
 import ./prose { NonBlankTitle, NonBlankWording, Title, Wording }
 import ./refusal { Refusal }
 import ./sentence {
-  Draft, Edit, Orphan, Sentence, conflicts_follow_text, is_cut_set, is_drafted, is_edited,
-  is_right_orphan, is_settled, knows_desk_words, same_other_cuts,
+  Conflict, DeskWords, Draft, Edit, Orphan, Sentence, check_previous, conflicts_follow_text,
+  is_cut_set, is_drafted, is_edited, is_right_orphan, is_settled, knows_desk_words, same_other_cuts,
 }
 import ./trim { Piece }
 

@@ -14,11 +14,8 @@ pub fn Story.reword(
 
   // It has to name the latest revision, and know the words that it replaces unless it repeats them.
   // The limit never stops a conflict from being settled.
-  spec is_informed = any sentence in old @sentences {
-    sentence.id == id
-      and (knows_desk_words(sentence, name, previous) or sentence.rewordings.get(name) == text)
-  }
-
+  spec is_informed =
+    (old self).accepts_previous(name, id, previous) or (old self).rewording_on(name, id) == text
   spec in_all = (old @sentences).sum(sentence => sentence.rewordings.size + sentence.conflicts.size)
   spec has_room = in_all + (old @orphans).size < 1_000 or (old self).has_desk_words(name, id)
   claim succeeds
@@ -43,18 +40,13 @@ pub fn Story.reword(
   @sentences[at].reword(name, revision, text, previous)
 }
 
+// Drops a rewording or settles a conflict, whether or not its sentence has been removed.
 pub fn Story.drop_desk_words(edit self, name: Str, id: Int, previous: Str? = none) {
   claim loses_only_quoted(old self, self, previous)
-
-  spec has_words = (old self).has_desk_words(name, id) or (old @orphans).has((name, id))
-  spec is_informed = match (old @orphans).get((name, id)) {
-    some(orphan) => previous is none or previous == orphan.conflict.rewording
-    none => any sentence in old @sentences {
-      sentence.id == id and knows_desk_words(sentence, name, previous)
-    }
-  }
-
-  claim succeeds == ((old @editions).has(name) and has_words and is_informed)
+  claim succeeds
+    == ((old @editions).has(name)
+      and (old self).has_desk_words(name, id)
+      and (old self).accepts_previous(name, id, previous))
   claim if succeeds {
     settles_only(old self, self, name, id, none)
   } else {
@@ -62,14 +54,14 @@ pub fn Story.drop_desk_words(edit self, name: Str, id: Int, previous: Str? = non
   }
 
   _ = @edition(name)
-  if @orphans.get((name, id)) is some(orphan) {
-    orphan.conflict.check_previous(previous)
-    _ = @orphans.swap_remove((name, id))
-    return
-  }
+  words = @desk_words(name, id) else fail Refusal.no_such_rewording
+  check_previous(previous, words)
+  _ = @orphans.swap_remove((name, id))
+  if @find(id) is some(at) { @sentences[at].drop_desk_words(name) }
+}
 
-  at = @position(id)
-  if not @sentences[at].has_desk_words(name) { fail Refusal.no_such_rewording }
-  @sentences[at].check_previous(name, previous)
-  @sentences[at].drop_desk_words(name)
+// The desk's words outlast their sentence. This fails if there's nothing left of either.
+fn Story.desk_words(self, name: Str, id: Int) -> DeskWords? {
+  if @orphans.get((name, id)) is some(orphan) { return orphan.conflict.desk_words() }
+  @sentences[@position(id)].desk_words(name)
 }

@@ -87,10 +87,24 @@ spec fn same_other_editions(was: Story, now: Story, name: Str) -> Bool {
   }
 }
 
-spec fn Story.has_desk_words(self, name: Str, id: Int) -> Bool {
-  any sentence in @sentences {
-    sentence.id == id and (sentence.rewordings.has(name) or sentence.conflicts.has(name))
+spec fn Story.rewording_on(self, name: Str, id: Int) -> Wording? {
+  @sentences.first_where(sentence => sentence.id == id)?.rewordings.get(name)
+}
+
+// An edition's conflict on a sentence, whether or not that has been removed.
+spec fn Story.conflict_on(self, name: Str, id: Int) -> Conflict? {
+  match @sentences.first_where(sentence => sentence.id == id) {
+    some(sentence) => sentence.conflicts.get(name)
+    none => @orphans.get((name, id))?.conflict
   }
+}
+
+spec fn Story.has_desk_words(self, name: Str, id: Int) -> Bool {
+  @rewording_on(name, id) is not none or @conflict_on(name, id) is not none
+}
+
+spec fn Story.accepts_previous(self, name: Str, id: Int, previous: Str?) -> Bool {
+  knows_desk_words(previous, @rewording_on(name, id), @conflict_on(name, id))
 }
 
 // Whether all that has changed is the desk's words for one sentence in one edition.
