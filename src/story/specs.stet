@@ -1,7 +1,7 @@
 // The terms that a story's claims use. None of this runs.
 part of story
 
-// What any one change keeps to. The proofs of the rules in state.stet rest on this and the next.
+// What any one change keeps to. The proofs in state/sentence_rules.stet rest on this and the next.
 pub spec fn is_fair_change(was: Story, now: Story) -> Bool {
   now.last_id >= was.last_id and every later in now.sentences {
     (later.id > was.last_id or was.has(later.id)) and every earlier in was.sentences {
