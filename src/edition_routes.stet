@@ -10,6 +10,7 @@ import ./prose { NonBlankWording }
 import ./roles { AnyMember, Desk }
 import ./state { database }
 import ./story { Edition, EditionName, WordLimit }
+import ./story_writes { save_change }
 
 // No write replies with an edition's text. A reply is sent again to a request that repeats its
 // idempotency key, and could then show a rewording whose source has since been corrected.
@@ -54,17 +55,12 @@ fn set(desk: Desk, request: Request, id: Str, name: Str, settings: Settings) -> 
   valid_name = EditionName.of(name)
     else fail error.bad_request("an edition's name has 1 to 40 of a-z, 0-9 and -", code: "bad_name")
   word_limit = error.check_field("word_limit", settings.word_limit, "is needed, and may be null")
-  database.write(request, desk.caller, (state, _) => {
-    state.change_story(id, story => story.set_edition(valid_name, Edition { word_limit }))
-    http.empty(204)
-  })
+  wanted = Edition { word_limit }
+  save_change(desk.caller, request, id, story => story.set_edition(valid_name, wanted))
 }
 
 fn delete(desk: Desk, request: Request, id: Str, name: Str) -> Response {
-  database.write(request, desk.caller, (state, _) => {
-    state.change_story(id, story => story.remove_edition(name))
-    http.empty(204)
-  })
+  save_change(desk.caller, request, id, story => story.remove_edition(name))
 }
 
 data NewRewording is Json { revision: Int, text: NonBlankWording, previous: Text? = none }
@@ -77,13 +73,12 @@ fn reword(
   sentence: Int,
   new: NewRewording,
 ) -> Response {
-  database.write(request, desk.caller, (state, _) => {
-    state.change_story(
-      id,
-      story => story.reword(name, sentence, new.revision, new.text, new.previous),
-    )
-    http.empty(204)
-  })
+  save_change(
+    desk.caller,
+    request,
+    id,
+    story => story.reword(name, sentence, new.revision, new.text, new.previous),
+  )
 }
 
 // An empty `?previous=` is a wrong quotation, and not a missing one.
@@ -98,22 +93,18 @@ fn drop_rewording(
   sentence: Int,
   seen: Quotation,
 ) -> Response {
-  database.write(request, desk.caller, (state, _) => {
-    state.change_story(id, story => story.drop_desk_words(name, sentence, seen.previous))
-    http.empty(204)
-  })
+  save_change(
+    desk.caller,
+    request,
+    id,
+    story => story.drop_desk_words(name, sentence, seen.previous),
+  )
 }
 
 fn cut(desk: Desk, request: Request, id: Str, name: Str, sentence: Int) -> Response {
-  database.write(request, desk.caller, (state, _) => {
-    state.change_story(id, story => story.cut(name, sentence))
-    http.empty(204)
-  })
+  save_change(desk.caller, request, id, story => story.cut(name, sentence))
 }
 
 fn lift_cut(desk: Desk, request: Request, id: Str, name: Str, sentence: Int) -> Response {
-  database.write(request, desk.caller, (state, _) => {
-    state.change_story(id, story => story.lift_cut(name, sentence))
-    http.empty(204)
-  })
+  save_change(desk.caller, request, id, story => story.lift_cut(name, sentence))
 }

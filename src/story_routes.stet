@@ -10,6 +10,7 @@ import ./roles { AnyMember, Desk }
 import ./sentence { Draft }
 import ./state { database }
 import ./story { Story }
+import ./story_writes { save_change }
 
 pub fn add_routes(edit router: http.Router<Text>) {
   router.read("GET /stories", list)
@@ -57,10 +58,7 @@ fn create(caller: AnyMember, request: Request, new: NewStory) -> Response {
 data Retitling is Json { title: NonBlankTitle }
 
 fn retitle(caller: AnyMember, request: Request, id: Str, new: Retitling) -> Response {
-  database.write(request, caller, (state, _) => {
-    state.change_story(id, story => story.retitle(new.title))
-    http.empty(204)
-  })
+  save_change(caller, request, id, story => story.retitle(new.title))
 }
 
 fn delete(desk: Desk, request: Request, id: Str) -> Response {
