@@ -1,14 +1,7 @@
-// Tells the desk which rewordings have been set aside by a correction or a removal.
+// Works out which rewordings have been set aside by a correction or a removal.
 import json { Json }
-import server/http { Request }
-import server/verbs { Verbs }
-import ./paging { PageQuery }
-import ./roles { AnyMember }
 import ./sentence { Conflict, Orphan, Sentence }
-import ./state { database }
 import ./story { Story }
-
-pub fn add_routes(edit router: http.Router<Text>) { router.read("GET /conflicts", list) }
 
 // `rewording` was written for `source`, which now reads `corrected`. A new rewording has to be sent
 // with this `revision`. If the sentence has been removed, `corrected` is null.
@@ -97,7 +90,7 @@ pub fn in_edition(story: Story, name: Str) -> List<Notice> {
   corrected + removed.map(key => Notice.of_orphan(name, key.1, story.orphans[key]))
 }
 
-fn in_story(story: Story) -> List<Notice> {
+pub fn in_story(story: Story) -> List<Notice> {
   // Every conflict is reported, whichever edition it's in, and none is made up.
   claim every sentence in story.sentences {
     every name, _ in sentence.conflicts {
@@ -116,19 +109,4 @@ fn in_story(story: Story) -> List<Notice> {
   }
 
   story.editions.keys().flat_map(name => in_edition(story, name))
-}
-
-data StoryConflicts is Json { id: Text, title: Text, conflicts: List<Notice> }
-data ConflictsReply { stories: List<StoryConflicts>, next: Text? }
-ConflictsReply is Json { writes_null = true }
-
-fn list(_: AnyMember, request: Request, query: PageQuery) -> ConflictsReply {
-  database.read(request, state => {
-    stories = state.stories.all_by(it => it.with_conflicts).reversed()
-    page = stories.page(query.from, query.limit, (id, story) => {
-      some(StoryConflicts { id, title: story.title, conflicts: in_story(story) })
-    })
-
-    ConflictsReply { stories: page.items, next: page.next }
-  })
 }

@@ -10,7 +10,7 @@ import server/http
 import server/members
 import server/saved_state
 import ./accounts
-import ./conflicts
+import ./conflict_routes
 import ./correction_routes
 import ./edition_routes
 import ./roles { Role }
@@ -33,7 +33,7 @@ fn add_routes(edit router: http.Router<Text>) {
   edition_routes.add_routes(edit router)
   run_routes.add_routes(edit router)
   correction_routes.add_routes(edit router)
-  conflicts.add_routes(edit router)
+  conflict_routes.add_routes(edit router)
   router.health("/healthz", () => true)
 }
 
