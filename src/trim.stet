@@ -120,8 +120,10 @@ pub fn trim(pieces: [Piece], limit: Int) -> List<Bool> {
 
   for priority in 1..10 {
     for at, piece in pieces {
-      // Whatever joins the required sentences fits, and isn't cut.
+      // Whatever joins the required sentences fits.
       invariant is_printable(pieces, kept) and (kept == least or length(pieces, kept) <= limit)
+
+      // None of it is cut.
       invariant not undoes_cut(pieces, kept, least)
 
       // Each kept sentence is required, has had its turn, or is needed by one of those.

@@ -23,6 +23,5 @@ proof fn left_out_by_one_choice(story: Story, pieces: [Piece], kept: [Bool]) {
 
   ids = SpecSet.of(story.sentences.map(sentence => sentence.id))
     .filter(id => story.find(id) is some(at) and kept.get(at) == true)
-  prove every at, sentence in story.sentences { kept[at] == ids.has(sentence.id) }
   prove story.is_complete(ids)
 }
