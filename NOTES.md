@@ -26,39 +26,28 @@
 12. Once a correction, a cut, a run or a note is acknowledged, a crash doesn't lose it.
 
 ## Other rules that a user would notice
-- Every change of a sentence's text is a correction, even a comma.
-- A server is one newsroom, whose members all read and edit every story. The desk also sets the
-  editions and deletes stories, and an admin adds the members. An admin may remove or demote any other
-  admin.
-- Members are trusted, so there's no quota, only README.md's limits on a story's size. If they fill the
-  server's memory, nobody can file a story until the desk deletes some.
-- A word is whatever stands between spaces, so a dash on its own is one, and a language that's
-  written without spaces isn't counted usefully. The title doesn't count toward a limit.
-- The client splits the text into sentences. Each is one line, and there are no paragraphs: an
-  edition's text is its sentences in the master's order, with a space between them.
-- A sentence may need a later one. Sentences that need each other stay or go together, which is how
-  to keep a speaker's introduction from appearing without the quotation.
-- A short, less important sentence may fill room that a more important one couldn't use.
-- A sentence that needs a cut one, however indirectly, is left out with it. It's in `omitted`, but not
-  in `cuts`. What the cut sentence itself needed is trimmed like any other sentence.
-- Any member's edit can make a cut sentence show again, and nothing alerts the desk.
-- An edition with no required sentences is empty, and not too long, if nothing fits or all is cut.
-- A correction is accepted even if it makes an edition too long.
+- A server is one newsroom, whose members all read and edit every story.
+- The client splits the text into sentences, and there are no paragraphs. An edition's text is its
+  sentences in the master's order, with a space between them. The title doesn't count toward its limit.
+- A sentence may need itself or a later one. Sentences that need each other stay or go together, which
+  is how to keep a speaker's introduction from appearing without the quotation.
+- Every change of a sentence's text is a correction, even a comma. It's accepted even if it makes an
+  edition too long.
+- Every accepted edit raises a sentence's revision. Moving or rewording it doesn't.
 - An edit made in an edition may name a sentence that the edition has trimmed out or cut. A sentence
   that's added in an edition is trimmed like any other, and one that's removed there leaves every
   edition.
-- `replaces` is checked whenever it's sent, even with no `text`.
-- Every accepted edit raises a sentence's revision. Moving or rewording it doesn't.
-- A conflict stays until the desk settles it, even if a later correction restores the old text. To
-  keep the old rewording, the desk sends it again with the new revision.
-- Runs belong to an edition's name. If an edition is deleted and another takes its name, one note
-  answers the runs of both.
-- A run or a note keeps its author's name, even after that member is removed.
-- Sending the same text again records another run, unless the request repeats its idempotency key.
-- Blank text gets 400, even if it's a saved rewording that's sent back unchanged.
+- An edition with no required sentences is empty, and not too long, if nothing fits or all is cut.
+- A cut also takes out a sentence that only needs the cut one indirectly. What the cut sentence itself
+  needed is trimmed like any other sentence.
 - A `previous` that's null counts as left out, and an empty one is a wrong quotation. Repeating the
   current words still needs the latest revision.
-- Deleting an edition needs no quotation, though its rewordings go with it.
+- Blank text gets 400 even if it's a saved rewording that's sent back unchanged.
+- A conflict stays even if a later correction restores the old text. To keep the old rewording, the
+  desk sends it again with the new revision.
+- `GET /conflicts` lists a story's conflicts by edition, in the order that the editions were made.
+- If an edition is deleted and another takes its name, one note answers the runs of both.
+- A run or a note keeps its author's name, even after that member is removed.
+- Sending the same text again records another run, unless the request repeats its idempotency key.
 - If two people set the same limit, title or position, or one makes a cut that the other lifts, the
   later one wins.
-- An edition's name has 1 to 40 of a-z, 0-9 and -, and a title has at most 500 bytes.
